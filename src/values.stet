@@ -1,0 +1,48 @@
+// What a table's cells hold, and how they compare.
+import json { Json }
+
+pub type Amount = Decimal(4)
+
+pub type Value = text(Text) | number(Amount)
+
+// Orders the values of one column, which are all text or all numbers.
+pub fn Value.sort_key(self) -> (Amount, Str) {
+  match self {
+    :text(text) => (0, text)
+    :number(amount) => (amount, "")
+  }
+}
+
+pub type Row = List<Value>
+
+pub type Comparison = equal | not_equal | below | at_most | above | at_least
+
+pub Comparison is Json {
+  equal as "="
+  not_equal as "!="
+  below as "<"
+  at_most as "<="
+  above as ">"
+  at_least as ">="
+}
+
+pub fn Comparison.holds(self, left: Value, right: Value) -> Bool {
+  match self {
+    :equal => left == right
+    :not_equal => left != right
+    :below => left.sort_key() < right.sort_key()
+    :at_most => left.sort_key() <= right.sort_key()
+    :above => left.sort_key() > right.sort_key()
+    :at_least => left.sort_key() >= right.sort_key()
+  }
+}
+
+test "numbers compare by size, and text by its bytes" {
+  expect Comparison.below.holds(:number(9), :number(10))
+  expect Comparison.above.holds(:text("9"), :text("10"))
+}
+
+test "only three comparisons hold for a tie" {
+  holding = Comparison.all.filter(comparison => comparison.holds(:number(1.5), :number(1.5)))
+  expect holding == [:equal, :at_most, :at_least]
+}
