@@ -1,4 +1,4 @@
-import ./samples { lines_of, sales }
+import ./samples { lines_of, sales, table_of }
 
 test "a table may travel once its restricted field is dropped" {
   expect not sales().shape.permits("JP") and sales().shape.permits("DE")
@@ -28,4 +28,39 @@ test "a filter has to fit its input" {
       "amount",
       "many",
     )
+}
+
+fn join_on(field: Str, bring: [Text]) -> Join {
+  Join { on: [field], keys: ["id"], bring, drops_unmatched: false }
+}
+
+test "a join brings fields from the one matching row" {
+  products = table_of("products", "id unit cost#", ["rice food 3", "tea drink 1", "oil fuel 9"])
+  joined = sales().join(products, join_on("product", ["unit", "cost"]))
+  expect lines_of(joined) == ["ann tea 10 drink 1", "bo rice 2.5 food 3", "ann rice -4 food 3"]
+  expect joined.select(["unit", "amount"]).shape.permits("JP")
+}
+
+test "a join on a restricted field of either side restricts all that it gives" {
+  customers = table_of("customers", "id segment", ["ann retail", "bo trade"])
+  by_customer = sales().join(customers, join_on("customer", ["segment"]))
+  expect not by_customer.select(["segment"]).shape.permits("JP")
+
+  products = table_of("products", "id!", ["rice", "tea"])
+  expect not sales().join(products, join_on("product", [])).select([]).shape.permits("JP")
+}
+
+test "a join stops before it would repeat or lose a row" {
+  join = join_on("product", [])
+  expect sales().join(table_of("products", "id", ["rice", "tea", "rice"]), join) fails :repeated_key
+
+  only_tea = table_of("products", "id", ["tea"])
+  expect sales().join(only_tea, join) fails :unmatched
+  expect lines_of(sales().join(only_tea, Join { ..join, drops_unmatched: true })) == ["ann tea 10"]
+}
+
+test "a join has to fit its inputs" {
+  products = table_of("products", "id amount#", [])
+  expect sales().join(products, join_on("amount", [])) fails :different_kinds("amount", "id")
+  expect sales().join(products, join_on("product", ["amount"])) fails :repeated_field("amount")
 }

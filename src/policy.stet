@@ -33,12 +33,13 @@ pub fn Label.permits(self, country: Str) -> Bool {
 }
 
 // Returns the label of something that's derived from both.
-pub fn Label.combined(self, other: Label) -> Label {
+pub fn Label.combined(take self, other: Label) -> Label {
   claim every country: Text {
     result.permits(country) == (@permits(country) and other.permits(country))
   }
 
-  Label { limits: @limits + other.limits.filter(limit => not @limits.has(limit)) }
+  added = other.limits.filter(limit => not @limits.has(limit))
+  Label { limits: @limits + added }
 }
 
 pub fn Label.approved(self, approval: Approval) -> Label {

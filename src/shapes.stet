@@ -21,12 +21,18 @@ pub data Shape {
 }
 
 // Something wrong with a step, which doesn't depend on any table's rows.
-pub type Mistake = no_such_field(Text) | not_a_number(field: Text, value: Text)
+pub type Mistake =
+  | no_such_field(Text)
+  | not_a_number(field: Text, value: Text)
+  | repeated_field(Text)
+  | different_kinds(Text, Text)
 
 pub fn Mistake.message(self) -> Text {
   match self {
     :no_such_field(field) => "its input has no field {field}"
     :not_a_number(field, value) => "{field} holds numbers, and \"{value}\" isn't one"
+    :repeated_field(field) => "it would have two fields named {field}"
+    :different_kinds(one, other) => "it matches {one} with {other}, but only one of them holds text"
   }
 }
 
@@ -80,4 +86,70 @@ pub fn Shape.filtered(self, filter: Filter) -> Shape {
 
   _ = @operand(filter)
   Shape { ..self, row_label: @row_label.combined(@column(filter.field).label) }
+}
+
+// Extends each row with the fields `bring` of the one row of another dataset whose `keys` equal its
+// `on`. A row is never repeated, so a later total can't count it twice.
+pub data Join { on: List<Text>, keys: List<Text>, bring: List<Text>, drops_unmatched: Bool }
+  where on.size == keys.size
+
+pub fn Shape.joined(self, lookup: Shape, join: Join) -> Shape {
+  // The joined rows may go only where the matched fields of both sides may.
+  claim if succeeds {
+    every country: Text {
+      result.row_label.permits(country)
+        == (@selected(join.on).permits(country) and lookup.selected(join.keys).permits(country))
+    }
+  }
+
+  // Every field keeps the label that it came with.
+  claim if succeeds {
+    result.columns
+      == @columns + lookup.selected(join.bring).columns.map(column => column.looked_up())
+  }
+
+  matched = @selected(join.on)
+  keys = lookup.selected(join.keys)
+  for at, column in matched.columns { check_alike(column, keys.columns[at]) }
+
+  columns = @columns + lookup.selected(join.bring).columns.map(column => column.looked_up())
+  check_distinct(columns)
+  Shape { columns, row_label: matched.whole_label().combined(keys.whole_label()), tables: @tables }
+}
+
+fn Column.looked_up(self) -> Column {
+  claim result.label == @label and result.name == @name
+
+  Column { ..self, kind: if @kind is :text { :text } else { :reference } }
+}
+
+// Returns the label of something that's derived from all of these fields and rows.
+pub fn Shape.whole_label(self) -> Label {
+  claim every country: Text { result.permits(country) == @permits(country) }
+
+  var label = @row_label
+  for at, column in @columns {
+    invariant every country: Text {
+      label.permits(country)
+        == (@row_label.permits(country) and @columns[..at].all(done => done.label.permits(country)))
+    }
+
+    label = label.combined(column.label)
+  }
+
+  label
+}
+
+fn check_alike(one: Column, other: Column) {
+  if (one.kind is :text) != (other.kind is :text) {
+    fail Mistake.different_kinds(one.name, other.name)
+  }
+}
+
+pub fn check_distinct(columns: [Column]) {
+  for at, column in columns {
+    if columns[..at].any(earlier => earlier.name == column.name) {
+      fail Mistake.repeated_field(column.name)
+    }
+  }
 }
