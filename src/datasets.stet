@@ -1,7 +1,9 @@
 // Rows together with their shape. Only this module can put the two together, so rows can't be
 // parted from their labels by mistake.
-import ./shapes { Filter, Join, Shape }
-import ./values { Row }
+import ./policy { Country }
+import ./shapes { Filter, Join, Shape, Total }
+import ./sums { Entry }
+import ./values { Amount, Row, Value }
 
 pub type Dataset { pub readonly shape: Shape, pub readonly rows: List<Row> }
 
@@ -9,6 +11,7 @@ pub type Dataset { pub readonly shape: Shape, pub readonly rows: List<Row> }
 pub table BadRows | message: Str {
   repeated_key    | "the lookup has two rows with one key, so a row would be counted twice"
   unmatched       | "a row has no match in the lookup, so it would be left out"
+  overflow        | "a sum is too large to hold"
 }
 
 // This is the only way in for rows that don't come from another Dataset.
@@ -73,4 +76,68 @@ fn Dataset.index(self, keys: [Text], fields: [Text]) -> Map<Row, Row> {
   }
 
   cells_by_key
+}
+
+// Adds the other's rows after these. The two have to have the same fields, in the same order.
+pub fn Dataset.stack(take self, take other: Dataset) -> Dataset {
+  require @shape.columns.size == other.shape.columns.size
+  claim if succeeds { result.shape == (old self).shape.stacked((old other).shape) }
+  claim if succeeds { result.rows == (old self).rows + (old other).rows }
+
+  Dataset { shape: @shape.stacked(other.shape), rows: @rows + other.rows }
+}
+
+pub fn Dataset.total(self, total: Total) -> Dataset {
+  // In a country that no approval names, a total is as restricted as what it was made from.
+  claim if succeeds {
+    every country: Country {
+      if not total.approvals.any(approval => approval.to.has(country)) {
+        result.shape.permits(country)
+          == (@shape.selected(total.by).permits(country)
+            and @shape.selected(total.sum).permits(country))
+      }
+    }
+  }
+
+  var shape = @shape.totaled(total)
+  spec unapproved = shape
+  for at, approval in total.approvals {
+    invariant every country: Country {
+      if not total.approvals[..at].any(done => done.to.has(country)) {
+        shape.permits(country) == unapproved.permits(country)
+      }
+    }
+
+    shape = shape.approved(approval, total.by.size)
+  }
+
+  width = shape.columns.size - total.by.size
+  var groups = sums.add_up(@entries(total), width) catch _ { fail BadRows.overflow }
+
+  // A grand total has its one row even if there was nothing to add up.
+  if total.by.is_empty() and groups.is_empty() {
+    groups.push(Entry { key: [], amounts: List.filled(width, 0) })
+  }
+
+  // Otherwise the order of the groups would tell which came first among the details.
+  groups.sort_by(group => group.key.map(value => value.sort_key()))
+  Dataset {
+    shape,
+    rows: groups.map(group => group.key + group.amounts.map(sum => Value.number(sum))),
+  }
+}
+
+fn Dataset.entries(self, total: Total) -> List<Entry> {
+  keys = @shape.positions(total.by)
+  summed = @shape.positions(total.sum)
+  @rows.map(row => {
+    var amounts = summed.map(position => amount_in(row[position]))
+    if total.count is not none { amounts.push(1) }
+    Entry { key: cells_at(row, keys), amounts }
+  })
+}
+
+fn amount_in(value: Value) -> Amount {
+  :number(amount) = value else panic("a field that can be summed holds only numbers")
+  amount
 }

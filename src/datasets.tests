@@ -1,3 +1,4 @@
+import ./policy { Approval }
 import ./samples { lines_of, sales, table_of }
 
 test "a table may travel once its restricted field is dropped" {
@@ -63,4 +64,52 @@ test "a join has to fit its inputs" {
   products = table_of("products", "id amount#", [])
   expect sales().join(products, join_on("amount", [])) fails :different_kinds("amount", "id")
   expect sales().join(products, join_on("product", ["amount"])) fails :repeated_field("amount")
+}
+
+fn amount_by(by: [Text], approvals: [Approval] = []) -> Total {
+  Total { by, sum: ["amount"], count: "orders", approvals }
+}
+
+fn to_japan() -> Approval { Approval { restriction: "eu", to: ["JP"] } }
+
+test "a total has a sorted row for each group" {
+  expect lines_of(sales().total(amount_by(["product"]))) == ["rice -1.5 2", "tea 10 1"]
+  expect lines_of(sales().total(amount_by([]))) == ["8.5 3"]
+}
+
+test "with no rows there are no groups, but the grand total is 0" {
+  empty = table_of("sales", "product amount#", [])
+  expect lines_of(empty.total(amount_by(["product"]))) == []
+  expect lines_of(empty.total(amount_by([]))) == ["0 0"]
+}
+
+test "a total of a restricted field stays home unless it's approved" {
+  pay = table_of("pay", "unit amount#!", ["food 5", "food 6"])
+  expect not pay.total(amount_by(["unit"])).shape.permits("JP")
+
+  approved = pay.total(amount_by(["unit"], [to_japan()]))
+  expect approved.shape.permits("JP") and not approved.shape.permits("US")
+}
+
+test "a total that's grouped by a restricted field stays home, and can't be approved" {
+  expect not sales().total(amount_by(["customer"])).select(["orders"]).shape.permits("JP")
+  expect sales().total(amount_by(["customer"], [to_japan()])) fails :restricted_key(
+    "customer",
+    "eu",
+  )
+}
+
+test "stacked rows have the restrictions of both parts" {
+  open = table_of("open", "amount#", ["1"])
+  closed = table_of("closed", "amount#!", ["2"])
+  expect lines_of(open.stack(closed)) == ["1", "2"]
+  expect not open.stack(closed).shape.permits("JP") and not closed.stack(open).shape.permits("JP")
+}
+
+test "a total that could count a row twice is refused" {
+  expect sales().stack(sales()) fails :counted_twice("sales")
+
+  products = table_of("products", "id cost#", ["rice 3", "tea 1"])
+  joined = sales().join(products, join_on("product", ["cost"]))
+  expect joined.total(Total { by: [], sum: ["cost"], count: none }) fails :not_summable("cost")
 }

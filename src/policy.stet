@@ -15,18 +15,16 @@ pub data Limit {
   approved_for: List<Country> = [],  // More countries, added by the approval of a total.
 }
 
-pub fn Limit.permits(self, country: Str) -> Bool {
-  @countries.any(each => each == country) or @is_approved_for(country)
+pub fn Limit.permits(self, country: Country) -> Bool {
+  @countries.has(country) or @approved_for.has(country)
 }
-
-fn Limit.is_approved_for(self, country: Str) -> Bool { @approved_for.any(each => each == country) }
 
 // Lifts one restriction from one total, for the countries in `to`.
 pub data Approval { restriction: Text, to: List<Country> }
 
 pub data Label { limits: List<Limit> = [] }
 
-pub fn Label.permits(self, country: Str) -> Bool {
+pub fn Label.permits(self, country: Country) -> Bool {
   claim result == every limit in @limits { limit.permits(country) }
 
   @limits.all(limit => limit.permits(country))
@@ -34,7 +32,7 @@ pub fn Label.permits(self, country: Str) -> Bool {
 
 // Returns the label of something that's derived from both.
 pub fn Label.combined(take self, other: Label) -> Label {
-  claim every country: Text {
+  claim every country: Country {
     result.permits(country) == (@permits(country) and other.permits(country))
   }
 
@@ -45,10 +43,10 @@ pub fn Label.combined(take self, other: Label) -> Label {
 pub fn Label.approved(self, approval: Approval) -> Label {
   // A country is permitted only if each limit either permitted it already, or is the one that was
   // approved for that very country.
-  claim every country: Text {
+  claim every country: Country {
     result.permits(country) == every limit in @limits {
       limit.permits(country)
-        or (limit.restriction == approval.restriction and approval.to.any(each => each == country))
+        or (limit.restriction == approval.restriction and approval.to.has(country))
     }
   }
 

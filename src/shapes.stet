@@ -1,6 +1,6 @@
 // A Shape describes a set of rows without holding them: their fields, and where they may be. Each
 // kind of step has a function here that checks it and works out the shape of its result.
-import ./policy { Label }
+import ./policy { Approval, Country, Label }
 import ./values { Amount, Comparison, Value }
 
 // An `amount` is a number that can be added up. A `reference` is a number that doesn't stand for
@@ -26,6 +26,9 @@ pub type Mistake =
   | not_a_number(field: Text, value: Text)
   | repeated_field(Text)
   | different_kinds(Text, Text)
+  | counted_twice(table_name: Text)
+  | not_summable(Text)
+  | restricted_key(field: Text, restriction: Text)
 
 pub fn Mistake.message(self) -> Text {
   match self {
@@ -33,10 +36,16 @@ pub fn Mistake.message(self) -> Text {
     :not_a_number(field, value) => "{field} holds numbers, and \"{value}\" isn't one"
     :repeated_field(field) => "it would have two fields named {field}"
     :different_kinds(one, other) => "it matches {one} with {other}, but only one of them holds text"
+    :counted_twice(table_name) =>
+      "two of its inputs have rows of {table_name}, which could be counted twice"
+    :not_summable(field) =>
+      "{field} can't be summed, since it's text, a group's key or looked up by a join"
+    :restricted_key(field, restriction) =>
+      "it's grouped by {field}, so approving it would export a field that {restriction} restricts"
   }
 }
 
-pub fn Shape.permits(self, country: Str) -> Bool {
+pub fn Shape.permits(self, country: Country) -> Bool {
   @row_label.permits(country) and @columns.all(column => column.label.permits(country))
 }
 
@@ -76,7 +85,7 @@ pub fn Shape.operand(self, filter: Filter) -> Value {
 pub fn Shape.filtered(self, filter: Filter) -> Shape {
   // The rows that pass may go only where the tested field may.
   claim if succeeds {
-    every country: Text {
+    every country: Country {
       result.row_label.permits(country)
         == (@row_label.permits(country) and @column(filter.field).label.permits(country))
     }
@@ -96,7 +105,7 @@ pub data Join { on: List<Text>, keys: List<Text>, bring: List<Text>, drops_unmat
 pub fn Shape.joined(self, lookup: Shape, join: Join) -> Shape {
   // The joined rows may go only where the matched fields of both sides may.
   claim if succeeds {
-    every country: Text {
+    every country: Country {
       result.row_label.permits(country)
         == (@selected(join.on).permits(country) and lookup.selected(join.keys).permits(country))
     }
@@ -125,11 +134,11 @@ fn Column.looked_up(self) -> Column {
 
 // Returns the label of something that's derived from all of these fields and rows.
 pub fn Shape.whole_label(self) -> Label {
-  claim every country: Text { result.permits(country) == @permits(country) }
+  claim every country: Country { result.permits(country) == @permits(country) }
 
   var label = @row_label
   for at, column in @columns {
-    invariant every country: Text {
+    invariant every country: Country {
       label.permits(country)
         == (@row_label.permits(country) and @columns[..at].all(done => done.label.permits(country)))
     }
@@ -152,4 +161,128 @@ pub fn check_distinct(columns: [Column]) {
       fail Mistake.repeated_field(column.name)
     }
   }
+}
+
+// Returns the shape of these rows followed by the other's, which have the same fields.
+pub fn Shape.stacked(self, other: Shape) -> Shape {
+  require @columns.size == other.columns.size
+
+  // The rows, and each field, may go only where both parts may.
+  claim if succeeds {
+    every country: Country {
+      result.row_label.permits(country)
+        == (@row_label.permits(country) and other.row_label.permits(country))
+    }
+  }
+
+  claim if succeeds { result.columns.size == @columns.size }
+  claim if succeeds {
+    every at, column in result.columns { column == @columns[at].stacked(other.columns[at]) }
+  }
+
+  // No table's rows come in twice.
+  claim if succeeds {
+    every name in @tables { not other.tables.has(name) }
+  }
+
+  claim if succeeds { result.tables == @tables + other.tables }
+
+  if @tables.first_where(name => other.tables.has(name)) is some(shared) {
+    fail Mistake.counted_twice(shared)
+  }
+
+  for at, column in @columns { check_alike(column, other.columns[at]) }
+
+  Shape {
+    columns: List.filled_by(@columns.size, at => @columns[at].stacked(other.columns[at])),
+    row_label: @row_label.combined(other.row_label),
+    tables: @tables + other.tables,
+  }
+}
+
+fn Column.stacked(self, other: Column) -> Column {
+  claim every country: Country {
+    result.label.permits(country) == (@label.permits(country) and other.label.permits(country))
+  }
+
+  kind = if other.kind is :reference { other.kind } else { @kind }
+  Column { name: @name, kind, label: @label.combined(other.label) }
+}
+
+// Groups rows by the fields `by`, and adds up the fields `sum` in each group. `count` names a new
+// field, for the number of rows.
+pub data Total { by: List<Text>, sum: List<Text>, count: Text?, approvals: List<Approval> = [] }
+
+// The shape of a total before any approval.
+pub fn Shape.totaled(self, total: Total) -> Shape {
+  // The groups may go only where the rows and their keys may.
+  claim if succeeds {
+    every country: Country {
+      result.row_label.permits(country) == @selected(total.by).permits(country)
+    }
+  }
+
+  // Each key and each sum keeps the label of its field.
+  claim if succeeds {
+    result.columns
+      == @selected(total.by).columns.map(column => column.looked_up())
+        + @selected(total.sum).columns
+        + count_column(total)
+  }
+
+  keys = @selected(total.by)
+  sums = @selected(total.sum).columns
+  if sums.first_where(column => column.kind is not :amount) is some(column) {
+    fail Mistake.not_summable(column.name)
+  }
+
+  columns = keys.columns.map(column => column.looked_up()) + sums + count_column(total)
+  check_distinct(columns)
+  Shape { columns, row_label: keys.whole_label(), tables: @tables }
+}
+
+// A count reveals only which rows there were, and the row label covers that.
+fn count_column(total: Total) -> List<Column> {
+  name = total.count else return []
+  [Column { name, kind: :amount, label: Label {} }]
+}
+
+// Applies an approval to a total, whose keys are its first `key_count` fields.
+pub fn Shape.approved(self, approval: Approval, key_count: Size) -> Shape {
+  require key_count <= @columns.size
+
+  // An approval opens no country that it doesn't name.
+  claim if succeeds {
+    every country: Country {
+      if not approval.to.has(country) { result.permits(country) == @permits(country) }
+    }
+  }
+
+  // It applies to the figures, and never to the keys, which are fields of the details.
+  claim if succeeds { result.columns[..key_count] == @columns[..key_count] }
+  claim if succeeds { result.row_label == @row_label.approved(approval) }
+  claim if succeeds {
+    every at in key_count..@columns.size {
+      result.columns[at].label == @columns[at].label.approved(approval)
+    }
+  }
+
+  for key in @columns[..key_count] {
+    for limit in key.label.limits {
+      if limit.restriction == approval.restriction
+          and not approval.to.all(to => limit.permits(to)) {
+        fail Mistake.restricted_key(key.name, limit.restriction)
+      }
+    }
+  }
+
+  columns = List.filled_by(@columns.size, at => {
+    if at < key_count {
+      @columns[at]
+    } else {
+      Column { ..@columns[at], label: @columns[at].label.approved(approval) }
+    }
+  })
+
+  Shape { columns, row_label: @row_label.approved(approval), tables: copy @tables }
 }
