@@ -1,0 +1,77 @@
+// Reads a subsidiary's table from CSV, and labels its fields with their restrictions.
+import csv
+import ./datasets { Dataset }
+import ./plan_file { RestrictionEntry, TableEntry, bad_input }
+import ./policy { Country, Label, Limit }
+import ./shapes { Column, Shape }
+import ./values { Row }
+
+pub fn load(entry: TableEntry, restrictions: [RestrictionEntry], text: Str) -> Dataset {
+  {
+    var reader = csv.named_reader(text, ',')
+    shape = shape_of(entry, restrictions, reader.names)
+    var rows = List<Row>()
+    while reader.next() {
+      rows.push(read_row(shape, reader.row, "{entry.name}.csv", reader.line))
+    }
+
+    Dataset.of_table(shape, rows)
+  } catch csv.ParseError(problem) {
+    fail bad_input("{entry.name}.csv: {problem}")
+  }
+}
+
+fn shape_of(entry: TableEntry, restrictions: [RestrictionEntry], header: [Text]) -> Shape {
+  if entry.numbers.first_where(field => not header.has(field)) is some(field) {
+    fail bad_input("table {entry.name}: it has no field {field}")
+  }
+
+  // A restriction that matched nothing would leave the field that it meant unprotected.
+  for restriction in restrictions {
+    fields = restriction.fields.get(entry.name) else continue
+    if fields.first_where(field => not header.has(field)) is some(field) {
+      fail bad_input("restriction {restriction.name}: {entry.name} has no field {field}")
+    }
+  }
+
+  columns = header.map(name => Column {
+    name,
+    kind: if entry.numbers.has(name) { :amount } else { :text },
+    label: label_of(entry.name, name, restrictions),
+  })
+
+  Shape { columns, tables: [entry.name] }
+}
+
+fn label_of(table_name: Str, field: Text, restrictions: [RestrictionEntry]) -> Label {
+  // A field may be in just those countries that every restriction on it lists.
+  claim every country: Country {
+    result.permits(country) == every restriction in restrictions {
+      if restriction.fields.get(table_name) is some(fields) and fields.has(field) {
+        restriction.countries.has(country)
+      }
+    }
+  }
+
+  covering = restrictions.filter(restriction => {
+    restriction.fields.get(table_name) is some(fields) and fields.has(field)
+  })
+
+  origin = "{table_name}.{field}"
+  Label {
+    limits: covering.map(each => Limit {
+      restriction: each.name,
+      origin,
+      countries: each.countries,
+    }),
+  }
+}
+
+fn read_row(shape: Shape, cells: [Text], file_name: Str, line: Int) -> Row {
+  List.filled_by(cells.size, at => {
+    column = shape.columns[at]
+    column.read(cells[at]) else fail bad_input(
+      "{file_name}: line {line}: {column.name} isn't a number of up to 14 digits and 4 places"
+    )
+  })
+}
