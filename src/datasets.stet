@@ -141,3 +141,10 @@ fn amount_in(value: Value) -> Amount {
   :number(amount) = value else panic("a field that can be summed holds only numbers")
   amount
 }
+
+pub fn Dataset.slice(self, from: Size, to: Size) -> Dataset {
+  require from <= to <= @rows.size
+  claim result.shape == @shape and result.rows == @rows[from..to]
+
+  Dataset { shape: @shape, rows: @rows[from..to] }
+}

@@ -1,0 +1,163 @@
+// Checks a plan file against its tables, and turns it into a Plan.
+import ./datasets { Dataset }
+import ./plan_file { PlanFile, StepEntry, TableEntry, bad_input }
+import ./plans { Action, NodeId, Parcel, ParcelId, Plan, Site, Step, StepId }
+import ./policy { Approval }
+import ./shapes { Filter, Join, Mistake, Total }
+
+// A step that has been checked, before it's known which of its fields later steps need.
+data Draft {
+  name: Text,
+  action: Action,
+  inputs: List<StepId>,
+  dry_run: Dataset,  // Its result if the tables had no rows.
+  estimated_rows: Int,
+}
+
+type Planner { sites: List<Site>, drafts: List<Draft> = [] }
+
+// `tables` are in the file's order, and become the plan's first steps.
+pub fn check(file: PlanFile, tables: [Dataset]) -> Plan {
+  require tables.size == file.tables.size
+
+  var sites = List<Site>()
+  for name, country in file.nodes { sites.push(Site { id: sites.size, name, country }) }
+
+  check_approvals(file)
+  var planner = Planner { sites }
+  for at, entry in file.tables { planner.add_table(entry, tables[at]) }
+  for entry in file.steps { planner.add_entry(entry, file) }
+  report_node = node_named(planner.sites, file.report.at, "report")
+  planner.add_step("report", :deliver(report_node), [file.report.from])
+  planner.finish()
+}
+
+fn check_approvals(file: PlanFile) {
+  for approval in file.approvals {
+    if not file.steps.any(step => step is :total(total) and total.name == approval.total) {
+      fail bad_input(
+        "approvals: there's no total {approval.total}, and only totals can be approved"
+      )
+    }
+
+    if not file.restrictions.any(restriction => restriction.name == approval.restriction) {
+      fail bad_input("approvals: there's no restriction {approval.restriction}")
+    }
+  }
+}
+
+// `context` says where the name was found, for the message if there's no such node.
+pub fn node_named(sites: [Site], name: Str, context: Str) -> NodeId {
+  sites.find_where(site => site.name == name)
+    else fail bad_input("{context}: there's no node {name}")
+}
+
+fn Planner.add_table(edit self, entry: TableEntry, contents: Dataset) {
+  holders = entry.at.map(name => node_named(@sites, name, "table {entry.name}"))
+  for holder in holders {
+    site = @sites[holder]
+    if contents.shape.whole_label().limits.first_where(limit => not limit.permits(site.country))
+        is some(limit) {
+      fail bad_input(
+        "table {entry.name}: it can't be at {site.name}, since {limit.restriction} keeps {limit.origin} out of {site.country}"
+      )
+    }
+  }
+
+  @add(Draft {
+    name: entry.name,
+    action: :source(holders),
+    inputs: [],
+    dry_run: contents.slice(0, 0),
+    estimated_rows: contents.rows.size,
+  })
+}
+
+fn Planner.add_entry(edit self, entry: StepEntry, file: PlanFile) {
+  match entry {
+    :filter(step) => {
+      filter = Filter { field: step.field, comparison: step.comparison, value: step.value }
+      @add_step(step.name, :filter(filter), [step.from])
+    }
+    :join(step) => {
+      join = Join {
+        on: step.on.keys(),
+        keys: step.on.values(),
+        bring: step.bring,
+        drops_unmatched: step.drop_unmatched,
+      }
+
+      @add_step(step.name, :join(join), [step.from, step.lookup])
+    }
+    :total(step) => {
+      approvals = file.approvals
+        .filter(approval => approval.total == step.name)
+        .map(approval => Approval { restriction: approval.restriction, to: approval.to })
+      total = Total { by: step.by, sum: step.sum, count: step.count, approvals }
+      @add_step(step.name, :total(total), step.from)
+    }
+  }
+}
+
+// Checks a step by running it on no rows, so its labels come from the code that nodes will run.
+fn Planner.add_step(edit self, name: Str, action: Action, input_names: [Text]) {
+  inputs = input_names.map(input => @step_named(input, name))
+  dry_run = action.run(inputs.map(input => @drafts[input].dry_run.slice(0, 0))) catch e {
+    match e {
+      Mistake(mistake) => fail bad_input("step {name}: {mistake.message()}")
+      else => panic("with no rows, there are no bad rows")
+    }
+  }
+
+  estimated_rows = action.estimated_rows(inputs.map(input => @drafts[input].estimated_rows))
+  @add(Draft { name, action, inputs, dry_run, estimated_rows })
+}
+
+fn Planner.step_named(self, name: Str, reader: Str) -> StepId {
+  @drafts.find_where(draft => draft.name == name)
+    else fail bad_input("step {reader}: there's no table or earlier step {name}")
+}
+
+fn Planner.add(edit self, take draft: Draft) {
+  if @drafts.any(earlier => earlier.name == draft.name) {
+    fail bad_input("the name {draft.name} is used twice (the last step is always named report)")
+  }
+
+  @drafts.push(draft)
+}
+
+// Works back from the report, to find which fields each step has to pass on.
+fn Planner.finish(self) -> Plan {
+  var parcels = List<Parcel>(), steps = List<Step>()
+  var wanted = Map<StepId, List<Text>>()
+  wanted[@drafts.size - 1] = @drafts[@drafts.size - 1].dry_run.shape.fields()
+  for id, draft in reverse @drafts {
+    fields = wanted.swap_remove(id) else fail bad_input("the report doesn't use {draft.name}")
+    var inputs = List<ParcelId>()
+    for at, input in draft.inputs {
+      needed = draft.action.fields_needed(at, fields)
+      inputs.push(intern(edit parcels, @parcel(input, needed)))
+      edit all_needed = wanted.get_or_insert(input, [])
+      for field in needed { all_needed.push_unique(field) }
+    }
+
+    output = intern(edit parcels, @parcel(id, fields))
+    steps.push(Step { name: draft.name, action: draft.action, inputs, output })
+  }
+
+  Plan { sites: @sites, steps: steps.reversed(), parcels }
+}
+
+fn Planner.parcel(self, step: StepId, fields: [Text]) -> Parcel {
+  draft = @drafts[step]
+  shape = draft.dry_run.shape.selected(fields) catch _ { panic("the dry run found these fields") }
+
+  // Even a row with no fields has to be sent, to be counted.
+  Parcel { step, shape, estimated_cells: draft.estimated_rows * max(fields.size, 1) }
+}
+
+fn intern(edit parcels: List<Parcel>, take parcel: Parcel) -> ParcelId {
+  if parcels.find(parcel) is some(id) { return id }
+  parcels.push(parcel)
+  parcels.size - 1
+}

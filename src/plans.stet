@@ -1,0 +1,86 @@
+// The checked plan, which every node knows. It holds no table's values: just the steps, the fields
+// that each one needs, where those may be, and a guess at their size.
+import ./datasets { Dataset }
+import ./policy { Country }
+import ./shapes { Filter, Join, Shape, Total }
+
+// These are positions in a Plan's lists.
+pub type NodeId = Size
+pub type StepId = Size
+pub type ParcelId = Size
+
+pub data Site { id: NodeId, name: Text, country: Country }
+
+pub type Action =
+  | source(at: List<NodeId>)  // A table, which these nodes have from the start.
+  | filter(Filter)
+  | join(Join)
+  | total(Total)
+  | deliver(to: NodeId)  // Hands over the finished report.
+
+pub data Step {
+  name: Text,
+  action: Action,
+  inputs: List<ParcelId>,
+  output: ParcelId,  // It has every field that any later step needs.
+}
+
+// Some of the fields of a step's result. It's what nodes hold and send, so a field that no later
+// step needs never travels.
+pub data Parcel { step: StepId, shape: Shape, estimated_cells: Int }
+
+// A step comes after those that it reads, and the last one delivers the report.
+pub data Plan { sites: List<Site>, steps: List<Step>, parcels: List<Parcel> }
+
+pub fn Plan.delivery(self) -> StepId { @steps.size - 1 }
+
+pub fn Plan.report_node(self) -> NodeId {
+  :deliver(node) = @steps[@delivery()].action else panic("the last step delivers the report")
+  node
+}
+
+// The parcel that has all of this one's fields, and any others that its step keeps.
+pub fn Plan.whole(self, parcel: ParcelId) -> ParcelId { @steps[@parcels[parcel].step].output }
+
+pub fn Plan.name_of(self, parcel: ParcelId) -> Str { @steps[@parcels[parcel].step].name }
+
+// The same inputs always give the same rows, in the same order. So a step can be run again
+// anywhere, and the pieces of two runs fit together.
+pub fn Action.run(self, take inputs: List<Dataset>) -> Dataset {
+  match self {
+    :source(_) => panic("a table is loaded, and never run")
+    :filter(filter) => inputs[0].filter(filter)
+    :join(join) => inputs[0].join(inputs[1], join)
+    :total(total) => {
+      fields = total.by + total.sum
+      var stacked = inputs[0].select(fields)
+      for input in inputs[1..] { stacked = stacked.stack(input.select(fields)) }
+      stacked.total(total)
+    }
+    :deliver(_) => inputs.remove(0)
+  }
+}
+
+// Returns the fields that input number `at` has to supply, for a result with the fields `wanted`.
+pub fn Action.fields_needed(self, at: Size, wanted: [Text]) -> List<Text> {
+  fields: List<Text> = match self {
+    :source(_) | :deliver(_) => wanted
+    :filter(filter) => wanted + [filter.field]
+    :join(join) if at == 0 => wanted.filter(field => not join.bring.has(field)) + join.on
+    :join(join) => join.keys + join.bring
+    :total(total) => total.by + total.sum
+  }
+
+  Set.of(fields).keys()
+}
+
+// Guesses the size of a result from the sizes of its inputs. The real size can't be used to place
+// steps, since all nodes would have to be told it, and it may derive from a restricted field.
+pub fn Action.estimated_rows(self, input_rows: [Int]) -> Int {
+  match self {
+    :source(_) => panic("a table's size is known")
+    :filter(_) => input_rows[0].ceil_div(2)
+    :join(_) | :deliver(_) => input_rows[0]
+    :total(total) => if total.by.is_empty() { 1 } else { input_rows.sum().isqrt() }
+  }
+}

@@ -1,0 +1,4 @@
+id,unit,note
+tea,food,green
+rice,food,short
+oil,fuel,light
