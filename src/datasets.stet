@@ -148,3 +148,11 @@ pub fn Dataset.slice(self, from: Size, to: Size) -> Dataset {
 
   Dataset { shape: @shape, rows: @rows[from..to] }
 }
+
+// Adds more rows of the same result.
+pub fn Dataset.append(edit self, take more: Dataset) {
+  require more.shape == @shape
+  claim @shape == old @shape and @rows == old @rows + (old more).rows
+
+  @rows.append(take more.rows)
+}
