@@ -1,7 +1,7 @@
 // The checked plan, which every node knows. It holds no table's values: just the steps, the fields
 // that each one needs, where those may be, and a guess at their size.
 import ./datasets { Dataset }
-import ./policy { Country }
+import ./policy { Country, Label }
 import ./shapes { Filter, Join, Shape, Total }
 
 // These are positions in a Plan's lists.
@@ -32,6 +32,8 @@ pub data Parcel { step: StepId, shape: Shape, estimated_cells: Int }
 // A step comes after those that it reads, and the last one delivers the report.
 pub data Plan { sites: List<Site>, steps: List<Step>, parcels: List<Parcel> }
 
+pub fn Plan.node_ids(self) -> List<NodeId> { List.filled_by(@sites.size, node => node) }
+
 pub fn Plan.delivery(self) -> StepId { @steps.size - 1 }
 
 pub fn Plan.report_node(self) -> NodeId {
@@ -43,6 +45,31 @@ pub fn Plan.report_node(self) -> NodeId {
 pub fn Plan.whole(self, parcel: ParcelId) -> ParcelId { @steps[@parcels[parcel].step].output }
 
 pub fn Plan.name_of(self, parcel: ParcelId) -> Str { @steps[@parcels[parcel].step].name }
+
+// Says where a step may run, which is where all of its inputs may be.
+pub fn Plan.input_label(self, step: StepId) -> Label {
+  claim every country: Country {
+    result.permits(country)
+      == @steps[step].inputs.all(input => @parcels[input].shape.permits(country))
+  }
+
+  inputs = @steps[step].inputs
+  var label = Label {}
+  for at, input in inputs {
+    invariant every country: Country {
+      label.permits(country) == inputs[..at].all(done => @parcels[done].shape.permits(country))
+    }
+
+    label = label.combined(@parcels[input].shape.whole_label())
+  }
+
+  label
+}
+
+// The parcels that a node has without running anything.
+pub fn Plan.tables_at(self, node: NodeId) -> List<ParcelId> {
+  @steps.filter(step => step.action is :source(at) and at.has(node)).map(step => step.output)
+}
 
 // The same inputs always give the same rows, in the same order. So a step can be run again
 // anywhere, and the pieces of two runs fit together.
@@ -64,7 +91,7 @@ pub fn Action.run(self, take inputs: List<Dataset>) -> Dataset {
 // Returns the fields that input number `at` has to supply, for a result with the fields `wanted`.
 pub fn Action.fields_needed(self, at: Size, wanted: [Text]) -> List<Text> {
   fields: List<Text> = match self {
-    :source(_) | :deliver(_) => wanted
+    :source(_) | :deliver(_) => copy wanted
     :filter(filter) => wanted + [filter.field]
     :join(join) if at == 0 => wanted.filter(field => not join.bring.has(field)) + join.on
     :join(join) => join.keys + join.bring

@@ -1,0 +1,72 @@
+import ./small { berlin, munich, paris, tokyo }
+import ./views { Status }
+
+// A view in which these nodes are alive, with their tables and the results in `finished`.
+fn view_of(plan: Plan, live: [NodeId], finished: [(NodeId, Str)] = []) -> View {
+  statuses = plan.node_ids().map(node => {
+    if not live.has(node) { return none }
+    results =
+      plan.steps.filter(step => finished.any(((host, name)) => host == node and name == step.name))
+    some(Frozen.of(Status {
+      holds: Set.of(plan.tables_at(node) + results.map(step => step.output)),
+    }))
+  })
+
+  View { statuses }
+}
+
+fn runs_in(plan: Plan, view: View) -> Text {
+  place(plan, view).runs
+    .map(run => "{plan.steps[run.step].name}@{plan.sites[run.host].name}")
+    .join(" ")
+}
+
+fn waits_in(plan: Plan, view: View) -> List<Text> {
+  place(plan, view).waits.map(wait => {
+    "{plan.steps[wait.step].name} {wait.limits.map(limit => limit.restriction).join(" ")} {wait.down}"
+  })
+}
+
+const everyone: List<NodeId> = [tokyo, berlin, munich, paris]
+
+test "steps run beside the large table, and the small one travels" {
+  plan = small.plan()
+  view = view_of(plan, everyone)
+  expect runs_in(plan, view) == "paid@berlin sorted@berlin by_unit@berlin report@tokyo"
+  expect place(plan, view).fetches.map(fetch => (plan.name_of(fetch.parcel), fetch.from, fetch.to))
+    == [("products", tokyo, berlin)]
+  expect waits_in(plan, view) == []
+}
+
+test "a step isn't run again while a live node has its result" {
+  plan = small.plan()
+  expect runs_in(plan, view_of(plan, [tokyo, munich], [(munich, "paid")]))
+    == "sorted@munich by_unit@munich report@tokyo"
+  expect runs_in(plan, view_of(plan, [tokyo, paris], [(paris, "by_unit")])) == "report@tokyo"
+}
+
+test "a step with no permitted live host waits, and names the restriction" {
+  plan = small.plan()
+  view = view_of(plan, [tokyo])
+  expect runs_in(plan, view) == ""
+  expect waits_in(plan, view) == [
+    "sales  [1]",
+    "paid prices [1, 2, 3]",
+    "sorted prices [1, 2, 3]",
+    "by_unit prices [1, 2, 3]",
+  ]
+}
+
+test "the steps that an outage doesn't touch go ahead" {
+  plan = small.plan()
+  view = view_of(plan, [berlin, munich, paris])
+  expect runs_in(plan, view) == "paid@berlin"
+  expect waits_in(plan, view) == ["products  [0]", "report  [0]"]
+}
+
+test "a total that isn't approved is worked out, but the report waits" {
+  plan = small.plan(small.edited(`"to": ["JP"]`, `"to": ["US"]`))
+  view = view_of(plan, everyone)
+  expect runs_in(plan, view) == "paid@berlin sorted@berlin by_unit@berlin"
+  expect waits_in(plan, view) == ["report prices []"]
+}
