@@ -1,0 +1,36 @@
+// The simulated network, which loses, repeats, delays and reorders messages.
+import random
+import ./faults { Faults }
+import ./messages { Envelope, Tick }
+import ./trail { Trail }
+
+pub type Network {
+  faults: Faults,
+  rng: random.Rng,
+  in_flight: Map<Tick, List<Envelope>> = Map(),  // By the tick when they arrive.
+  pub readonly trail: Trail = Trail.new(),
+}
+
+pub fn Network.new(faults: Faults) -> Network { Network { faults, rng: random.new(faults.seed) } }
+
+pub fn Network.send(edit self, take envelope: Envelope, now: Tick) {
+  // Every chunk goes on the trail, even if it's then lost.
+  claim if (old envelope).message is :chunk(_, chunk) {
+    @trail.shows((old envelope).from, (old envelope).to, chunk.contents.shape)
+  }
+
+  @trail.record(envelope, now)
+  if @faults.is_cut(envelope.from, envelope.to, now) { return }
+  if @rng.below(100) < @faults.loss_percent { return }
+  if @rng.below(100) < @faults.repeat_percent { @schedule(copy envelope, now) }
+  @schedule(envelope, now)
+}
+
+fn Network.schedule(edit self, take envelope: Envelope, now: Tick) {
+  arrival = now + 1 + @rng.below(@faults.max_delay)
+  @in_flight.get_or_insert(arrival, []).push(envelope)
+}
+
+pub fn Network.take_arrivals(edit self, now: Tick) -> List<Envelope> {
+  @in_flight.swap_remove(now) else []
+}
