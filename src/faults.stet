@@ -54,3 +54,9 @@ pub fn Faults.is_cut(self, one: Site, other: Site, now: Tick) -> Bool {
       and is_during(now, cut.from, cut.until)
   })
 }
+
+// Returns the tick when the last outage or cut that has an end is over.
+pub fn Faults.last_recovery(self) -> Tick {
+  ends = @outages.filter_map(outage => outage.until) + @cuts.filter_map(cut => cut.until)
+  ends.max() else 0
+}

@@ -46,6 +46,13 @@ pub fn Plan.whole(self, parcel: ParcelId) -> ParcelId { @steps[@parcels[parcel].
 
 pub fn Plan.name_of(self, parcel: ParcelId) -> Str { @steps[@parcels[parcel].step].name }
 
+// Drops the fields of a step's result that aren't part of this parcel of it.
+pub fn Plan.narrow(self, dataset: Dataset, parcel: ParcelId) -> Dataset {
+  dataset.select(@parcels[parcel].shape.fields()) catch _ {
+    panic("a result has its parcels' fields")
+  }
+}
+
 // Says where a step may run, which is where all of its inputs may be.
 pub fn Plan.input_label(self, step: StepId) -> Label {
   claim every country: Country {

@@ -21,6 +21,12 @@ pub fn View.holders(self, plan: Plan, parcel: ParcelId) -> List<NodeId> {
   plan.node_ids().filter(node => @holds(plan, node, parcel))
 }
 
+// The node that reports on behalf of all those in this view.
+pub fn View.speaker(self, plan: Plan) -> NodeId {
+  if @is_live(plan.report_node()) { return plan.report_node() }
+  @statuses.find_where(status => status is not none) else panic("a node is in its own view")
+}
+
 pub fn View.can_host(self, plan: Plan, node: NodeId, step: StepId) -> Bool {
   @is_live(node) and is_candidate(plan, node, step) and is_permitted(plan, node, step)
 }

@@ -1,0 +1,196 @@
+// The rules that each node follows. A node knows the plan and its own tables, and learns everything
+// else from messages. On each tick it places the unfinished steps, runs one of its own if that has
+// its inputs, asks for the inputs that it lacks, and tells the others what it has.
+import ./chunks { Chunk }
+import ./datasets { BadRows, Dataset }
+import ./downloads { Download, Pace }
+import ./messages { Envelope, Heartbeat, Message, Tick }
+import ./placement { Placement }
+import ./plans { NodeId, ParcelId, Plan, Site, StepId }
+import ./views { Status, View, Wait }
+
+// A node is taken to be down once this many of its heartbeats are overdue.
+const missed_beats = 6
+
+// What a node notes in its own log.
+pub type Event = takes_on(StepId) | ran(StepId) | waits(Wait)
+
+pub data StepFailed { step: StepId, host: NodeId, problem: BadRows }
+
+pub type Store = Map<ParcelId, Frozen<Dataset>>
+
+pub type Node {
+  plan: Frozen<Plan>,
+  pub readonly site: Site,
+  pace: Pace,
+  started: Tick,
+  disk: Store,  // Only this outlasts an outage.
+  memory: Store = Map(),
+  downloads: Map<ParcelId, Download> = Map(),
+  heartbeats: List<Heartbeat?>,  // The latest from each node, including this one.
+  view: View? = none,
+  pub readonly placement: Placement = Placement {},
+  pub readonly last_progress: Tick,
+  outbox: List<Envelope> = [],
+  events: List<Event> = [],
+}
+
+pub fn Node.new(plan: Frozen<Plan>, id: NodeId, pace: Pace, disk: Store, now: Tick) -> Node {
+  heartbeats = List<Heartbeat?>.filled(plan.sites.size, none)
+  Node { plan, site: plan.sites[id], pace, started: now, disk, heartbeats, last_progress: now }
+}
+
+pub fn Node.restarted(self, now: Tick) -> Node { Node.new(@plan, @site.id, @pace, @disk, now) }
+
+pub fn Node.take_outbox(edit self) -> List<Envelope> { replace(edit @outbox, []) }
+pub fn Node.take_events(edit self) -> List<Event> { replace(edit @events, []) }
+
+pub fn Node.report(self) -> Frozen<Dataset>? { @stored(@plan.steps[@plan.delivery()].output) }
+
+fn Node.stored(self, parcel: ParcelId) -> Frozen<Dataset>? {
+  @memory.get(parcel) else @disk.get(parcel)
+}
+
+// Returns rows that have this parcel's fields, and maybe more.
+fn Node.source_of(self, parcel: ParcelId) -> Frozen<Dataset>? {
+  @stored(parcel) else @stored(@plan.whole(parcel))
+}
+
+fn Node.send(edit self, to: NodeId, take message: Message) {
+  // A node that asks for rows that it may not have gets no answer.
+  if Envelope.seal(@site, @plan.sites[to], message) is some(envelope) { @outbox.push(envelope) }
+}
+
+pub fn Node.receive(edit self, take envelope: Envelope, now: Tick) {
+  require envelope.to == @site
+
+  match envelope.message {
+    :gossip(heartbeats) => @hear(heartbeats.value)
+    :request(parcel, offsets) => @serve(envelope.from.id, parcel, offsets)
+    :chunk(parcel, chunk) => @collect(parcel, chunk, now)
+  }
+}
+
+fn Node.hear(edit self, heartbeats: [Heartbeat?]) {
+  for node, heard in heartbeats {
+    heartbeat = heard else continue
+    if @heartbeats[node] is not some(known) or known.tick < heartbeat.tick {
+      @heartbeats[node] = heartbeat
+    }
+  }
+}
+
+fn Node.serve(edit self, asker: NodeId, parcel: ParcelId, offsets: [Size]) {
+  // It was lost in an outage that the asker hasn't heard of.
+  source = @source_of(parcel) else return
+  for offset in offsets {
+    chunk = chunks.cut(source.value, offset, @pace.chunk_rows) else continue
+    @send(asker, :chunk(parcel, Chunk { ..chunk, contents: @plan.narrow(chunk.contents, parcel) }))
+  }
+}
+
+fn Node.collect(edit self, parcel: ParcelId, take chunk: Chunk, now: Tick) {
+  edit download = @downloads.get(parcel) else return  // It's a late copy.
+  match take download.receive(chunk) {
+    :repeat => return
+    :progress => {}
+    :complete(dataset) => {
+      _ = @downloads.swap_remove(parcel)
+      @memory[parcel] = Frozen.of(dataset)
+    }
+  }
+
+  @last_progress = now
+}
+
+pub fn Node.tick(edit self, now: Tick) {
+  @beat(now)
+  @update_placement(now)
+  @run_a_step(now)
+  @request_inputs(now)
+}
+
+// Each node passes on what it has heard, so that nodes with no working link still share a view.
+fn Node.beat(edit self, now: Tick) {
+  status = Status { holds: Set.of(@disk.keys() + @memory.keys()) }
+  if @heartbeats[@site.id] is some(last)
+      and last.status.value == status
+      and now < last.tick + @pace.max_delay {
+    return
+  }
+
+  @heartbeats[@site.id] = Heartbeat { tick: now, status: Frozen.of(status) }
+  gossip = Frozen.of(copy @heartbeats)
+  for node in @plan.node_ids() {
+    if node != @site.id { @send(node, :gossip(gossip)) }
+  }
+}
+
+// Returns none while a node that has just started can't yet tell who's down.
+fn Node.current_view(self, now: Tick) -> View? {
+  timeout = missed_beats * @pace.max_delay
+  if now < @started + timeout and @heartbeats.any(heard => heard is none) { return none }
+
+  View {
+    statuses: @heartbeats.map(heard => {
+      if heard is some(heartbeat) and now <= heartbeat.tick + timeout {
+        some(heartbeat.status)
+      } else {
+        none
+      }
+    }),
+  }
+}
+
+fn Node.update_placement(edit self, now: Tick) {
+  view = @current_view(now) else return
+  if @view == view { return }
+
+  previous = replace(edit @placement, placement.place(@plan.value, view))
+  for run in @placement.runs {
+    if run.host == @site.id and not previous.runs.has(run) { @events.push(:takes_on(run.step)) }
+  }
+
+  // Every node knows what's waiting, but it's enough that one of them says so.
+  was_speaker = @view is some(earlier) and earlier.speaker(@plan.value) == @site.id
+  if view.speaker(@plan.value) == @site.id {
+    for wait in @placement.waits {
+      if not (was_speaker and previous.waits.has(wait)) { @events.push(:waits(wait)) }
+    }
+  }
+
+  @view = view
+}
+
+fn Node.run_a_step(edit self, now: Tick) {
+  run = copy @placement.runs.first_where(run => run.host == @site.id and @is_ready(run.step))
+    else return
+  step = @plan.steps[run.step]
+  inputs = step.inputs.map(input => {
+    source = @source_of(input) else panic("a step that's ready has its inputs")
+    @plan.narrow(source.value, input)
+  })
+
+  output = step.action.run(inputs) catch e {
+    match e {
+      BadRows(problem) => fail StepFailed { step: run.step, host: @site.id, problem }
+      else => panic("the dry run found no mistake in this step")
+    }
+  }
+
+  @memory[step.output] = Frozen.of(@plan.narrow(output, step.output))
+  @events.push(:ran(run.step))
+  @last_progress = now
+}
+
+fn Node.is_ready(self, step: StepId) -> Bool {
+  @plan.steps[step].inputs.all(input => @source_of(input) is not none)
+}
+
+fn Node.request_inputs(edit self, now: Tick) {
+  for fetch in @placement.fetches.filter(fetch => fetch.to == @site.id) {
+    edit download = @downloads.get_or_insert(fetch.parcel, Download.new())
+    offsets = download.next_request(fetch.from, now, @pace) else continue
+    @send(fetch.from, :request(fetch.parcel, offsets))
+  }
+}

@@ -1,0 +1,90 @@
+import ./samples { lines_of }
+import ./small
+
+const small_report: List<Text> = ["food 140 14", "fuel 40 4"]
+
+fn run_small(faults_json: Str, plan_json: Str = small.plan_json) -> Outcome {
+  plan = small.plan(plan_json)
+  faults = faults.parse(faults_json, plan.sites)
+  run(
+    plan,
+    small.load_tables(plan_json),
+    faults,
+    Settings { chunk_rows: 1, patience: 200 },
+    _ => {},
+  )
+}
+
+fn Outcome.report(self) -> List<Text> {
+  :delivered(report) = @ending else return []
+  lines_of(report)
+}
+
+// Lists each step that was run, as step@node.
+fn Outcome.runs(self) -> Text {
+  plan = small.plan()
+  runs = @log.filter_map(entry => {
+    :noted(:ran(step)) = entry.happening else return none
+    some("{plan.steps[step].name}@{plan.sites[entry.node].name}")
+  })
+
+  runs.join(" ")
+}
+
+fn Outcome.transfers(self) -> List<Text> {
+  @trail.transfers.map(each => "{each.from.name}>{each.to.name} {each.shape.fields().join(" ")}")
+}
+
+fn Outcome.waiting_steps(self) -> List<Text> {
+  :stalled(some(placement)) = @ending else return []
+  placement.waits.map(wait => small.plan().steps[wait.step].name)
+}
+
+test "with no faults, each step runs once, and only the lookup and the total travel" {
+  outcome = run_small("\{}")
+  expect outcome.report() == small_report
+  expect outcome.runs() == "paid@berlin sorted@berlin by_unit@berlin report@tokyo"
+  expect outcome.transfers() == ["tokyo>berlin id unit", "berlin>tokyo unit amount orders"]
+  expect outcome.trail.transfers.all(transfer => transfer.retries == 0)
+}
+
+test "lost, repeated and reordered messages don't change the report" {
+  outcome = run_small(
+    `{"loss_percent": 40, "repeat_percent": 40, "max_delay": 4, "seed": SEED}`.replace(
+      "SEED",
+      "{each(0..20)}",
+    )
+  )
+  expect outcome.report() == small_report
+}
+
+test "an outage of any node at any moment doesn't change the report" {
+  node = each("tokyo", "berlin")
+  from = each(0..15)
+  outcome = run_small(
+    `{"outages": [{"node": "` + node + "\", \"from\": {from}, \"until\": {from + each(1, 20)}}]}"
+  )
+  expect outcome.report() == small_report
+}
+
+test "steps move to another permitted node when their host goes down" {
+  copied = small.edited(`["berlin"]`, `["berlin", "munich"]`)
+  outcome = run_small(`{"outages": [{"node": "berlin", "from": 3}]}`, copied)
+  expect outcome.report() == small_report
+  expect outcome.runs() == "paid@berlin paid@munich sorted@munich by_unit@munich report@tokyo"
+}
+
+test "steps wait for as long as no permitted node is up" {
+  outcome = run_small(`{"outages": [{"node": "berlin"}, {"node": "munich"}, {"node": "paris"}]}`)
+  expect outcome.waiting_steps() == ["sales", "paid", "sorted", "by_unit"]
+  expect outcome.transfers() == []
+}
+
+test "a run outlasts an outage that's longer than its patience" {
+  expect run_small(`{"outages": [{"node": "berlin", "until": 1000}]}`).report() == small_report
+}
+
+test "a join that would count a row twice ends the run" {
+  outcome = run_small("\{}", small.edited(`{"product": "id"}`, `{"product": "unit"}`))
+  expect outcome.ending is :failed(StepFailed { problem: :repeated_key, .. })
+}
