@@ -14,9 +14,9 @@ import ./trail { Trail }
 pub type Patience = Int where 10 <= it <= 1 << 32
 
 pub data Settings {
-  chunk_rows: ChunkRows = 100,
+  chunk_rows: ChunkRows,
   // A run is given up after this many heartbeats with no progress and no recovery still to come.
-  patience: Patience = 500,
+  patience: Patience,
 }
 
 pub type Ending =
