@@ -13,7 +13,7 @@ import ./views { Status, View, Wait }
 const missed_beats = 6
 
 // What a node notes in its own log.
-pub type Event = takes_on(StepId) | ran(StepId) | waits(Wait)
+pub type Event = takes_on(StepId) | ran(StepId) | waits(Wait) | doubts_link(supplier: NodeId)
 
 pub data StepFailed { step: StepId, host: NodeId, problem: BadRows }
 
@@ -27,6 +27,7 @@ pub type Node {
   disk: Store,  // Only this outlasts an outage.
   memory: Store = Map(),
   downloads: Map<ParcelId, Download> = Map(),
+  strikes: Map<NodeId, Int> = Map(),
   heartbeats: List<Heartbeat?>,  // The latest from each node, including this one.
   view: View? = none,
   pub readonly placement: Placement = Placement {},
@@ -67,7 +68,10 @@ pub fn Node.receive(edit self, take envelope: Envelope, now: Tick) {
   match envelope.message {
     :gossip(heartbeats) => @hear(heartbeats.value)
     :request(parcel, offsets) => @serve(envelope.from.id, parcel, offsets)
-    :chunk(parcel, chunk) => @collect(parcel, chunk, now)
+    :chunk(parcel, chunk) => {
+      _ = @strikes.swap_remove(envelope.from.id)
+      @collect(parcel, chunk, now)
+    }
   }
 }
 
@@ -112,7 +116,7 @@ pub fn Node.tick(edit self, now: Tick) {
 
 // Each node passes on what it has heard, so that nodes with no working link still share a view.
 fn Node.beat(edit self, now: Tick) {
-  status = Status { holds: Set.of(@disk.keys() + @memory.keys()) }
+  status = Status { holds: Set.of(@disk.keys() + @memory.keys()), strikes: @strikes }
   if @heartbeats[@site.id] is some(last)
       and last.status.value == status
       and now < last.tick + @pace.max_delay {
@@ -191,6 +195,11 @@ fn Node.request_inputs(edit self, now: Tick) {
   for fetch in @placement.fetches.filter(fetch => fetch.to == @site.id) {
     edit download = @downloads.get_or_insert(fetch.parcel, Download.new())
     offsets = download.next_request(fetch.from, now, @pace) else continue
+    if download.take_strike() {
+      if not @strikes.has(fetch.from) { @events.push(:doubts_link(fetch.from)) }
+      @strikes.increment(fetch.from)
+    }
+
     @send(fetch.from, :request(fetch.parcel, offsets))
   }
 }

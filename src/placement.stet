@@ -15,13 +15,19 @@ pub data Placement {
 
 // Estimated traffic. These are floats because a step that's read twice is costed twice, which can
 // double the estimate at every level of a plan.
-data Cost { border_cells: F64 = 0.0, cells: F64 = 0.0 }
+data Cost { strikes: F64 = 0.0, border_cells: F64 = 0.0, cells: F64 = 0.0 }
 
 fn Cost.plus(self, other: Cost) -> Cost {
-  Cost { border_cells: @border_cells + other.border_cells, cells: @cells + other.cells }
+  Cost {
+    strikes: @strikes + other.strikes,
+    border_cells: @border_cells + other.border_cells,
+    cells: @cells + other.cells,
+  }
 }
 
-fn Cost.rank(self) -> (F64, F64) { (@border_cells, @cells) }
+// A link that loses transfers is avoided at any price, but never ruled out. If every way uses one,
+// the strikes on the one being tried mount up until another gets its turn.
+fn Cost.rank(self) -> (F64, F64, F64) { (@strikes, @border_cells, @cells) }
 
 data Offer { node: NodeId, cost: Cost }
 
@@ -68,7 +74,11 @@ fn Estimator.sending_cost(self, parcel: ParcelId, from: NodeId, to: NodeId) -> C
 
   cells = F64(@plan.parcels[parcel].estimated_cells + 1)  // An empty parcel still takes a message.
   crosses_border = @plan.sites[from].country != @plan.sites[to].country
-  Cost { border_cells: if crosses_border { cells } else { 0.0 }, cells }
+  Cost {
+    strikes: F64(@view.strikes(from, to)),
+    border_cells: if crosses_border { cells } else { 0.0 },
+    cells,
+  }
 }
 
 // Works back from the report. If a step can't run, the steps that it reads are placed on their own,

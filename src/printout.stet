@@ -185,6 +185,7 @@ fn describe_happening(plan: Plan, happening: Happening) -> Text {
     :came_up => "comes back"
     :noted(:takes_on(step)) => "takes on {plan.steps[step].name}"
     :noted(:ran(step)) => "runs {plan.steps[step].name}"
+    :noted(:doubts_link(supplier)) => "keeps losing transfers from {plan.sites[supplier].name}"
     :noted(:waits(wait)) => describe_wait(plan, wait)
   }
 }

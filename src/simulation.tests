@@ -74,6 +74,31 @@ test "steps move to another permitted node when their host goes down" {
   expect outcome.runs() == "paid@berlin paid@munich sorted@munich by_unit@munich report@tokyo"
 }
 
+test "steps move to another permitted node when their transfers keep getting lost" {
+  outcome = run_small(`{"cuts": [{"between": ["tokyo", "berlin"]}]}`)
+  expect outcome.report() == small_report
+  expect outcome.runs() == "paid@berlin sorted@munich by_unit@munich report@tokyo"
+}
+
+test "steps cross a border only if they must, and may" {
+  cuts = `{"cuts": [{"between": ["tokyo", "berlin"]}, {"between": ["tokyo", "munich"]}]}`
+  outcome = run_small(cuts)
+  expect outcome.report() == small_report
+  expect outcome.runs() == "paid@berlin sorted@paris by_unit@paris report@tokyo"
+
+  kept_home = run_small(cuts, small.edited(`["DE", "FR"]`, `["DE"]`))
+  expect kept_home.ending is :stalled(_)
+  expect kept_home.trail.transfers.all(transfer => transfer.to.country == "DE")
+}
+
+test "a link that failed is tried again if there's no other way" {
+  outcome = run_small(
+    `{"cuts": [{"between": ["tokyo", "berlin"], "from": 2, "until": 100}]}`,
+    small.edited(`, "munich": "DE", "paris": "FR"`, `, "osaka": "JP"`),
+  )
+  expect outcome.report() == small_report and outcome.ended > 100
+}
+
 test "steps wait for as long as no permitted node is up" {
   outcome = run_small(`{"outages": [{"node": "berlin"}, {"node": "munich"}, {"node": "paris"}]}`)
   expect outcome.waiting_steps() == ["sales", "paid", "sorted", "by_unit"]

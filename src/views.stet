@@ -4,7 +4,11 @@ import ./policy { Limit }
 
 // What a node tells all the others about itself. It crosses every border, so it must never hold a
 // value or a size that comes from a table's rows.
-pub data Status { holds: Set<ParcelId> }
+pub data Status {
+  holds: Set<ParcelId>,
+  // How often transfers from each node have failed since one last got through.
+  strikes: Map<NodeId, Int> = Map(),
+}
 
 // Has the status of each node that's believed to be alive.
 pub data View { statuses: List<Frozen<Status>?> }
@@ -19,6 +23,16 @@ pub fn View.holds(self, plan: Plan, node: NodeId, parcel: ParcelId) -> Bool {
 
 pub fn View.holders(self, plan: Plan, parcel: ParcelId) -> List<NodeId> {
   plan.node_ids().filter(node => @holds(plan, node, parcel))
+}
+
+// How often the link between two nodes has failed lately, in either direction.
+pub fn View.strikes(self, one: NodeId, other: NodeId) -> Int {
+  @strikes_by(one, other) + @strikes_by(other, one)
+}
+
+fn View.strikes_by(self, receiver: NodeId, sender: NodeId) -> Int {
+  status = @statuses[receiver] else return 0
+  status.strikes.get(sender) else 0
 }
 
 // The node that reports on behalf of all those in this view.
