@@ -49,6 +49,20 @@ test "a column's numbers are printed exactly, with the places that they need" wi
   })
 }
 
+test "a checkpoint that crosses a border is on the trail" with scenarios {
+  with_tool(() => {
+    write_file("f.json", `{"outages": [{"node": "munich"}]}`)
+    write_file("p/plan.json", small.edited(`"value": "0"`, `"value": "0", "checkpoint": true`))
+    trail =
+      run_command("p --faults f.json").stdout.lines().map(line => line.words().list().join(" "))
+    expect trail.any(
+      line => line.ends_with(
+        "berlin (DE) paris (FR) paid (checkpoint) amount, product 0 permitted by prices (sales.amount)"
+      )
+    )
+  })
+}
+
 test "a step that waits names the restriction, and the exit code is 1" with scenarios {
   with_tool(() => {
     write_file("f.json", `{"outages": [{"node": "berlin"}, {"node": "munich"}, {"node": "paris"}]}`)

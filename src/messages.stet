@@ -1,7 +1,7 @@
 // All that nodes can say to each other. A chunk is the only message with rows in it, and it can
 // only be put in an envelope that's addressed to a country where those rows are permitted.
 import ./chunks { Chunk }
-import ./plans { ParcelId, Site }
+import ./plans { Shipment, Site }
 import ./views { Status }
 
 pub type Tick = Int
@@ -11,8 +11,8 @@ pub data Heartbeat { tick: Tick, status: Frozen<Status> }
 
 pub type Message =
   | gossip(Frozen<List<Heartbeat?>>)  // The latest that the sender has heard from each node.
-  | request(parcel: ParcelId, offsets: List<Size>)
-  | chunk(parcel: ParcelId, chunk: Chunk)
+  | request(shipment: Shipment, offsets: List<Size>)
+  | chunk(shipment: Shipment, chunk: Chunk)
 
 pub type Envelope { pub readonly from: Site, pub readonly to: Site, pub readonly message: Message }
   // No field travels to a country that its label rules out, whatever it's being sent for.

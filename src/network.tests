@@ -1,7 +1,7 @@
 import ./chunks
 import ./messages { Message }
 import ./plan_file { BadInput }
-import ./plans { Site }
+import ./plans { Shipment, Site }
 import ./samples { sales }
 
 const berlin = Site { id: 0, name: "berlin", country: "DE" }
@@ -9,7 +9,10 @@ const munich = Site { id: 1, name: "munich", country: "DE" }
 const tokyo = Site { id: 2, name: "tokyo", country: "JP" }
 
 fn chunk_with(fields: [Text]) -> Message {
-  :chunk(0, chunks.cut(sales().select(fields), 0, 2) else panic("there's always a first chunk"))
+  :chunk(
+    Shipment { parcel: 0, purpose: :input },
+    chunks.cut(sales().select(fields), 0, 2) else panic("there's always a first chunk"),
+  )
 }
 
 test "a restricted field can't be addressed to another country" {

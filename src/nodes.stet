@@ -6,7 +6,7 @@ import ./datasets { BadRows, Dataset }
 import ./downloads { Download, Pace }
 import ./messages { Envelope, Heartbeat, Message, Tick }
 import ./placement { Placement }
-import ./plans { NodeId, ParcelId, Plan, Site, StepId }
+import ./plans { NodeId, ParcelId, Plan, Shipment, Site, StepId }
 import ./views { Status, View, Wait }
 
 // A node is taken to be down once this many of its heartbeats are overdue.
@@ -24,7 +24,7 @@ pub type Node {
   pub readonly site: Site,
   pace: Pace,
   started: Tick,
-  disk: Store,  // Only this outlasts an outage.
+  disk: Store,  // Tables and checkpoints, which are all that outlasts an outage.
   memory: Store = Map(),
   downloads: Map<ParcelId, Download> = Map(),
   strikes: Map<NodeId, Int> = Map(),
@@ -48,6 +48,12 @@ pub fn Node.take_events(edit self) -> List<Event> { replace(edit @events, []) }
 
 pub fn Node.report(self) -> Frozen<Dataset>? { @stored(@plan.steps[@plan.delivery()].output) }
 
+fn Node.store(edit self, parcel: ParcelId, take dataset: Dataset) {
+  is_checkpoint = @plan.steps.any(step => step.is_checkpointed and step.output == parcel)
+  edit store = if is_checkpoint { @disk } else { @memory }
+  store[parcel] = Frozen.of(dataset)
+}
+
 fn Node.stored(self, parcel: ParcelId) -> Frozen<Dataset>? {
   @memory.get(parcel) else @disk.get(parcel)
 }
@@ -67,10 +73,10 @@ pub fn Node.receive(edit self, take envelope: Envelope, now: Tick) {
 
   match envelope.message {
     :gossip(heartbeats) => @hear(heartbeats.value)
-    :request(parcel, offsets) => @serve(envelope.from.id, parcel, offsets)
-    :chunk(parcel, chunk) => {
+    :request(shipment, offsets) => @serve(envelope.from.id, shipment, offsets)
+    :chunk(shipment, chunk) => {
       _ = @strikes.swap_remove(envelope.from.id)
-      @collect(parcel, chunk, now)
+      @collect(shipment.parcel, chunk, now)
     }
   }
 }
@@ -84,12 +90,17 @@ fn Node.hear(edit self, heartbeats: [Heartbeat?]) {
   }
 }
 
-fn Node.serve(edit self, asker: NodeId, parcel: ParcelId, offsets: [Size]) {
+fn Node.serve(edit self, asker: NodeId, shipment: Shipment, offsets: [Size]) {
+  parcel = shipment.parcel
+
   // It was lost in an outage that the asker hasn't heard of.
   source = @source_of(parcel) else return
   for offset in offsets {
     chunk = chunks.cut(source.value, offset, @pace.chunk_rows) else continue
-    @send(asker, :chunk(parcel, Chunk { ..chunk, contents: @plan.narrow(chunk.contents, parcel) }))
+    @send(asker, :chunk(shipment, Chunk {
+      ..chunk,
+      contents: @plan.narrow(chunk.contents, parcel),
+    }))
   }
 }
 
@@ -100,7 +111,7 @@ fn Node.collect(edit self, parcel: ParcelId, take chunk: Chunk, now: Tick) {
     :progress => {}
     :complete(dataset) => {
       _ = @downloads.swap_remove(parcel)
-      @memory[parcel] = Frozen.of(dataset)
+      @store(parcel, dataset)
     }
   }
 
@@ -182,7 +193,7 @@ fn Node.run_a_step(edit self, now: Tick) {
     }
   }
 
-  @memory[step.output] = Frozen.of(@plan.narrow(output, step.output))
+  @store(step.output, @plan.narrow(output, step.output))
   @events.push(:ran(run.step))
   @last_progress = now
 }
@@ -193,13 +204,13 @@ fn Node.is_ready(self, step: StepId) -> Bool {
 
 fn Node.request_inputs(edit self, now: Tick) {
   for fetch in @placement.fetches.filter(fetch => fetch.to == @site.id) {
-    edit download = @downloads.get_or_insert(fetch.parcel, Download.new())
+    edit download = @downloads.get_or_insert(fetch.shipment.parcel, Download.new())
     offsets = download.next_request(fetch.from, now, @pace) else continue
     if download.take_strike() {
       if not @strikes.has(fetch.from) { @events.push(:doubts_link(fetch.from)) }
       @strikes.increment(fetch.from)
     }
 
-    @send(fetch.from, :request(fetch.parcel, offsets))
+    @send(fetch.from, :request(fetch.shipment, offsets))
   }
 }

@@ -1,11 +1,11 @@
 // Decides where the unfinished steps should run. There's no coordinator: each node works this out
 // from its own view and does its own share. Nodes with the same view reach the same answer. While
 // views differ, a step may be run twice or put off, and neither changes the report.
-import ./plans { NodeId, ParcelId, Plan, StepId }
+import ./plans { NodeId, ParcelId, Plan, Shipment, StepId }
 import ./views { View, Wait }
 
 pub data Run { step: StepId, host: NodeId }
-pub data Fetch { parcel: ParcelId, from: NodeId, to: NodeId }
+pub data Fetch { shipment: Shipment, from: NodeId, to: NodeId }
 
 pub data Placement {
   runs: List<Run> = [],
@@ -81,6 +81,20 @@ fn Estimator.sending_cost(self, parcel: ParcelId, from: NodeId, to: NodeId) -> C
   }
 }
 
+// A result that only one live node has is copied to the cheapest other node that may hold it. If
+// there's none, it goes without.
+fn Estimator.checkpoint_of(self, parcel: ParcelId) -> Fetch? {
+  [holder] = @view.holders(@plan, parcel) else return none
+  keepers = @plan.sites.filter(site => {
+    site.id != holder
+      and @view.is_live(site.id)
+      and @plan.parcels[parcel].shape.permits(site.country)
+  })
+
+  keeper = try keepers.min_by(site => @sending_cost(parcel, holder, site.id).rank())
+  Fetch { shipment: Shipment { parcel, purpose: :checkpoint }, from: holder, to: keeper.id }
+}
+
 // Works back from the report. If a step can't run, the steps that it reads are placed on their own,
 // so that an outage holds up only what depends on it.
 pub fn place(plan: Plan, view: View) -> Placement {
@@ -112,9 +126,19 @@ pub fn place(plan: Plan, view: View) -> Placement {
         if not view.holds(plan, supplier.node, input) {
           hosts[plan.parcels[input].step].add(supplier.node)
         } else if supplier.node != host {
-          placement.fetches.push(Fetch { parcel: input, from: supplier.node, to: host })
+          shipment = Shipment { parcel: input, purpose: :input }
+          placement.fetches.push(Fetch { shipment, from: supplier.node, to: host })
         }
       }
+    }
+  }
+
+  for step in plan.steps.filter(step => step.is_checkpointed) {
+    fetch = estimator.checkpoint_of(step.output) else continue
+    if not placement.fetches.any(
+      each => each.shipment.parcel == step.output and each.to == fetch.to
+    ) {
+      placement.fetches.push(fetch)
     }
   }
 

@@ -33,7 +33,8 @@ test "steps run beside the large table, and the small one travels" {
   plan = small.plan()
   view = view_of(plan, everyone)
   expect runs_in(plan, view) == "paid@berlin sorted@berlin by_unit@berlin report@tokyo"
-  expect place(plan, view).fetches.map(fetch => (plan.name_of(fetch.parcel), fetch.from, fetch.to))
+  expect place(plan, view).fetches
+      .map(fetch => (plan.name_of(fetch.shipment.parcel), fetch.from, fetch.to))
     == [("products", tokyo, berlin)]
   expect waits_in(plan, view) == []
 }

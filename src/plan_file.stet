@@ -29,7 +29,14 @@ pub data RestrictionEntry { name: Text, fields: Map<Text, Names>, countries: Lis
 pub type StepEntry = filter(FilterEntry) | join(JoinEntry) | total(TotalEntry)
 pub StepEntry is Json { tag = :member("do") }
 
-pub data FilterEntry { name: Text, from: Text, field: Text, comparison: Comparison, value: Text }
+pub data FilterEntry {
+  name: Text,
+  from: Text,
+  field: Text,
+  comparison: Comparison,
+  value: Text,
+  checkpoint: Bool = false,
+}
 
 pub FilterEntry is Json { comparison as "is" }
 
@@ -40,6 +47,7 @@ pub data JoinEntry {
   on: Map<Text, Text>,
   bring: List<Text> = [],
   drop_unmatched: Bool = false,
+  checkpoint: Bool = false,
 }
 
 pub data TotalEntry {
@@ -48,6 +56,7 @@ pub data TotalEntry {
   by: List<Text> = [],
   sum: List<Text> = [],
   count: Text?,
+  checkpoint: Bool = false,
 }
 
 pub data ApprovalEntry { total: Text, restriction: Text, to: List<Country> }

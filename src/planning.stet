@@ -12,6 +12,7 @@ data Draft {
   inputs: List<StepId>,
   dry_run: Dataset,  // Its result if the tables had no rows.
   estimated_rows: Int,
+  is_checkpointed: Bool = false,
 }
 
 type Planner { sites: List<Site>, drafts: List<Draft> = [] }
@@ -28,7 +29,7 @@ pub fn check(file: PlanFile, tables: [Dataset]) -> Plan {
   for at, entry in file.tables { planner.add_table(entry, tables[at]) }
   for entry in file.steps { planner.add_entry(entry, file) }
   report_node = node_named(planner.sites, file.report.at, "report")
-  planner.add_step("report", :deliver(report_node), [file.report.from])
+  planner.add_step("report", :deliver(report_node), [file.report.from], is_checkpointed: false)
   planner.finish()
 }
 
@@ -77,7 +78,7 @@ fn Planner.add_entry(edit self, entry: StepEntry, file: PlanFile) {
   match entry {
     :filter(step) => {
       filter = Filter { field: step.field, comparison: step.comparison, value: step.value }
-      @add_step(step.name, :filter(filter), [step.from])
+      @add_step(step.name, :filter(filter), [step.from], step.checkpoint)
     }
     :join(step) => {
       join = Join {
@@ -87,20 +88,26 @@ fn Planner.add_entry(edit self, entry: StepEntry, file: PlanFile) {
         drops_unmatched: step.drop_unmatched,
       }
 
-      @add_step(step.name, :join(join), [step.from, step.lookup])
+      @add_step(step.name, :join(join), [step.from, step.lookup], step.checkpoint)
     }
     :total(step) => {
       approvals = file.approvals
         .filter(approval => approval.total == step.name)
         .map(approval => Approval { restriction: approval.restriction, to: approval.to })
       total = Total { by: step.by, sum: step.sum, count: step.count, approvals }
-      @add_step(step.name, :total(total), step.from)
+      @add_step(step.name, :total(total), step.from, step.checkpoint)
     }
   }
 }
 
 // Checks a step by running it on no rows, so its labels come from the code that nodes will run.
-fn Planner.add_step(edit self, name: Str, action: Action, input_names: [Text]) {
+fn Planner.add_step(
+  edit self,
+  name: Str,
+  action: Action,
+  input_names: [Text],
+  is_checkpointed: Bool,
+) {
   inputs = input_names.map(input => @step_named(input, name))
   dry_run = action.run(inputs.map(input => @drafts[input].dry_run.slice(0, 0))) catch e {
     match e {
@@ -110,7 +117,7 @@ fn Planner.add_step(edit self, name: Str, action: Action, input_names: [Text]) {
   }
 
   estimated_rows = action.estimated_rows(inputs.map(input => @drafts[input].estimated_rows))
-  @add(Draft { name, action, inputs, dry_run, estimated_rows })
+  @add(Draft { name, action, inputs, dry_run, estimated_rows, is_checkpointed })
 }
 
 fn Planner.step_named(self, name: Str, reader: Str) -> StepId {
@@ -142,7 +149,13 @@ fn Planner.finish(self) -> Plan {
     }
 
     output = intern(edit parcels, @parcel(id, fields))
-    steps.push(Step { name: draft.name, action: draft.action, inputs, output })
+    steps.push(Step {
+      name: draft.name,
+      action: draft.action,
+      inputs,
+      output,
+      is_checkpointed: draft.is_checkpointed,
+    })
   }
 
   Plan { sites: @sites, steps: steps.reversed(), parcels }

@@ -22,12 +22,18 @@ pub data Step {
   name: Text,
   action: Action,
   inputs: List<ParcelId>,
-  output: ParcelId,  // It has every field that any later step needs.
+  output: ParcelId,       // It has every field that any later step needs.
+  is_checkpointed: Bool,  // Its result is saved to disk, and copied to a second node.
 }
 
 // Some of the fields of a step's result. It's what nodes hold and send, so a field that no later
 // step needs never travels.
 pub data Parcel { step: StepId, shape: Shape, estimated_cells: Int }
+
+pub type Purpose = input | checkpoint
+
+// What a transfer carries, and why.
+pub data Shipment { parcel: ParcelId, purpose: Purpose }
 
 // A step comes after those that it reads, and the last one delivers the report.
 pub data Plan { sites: List<Site>, steps: List<Step>, parcels: List<Parcel> }

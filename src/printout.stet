@@ -86,7 +86,7 @@ fn cell(value: Value, places: Int) -> Text {
 fn unfinished(plan: Plan, placement: Placement) -> List<Text> {
   waits = placement.waits.map(wait => describe_wait(plan, wait))
   fetches = placement.fetches.map(fetch => {
-    "{plan.name_of(fetch.parcel)} isn't getting through from {plan.sites[fetch.from].name} to {plan.sites[fetch.to].name}"
+    "{plan.name_of(fetch.shipment.parcel)} isn't getting through from {plan.sites[fetch.from].name} to {plan.sites[fetch.to].name}"
   })
 
   if waits.is_empty() and fetches.is_empty() { return ["the nodes still disagree on who has what"] }
@@ -126,12 +126,13 @@ fn crossings(plan: Plan, trail: Trail) -> Text {
 }
 
 fn crossing(plan: Plan, transfer: Transfer) -> List<Text> {
+  name = plan.name_of(transfer.shipment.parcel)
   fields = transfer.shape.fields()
   [
     "{transfer.started}",
     place_name(transfer.from),
     place_name(transfer.to),
-    plan.name_of(transfer.parcel),
+    if transfer.shipment.purpose is :checkpoint { "{name} (checkpoint)" } else { name },
     if fields.is_empty() { "(only how many rows)" } else { fields.join(", ") },
     "{transfer.retries}",
     basis(transfer.shape.whole_label().limits, transfer.to.country),

@@ -99,6 +99,27 @@ test "a link that failed is tried again if there's no other way" {
   expect outcome.report() == small_report and outcome.ended > 100
 }
 
+fn checkpointing_paid() -> Text {
+  small.edited(`"value": "0"`, `"value": "0", "checkpoint": true`)
+}
+
+test "a checkpoint lets the work go on after the table's node is gone" {
+  outage = `{"outages": [{"node": "tokyo", "until": 30}, {"node": "berlin", "from": 25}]}`
+  expect run_small(outage).waiting_steps() == ["sales"]
+
+  outcome = run_small(outage, checkpointing_paid())
+  expect outcome.report() == small_report
+  expect outcome.runs() == "paid@berlin sorted@munich by_unit@munich report@tokyo"
+}
+
+test "a checkpoint is kept only on disk when no other permitted node is up" {
+  outages = `{"outages": [{"node": "munich"}, {"node": "paris"}, {"node": "berlin", "from": 8, "until": 40}]}`
+  outcome = run_small(outages, checkpointing_paid())
+  expect outcome.report() == small_report
+  expect outcome.runs() == "paid@berlin sorted@berlin by_unit@berlin report@tokyo"
+  expect outcome.transfers() == ["tokyo>berlin id unit", "berlin>tokyo unit amount orders"]
+}
+
 test "steps wait for as long as no permitted node is up" {
   outcome = run_small(`{"outages": [{"node": "berlin"}, {"node": "munich"}, {"node": "paris"}]}`)
   expect outcome.waiting_steps() == ["sales", "paid", "sorted", "by_unit"]

@@ -1,15 +1,15 @@
 // The record of which fields were sent where. The network keeps it, from what's really in each
 // envelope, so it doesn't depend on what the nodes meant to send.
 import ./messages { Envelope, Tick }
-import ./plans { ParcelId, Site }
+import ./plans { Shipment, Site }
 import ./shapes { Shape }
 
-// All the chunks of one parcel that one node sent to another. A chunk that was lost counts, since
+// All the chunks of one shipment that one node sent to another. A chunk that was lost counts, since
 // nobody knows how far it got.
 pub data Transfer {
   from: Site,
   to: Site,
-  parcel: ParcelId,
+  shipment: Shipment,
   shape: Shape,
   started: Tick,
   offsets: Set<Size> = Set(),
@@ -37,15 +37,22 @@ pub fn Trail.record(edit self, envelope: Envelope, now: Tick) {
   // Nothing is ever taken off the trail.
   claim every earlier in old @transfers { @shows(earlier.from, earlier.to, earlier.shape) }
 
-  :chunk(parcel, chunk) = envelope.message else return
+  :chunk(shipment, chunk) = envelope.message else return
   shape = chunk.contents.shape
   at = @transfers.find_where(each => {
-    each.parcel == parcel
+    each.shipment == shipment
       and each.from == envelope.from
       and each.to == envelope.to
       and each.shape == shape
   }) else {
-    @transfers.push(Transfer { from: envelope.from, to: envelope.to, parcel, shape, started: now })
+    @transfers.push(Transfer {
+      from: envelope.from,
+      to: envelope.to,
+      shipment,
+      shape,
+      started: now,
+    })
+
     @transfers.size - 1
   }
 
