@@ -1,0 +1,143 @@
+// Tries the rules in NOTES.md on made-up plans and faults, with the model as the judge.
+import random
+import ./messages { Envelope }
+import ./model { Model, Record }
+import ./planning
+import ./plans { Plan, StepId }
+import ./policy { Country }
+import ./samples { lines_of }
+import ./simulation { Outcome, Settings }
+import ./tables
+import ./worlds
+
+data Trial { model: Model, plan: Plan, outcome: Outcome, chunks: List<Envelope> }
+
+fn csv_of(table_name: Str, rows: [Record]) -> Text {
+  header = if table_name == "buyers" { "id,segment" } else { "customer,product,amount" }
+  "{header}\n{rows.map(row => row.values().join(",")).join("\n")}"
+}
+
+fn run_trial(model: Model, seed: Int) -> Trial {
+  file = model.file
+  contents = file.tables.map(
+    entry => tables.load(entry, file.restrictions, csv_of(entry.name, model.tables[entry.name]))
+  )
+  plan = planning.check(file, contents)
+  var chunks = List<Envelope>()
+  settings = Settings { chunk_rows: 2, patience: 100 }
+  outcome = simulation.run(plan, contents, worlds.made_up_faults(seed), settings, envelope => {
+    if envelope.message is :chunk(_, _) { chunks.push(envelope) }
+  })
+
+  Trial { model, plan, outcome, chunks }
+}
+
+fn Trial.may_host(self, step: StepId, country: Country) -> Bool {
+  @plan.steps[step].inputs.all(input => {
+    @model.permits(@plan.name_of(input), @plan.parcels[input].shape.fields(), country)
+  })
+}
+
+fn Trial.check_transfers(self) {
+  for envelope in @chunks {
+    :chunk(shipment, chunk) = envelope.message else panic("only chunks are kept")
+    name = @plan.name_of(shipment.parcel)
+    fields = chunk.contents.shape.fields()
+    expect @model.permits(name, fields, envelope.to.country)
+    expect @outcome.trail.transfers.any(transfer => {
+      transfer.from == envelope.from
+        and transfer.to == envelope.to
+        and transfer.shipment == shipment
+        and transfer.shape.fields() == fields
+    })
+
+    // It holds what it says that it does, and nothing more.
+    rows = @model.rows(name)[chunk.offset..][..chunk.contents.rows.size]
+    expect lines_of(chunk.contents) == rows.map(row => fields.map(field => row[field]).join(" "))
+  }
+
+  expect @outcome.trail.transfers.sum(transfer => transfer.offsets.size + transfer.retries)
+    == @chunks.size
+}
+
+fn Trial.check_hosts(self) {
+  for entry in @outcome.log {
+    if entry.happening is :noted(:ran(step) | :takes_on(step)) {
+      expect @may_host(step, @plan.sites[entry.node].country)
+    }
+  }
+}
+
+fn Trial.check_ending(self) {
+  homeless = List.filled_by(@plan.steps.size, step => step).filter(step => {
+    if step == @plan.delivery() {
+      not @may_host(step, "JP")
+    } else {
+      not @plan.sites.any(site => @may_host(step, site.country))
+    }
+  })
+
+  if homeless.is_empty() {
+    :delivered(report) = @outcome.ending else panic("the report wasn't delivered")
+    expect lines_of(report) == @model.rows("group").map(row => row.values().join(" "))
+  } else {
+    :stalled(some(placement)) = @outcome.ending else panic("the run didn't wait")
+    expect placement.waits.map(wait => wait.step) == homeless
+    expect placement.waits.all(wait => not wait.limits.is_empty())
+  }
+}
+
+fn checked_trial(seed: Int) -> Trial {
+  trial = run_trial(worlds.made_up_model(seed), seed)
+  trial.check_transfers()
+  trial.check_hosts()
+  trial.check_ending()
+  trial
+}
+
+test "the rules hold for any plan and faults" (seed: u32) {
+  set_time_limit(120s)
+  _ = checked_trial(seed)
+}
+
+test "the made-up runs reach the cases that matter" {
+  set_time_limit(120s)
+  outcomes = List.filled_by(200, seed => checked_trial(seed).outcome)
+  crossings =
+    outcomes.flat_map(outcome => outcome.trail.transfers.filter(each => each.crosses_border()))
+  expect outcomes.count(outcome => outcome.ending is :delivered(_)) >= 50
+  expect outcomes.count(outcome => outcome.ending is :stalled(_)) >= 50
+  expect crossings.count(each => each.retries > 0) >= 50
+  expect crossings.count(each => each.shipment.purpose is :checkpoint) >= 20
+}
+
+// The harm itself, with no labels involved: change every restricted value, and a country outside
+// the restriction can't tell from any rows that it's sent.
+test "with no approvals, what's sent abroad doesn't depend on a restricted field" (seed: u32) {
+  set_time_limit(120s)
+  var model = worlds.made_up_model(seed)
+  model.file.approvals.clear()
+  restriction = model.file.restrictions[0]
+
+  var other = copy model, rng = random.stream(seed, 2)
+  for edit row in other.tables["west"] {
+    for field in restriction.fields["west"] {
+      row[field] = if field == "amount" {
+        "{rng.between(-9, 9)}"
+      } else {
+        ["ann", "bo", "cy"][rng.below(3)]
+      }
+    }
+  }
+
+  trial = run_trial(model, seed)
+  for envelope in trial.chunks.filter(
+    envelope => not restriction.countries.has(envelope.to.country)
+  ) {
+    :chunk(shipment, chunk) = envelope.message else panic("only chunks are kept")
+    name = trial.plan.name_of(shipment.parcel)
+    fields = chunk.contents.shape.fields()
+    expect other.rows(name).map(row => fields.map(field => row[field]))
+      == model.rows(name).map(row => fields.map(field => row[field]))
+  }
+}
