@@ -1,0 +1,6 @@
+id,division
+lng,Energy
+ammonia,Energy
+copper,Metals
+nickel,Metals
+coffee,Food
