@@ -83,7 +83,7 @@ test "a transfer that never gets through is named" with scenarios {
     write_file("p/plan.json", small.edited(`["DE", "FR"]`, `["DE"]`))
     result = run_command("p --faults f.json")
     expect result.exit_code == 1
-    expect result.stdout.contains("- products isn't getting through from tokyo to ")
+    expect result.stdout.contains("- by_unit isn't getting through from berlin to tokyo\n")
   })
 }
 

@@ -29,44 +29,61 @@ fn Cost.plus(self, other: Cost) -> Cost {
 // the strikes on the one being tried mount up until another gets its turn.
 fn Cost.rank(self) -> (F64, F64, F64) { (@strikes, @border_cells, @cells) }
 
-data Offer { node: NodeId, cost: Cost }
+// The cheapest way to get a parcel to a node. `from` is none if the node has it or will make it.
+data Route { cost: Cost, from: NodeId? = none }
 
-// `run_costs[step][node]` is the least traffic that gets the step run on that node, or none if
-// there's no way.
-type Estimator { plan: read Plan, view: read View, run_costs: List<List<Cost?>> = [] }
+// `routes[parcel][node]` is none if there's no way to get the parcel there.
+type Estimator { plan: read Plan, view: read View, routes: Map<ParcelId, List<Route?>> = Map() }
 
+// Goes through the steps in order, since the routes of a result depend on those of its inputs.
 fn Estimator.new(plan: Plan, view: View) -> Estimator {
   var estimator = Estimator { plan, view }
   for step in 0..plan.steps.size {
-    costs = plan.node_ids().map(node => estimator.gathering_cost(step, node))
-    estimator.run_costs.push(costs)
+    for id, parcel in plan.parcels {
+      if parcel.step == step { estimator.routes[id] = estimator.best_routes(id) }
+    }
   }
 
   estimator
 }
 
-fn Estimator.gathering_cost(self, step: StepId, host: NodeId) -> Cost? {
+// Returns the least traffic that brings all of a step's inputs to this host.
+fn Estimator.run_cost(self, step: StepId, host: NodeId) -> Cost? {
   if not @view.can_host(@plan, host, step) { return none }
   var cost = Cost {}
-  for input in @plan.steps[step].inputs { cost = cost.plus((try @best_supplier(input, host)).cost) }
+  for input in @plan.steps[step].inputs { cost = cost.plus((try @routes[input][host]).cost) }
   cost
 }
 
-// Finds the cheapest node to get a parcel from, which may be `to` itself, and may have to run the
-// parcel's step first.
-fn Estimator.best_supplier(self, parcel: ParcelId, to: NodeId) -> Offer? {
-  step = @plan.parcels[parcel].step
-  offers = @plan.node_ids().filter_map(node => {
-    making = if @view.holds(@plan, node, parcel) { Cost {} } else { try @run_costs[step][node] }
-    Offer { node, cost: making.plus(@sending_cost(parcel, node, to)) }
-  })
-
-  offers.min_by(offer => offer.cost.rank())
+fn Estimator.best_host(self, step: StepId) -> NodeId? {
+  offers = @plan.node_ids().filter_map(node => (node, try @run_cost(step, node)))
+  offers.min_by(((_, cost)) => cost.rank())?.0
 }
 
-fn Estimator.best_host(self, step: StepId) -> Offer? {
-  offers = @plan.node_ids().filter_map(node => Offer { node, cost: try @run_costs[step][node] })
-  offers.min_by(offer => offer.cost.rank())
+// Starts from the nodes that have the parcel or can make it, and tries each link until none gives
+// a cheaper route. So a parcel may go around a failing link, through nodes that may hold it.
+fn Estimator.best_routes(self, parcel: ParcelId) -> List<Route?> {
+  var routes = @plan.node_ids().map(node => {
+    if @view.holds(@plan, node, parcel) { return some(Route { cost: Cost {} }) }
+    Route { cost: try @run_cost(@plan.parcels[parcel].step, node) }
+  })
+
+  keepers = @view.keepers(@plan, parcel)
+  var has_improved = true
+  while has_improved {
+    has_improved = false
+    for from in keepers {
+      so_far = routes[from]?.cost else continue
+      for to in keepers {
+        cost = so_far.plus(@sending_cost(parcel, from, to))
+        if routes[to] is some(best) and best.cost.rank() <= cost.rank() { continue }
+        routes[to] = Route { cost, from }
+        has_improved = true
+      }
+    }
+  }
+
+  routes
 }
 
 fn Estimator.sending_cost(self, parcel: ParcelId, from: NodeId, to: NodeId) -> Cost {
@@ -85,62 +102,67 @@ fn Estimator.sending_cost(self, parcel: ParcelId, from: NodeId, to: NodeId) -> C
 // there's none, it goes without.
 fn Estimator.checkpoint_of(self, parcel: ParcelId) -> Fetch? {
   [holder] = @view.holders(@plan, parcel) else return none
-  keepers = @plan.sites.filter(site => {
-    site.id != holder
-      and @view.is_live(site.id)
-      and @plan.parcels[parcel].shape.permits(site.country)
-  })
+  others = @view.keepers(@plan, parcel).filter(node => node != holder)
+  keeper = try others.min_by(node => @sending_cost(parcel, holder, node).rank())
+  Fetch { shipment: Shipment { parcel, purpose: :checkpoint }, from: holder, to: keeper }
+}
 
-  keeper = try keepers.min_by(site => @sending_cost(parcel, holder, site.id).rank())
-  Fetch { shipment: Shipment { parcel, purpose: :checkpoint }, from: holder, to: keeper.id }
+// Follows a parcel's route back from a host, adding any transfer that can start now. Returns the
+// node where the route begins, if that node has yet to make the parcel.
+fn Estimator.supply(self, parcel: ParcelId, host: NodeId, edit fetches: List<Fetch>) -> NodeId? {
+  var to = host
+  loop {
+    route = @routes[parcel][to] else panic("a host has a route for each input")
+    from = route.from else break
+    if @view.holds(@plan, from, parcel) {
+      shipment = Shipment { parcel, purpose: if to == host { :input } else { :relay } }
+      add_fetch(edit fetches, Fetch { shipment, from, to })
+    }
+
+    to = from
+  }
+
+  if @view.holds(@plan, to, parcel) { none } else { to }
+}
+
+// One copy serves every purpose that a node has for a parcel.
+fn add_fetch(edit fetches: List<Fetch>, fetch: Fetch) {
+  if not fetches.any(
+    each => each.shipment.parcel == fetch.shipment.parcel and each.to == fetch.to
+  ) {
+    fetches.push(fetch)
+  }
 }
 
 // Works back from the report. If a step can't run, the steps that it reads are placed on their own,
 // so that an outage holds up only what depends on it.
 pub fn place(plan: Plan, view: View) -> Placement {
   estimator = Estimator.new(plan, view)
-  var placement = Placement {}
-  var hosts = List.filled(plan.steps.size, Set<NodeId>())
-  var is_wanted_anywhere = List.filled(plan.steps.size, false)
-  is_wanted_anywhere[plan.delivery()] = true
-
+  var runs = List<Run>(), fetches = List<Fetch>(), waits = List<Wait>()
+  var wanted_anywhere = Set.of([plan.delivery()])
   for id, step in reverse plan.steps {
-    if is_wanted_anywhere[id] and hosts[id].is_empty() {
-      if estimator.best_host(id) is some(offer) {
-        hosts[id].add(offer.node)
+    if wanted_anywhere.has(id) and not runs.any(run => run.step == id) {
+      if estimator.best_host(id) is some(host) {
+        runs.push(Run { step: id, host })
       } else {
-        if view.wait_for(plan, id) is some(wait) { placement.waits.insert(0, wait) }
+        if view.wait_for(plan, id) is some(wait) { waits.push(wait) }
         for input in step.inputs {
-          if view.holders(plan, input).is_empty() {
-            is_wanted_anywhere[plan.parcels[input].step] = true
-          }
+          if view.holders(plan, input).is_empty() { wanted_anywhere.add(plan.parcels[input].step) }
         }
       }
     }
 
-    for host in hosts[id].keys() {
-      placement.runs.insert(0, Run { step: id, host })
+    for run in runs.filter(run => run.step == id) {
       for input in step.inputs {
-        supplier =
-          estimator.best_supplier(input, host) else panic("a host has a supplier for each input")
-        if not view.holds(plan, supplier.node, input) {
-          hosts[plan.parcels[input].step].add(supplier.node)
-        } else if supplier.node != host {
-          shipment = Shipment { parcel: input, purpose: :input }
-          placement.fetches.push(Fetch { shipment, from: supplier.node, to: host })
-        }
+        maker = estimator.supply(input, run.host, edit fetches) else continue
+        runs.push_unique(Run { step: plan.parcels[input].step, host: maker })
       }
     }
   }
 
   for step in plan.steps.filter(step => step.is_checkpointed) {
-    fetch = estimator.checkpoint_of(step.output) else continue
-    if not placement.fetches.any(
-      each => each.shipment.parcel == step.output and each.to == fetch.to
-    ) {
-      placement.fetches.push(fetch)
-    }
+    if estimator.checkpoint_of(step.output) is some(fetch) { add_fetch(edit fetches, fetch) }
   }
 
-  placement
+  Placement { runs: runs.sorted_by(run => run.step), fetches, waits: waits.reversed() }
 }

@@ -30,7 +30,7 @@ pub data Step {
 // step needs never travels.
 pub data Parcel { step: StepId, shape: Shape, estimated_cells: Int }
 
-pub type Purpose = input | checkpoint
+pub type Purpose = input | checkpoint | relay
 
 // What a transfer carries, and why.
 pub data Shipment { parcel: ParcelId, purpose: Purpose }

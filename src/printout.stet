@@ -127,12 +127,13 @@ fn crossings(plan: Plan, trail: Trail) -> Text {
 
 fn crossing(plan: Plan, transfer: Transfer) -> List<Text> {
   name = plan.name_of(transfer.shipment.parcel)
+  purpose = transfer.shipment.purpose
   fields = transfer.shape.fields()
   [
     "{transfer.started}",
     place_name(transfer.from),
     place_name(transfer.to),
-    if transfer.shipment.purpose is :checkpoint { "{name} (checkpoint)" } else { name },
+    if purpose is :input { name } else { "{name} ({purpose.name})" },
     if fields.is_empty() { "(only how many rows)" } else { fields.join(", ") },
     "{transfer.retries}",
     basis(transfer.shape.whole_label().limits, transfer.to.country),

@@ -75,26 +75,36 @@ test "steps move to another permitted node when their host goes down" {
 }
 
 test "steps move to another permitted node when their transfers keep getting lost" {
-  outcome = run_small(`{"cuts": [{"between": ["tokyo", "berlin"]}]}`)
+  copied = small.edited(`["berlin"]`, `["berlin", "munich"]`)
+  outcome = run_small(`{"cuts": [{"between": ["tokyo", "berlin"]}]}`, copied)
   expect outcome.report() == small_report
-  expect outcome.runs() == "paid@berlin sorted@munich by_unit@munich report@tokyo"
+  expect outcome.runs() == "paid@berlin paid@munich sorted@munich by_unit@munich report@tokyo"
 }
 
-test "steps cross a border only if they must, and may" {
+test "small parcels go around a failing link, if that's cheaper than moving the details" {
+  outcome = run_small(`{"cuts": [{"between": ["tokyo", "berlin"]}]}`)
+  expect outcome.report() == small_report
+  expect outcome.runs() == "paid@berlin sorted@berlin by_unit@berlin report@tokyo"
+  expect outcome.transfers().last() == "munich>tokyo unit amount orders"
+}
+
+test "restricted data goes around a failing link only through a permitted country" {
   cuts = `{"cuts": [{"between": ["tokyo", "berlin"]}, {"between": ["tokyo", "munich"]}]}`
   outcome = run_small(cuts)
   expect outcome.report() == small_report
-  expect outcome.runs() == "paid@berlin sorted@paris by_unit@paris report@tokyo"
+  expect outcome.transfers().last() == "paris>tokyo unit amount orders"
 
   kept_home = run_small(cuts, small.edited(`["DE", "FR"]`, `["DE"]`))
   expect kept_home.ending is :stalled(_)
-  expect kept_home.trail.transfers.all(transfer => transfer.to.country == "DE")
+  expect kept_home.trail.transfers.all(
+    transfer => transfer.to.country != "FR" or not transfer.shape.fields().has("amount")
+  )
 }
 
 test "a link that failed is tried again if there's no other way" {
   outcome = run_small(
     `{"cuts": [{"between": ["tokyo", "berlin"], "from": 2, "until": 100}]}`,
-    small.edited(`, "munich": "DE", "paris": "FR"`, `, "osaka": "JP"`),
+    small.edited(`, "munich": "DE", "paris": "FR"`, ""),
   )
   expect outcome.report() == small_report and outcome.ended > 100
 }

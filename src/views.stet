@@ -25,6 +25,12 @@ pub fn View.holders(self, plan: Plan, parcel: ParcelId) -> List<NodeId> {
   plan.node_ids().filter(node => @holds(plan, node, parcel))
 }
 
+// The live nodes where this parcel is permitted.
+pub fn View.keepers(self, plan: Plan, parcel: ParcelId) -> List<NodeId> {
+  plan.node_ids()
+    .filter(node => @is_live(node) and plan.parcels[parcel].shape.permits(plan.sites[node].country))
+}
+
 // How often the link between two nodes has failed lately, in either direction.
 pub fn View.strikes(self, one: NodeId, other: NodeId) -> Int {
   @strikes_by(one, other) + @strikes_by(other, one)
