@@ -28,6 +28,14 @@ pub fn Dataset.select(self, fields: [Text]) -> Dataset {
     result.shape == @shape.selected(fields) and result.rows.size == @rows.size
   }
 
+  // Each value stays under its own field, and so under its own label.
+  claim if succeeds {
+    every number, row in result.rows {
+      row.size == fields.size
+        and every at, field in fields { row[at] == @rows[number][@shape.position(field)] }
+    }
+  }
+
   positions = @shape.positions(fields)
   Dataset { shape: @shape.selected(fields), rows: @rows.map(row => cells_at(row, positions)) }
 }

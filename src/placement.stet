@@ -29,11 +29,22 @@ fn Cost.plus(self, other: Cost) -> Cost {
 // the strikes on the one being tried mount up until another gets its turn.
 fn Cost.rank(self) -> (F64, F64, F64) { (@strikes, @border_cells, @cells) }
 
-// The cheapest way to get a parcel to a node. `from` is none if the node has it or will make it.
-data Route { cost: Cost, from: NodeId? = none }
+type Source = held | made | sent(from: NodeId)
+
+// The cheapest way for one node to come by a parcel.
+data Route { cost: Cost, source: Source }
 
 // `routes[parcel][node]` is none if there's no way to get the parcel there.
 type Estimator { plan: read Plan, view: read View, routes: Map<ParcelId, List<Route?>> = Map() }
+  claim every parcel, routes in @routes { have_fit_makers(@plan, @view, parcel, routes) }
+
+spec fn have_fit_makers(plan: Plan, view: View, parcel: ParcelId, routes: [Route?]) -> Bool {
+  every node, route in routes {
+    if route is some(found) and found.source is :made {
+      parcel < plan.parcels.size and view.is_fit_host(plan, node, plan.parcels[parcel].step)
+    }
+  }
+}
 
 // Goes through the steps in order, since the routes of a result depend on those of its inputs.
 fn Estimator.new(plan: Plan, view: View) -> Estimator {
@@ -56,6 +67,8 @@ fn Estimator.run_cost(self, step: StepId, host: NodeId) -> Cost? {
 }
 
 fn Estimator.best_host(self, step: StepId) -> NodeId? {
+  claim if result is some(host) { @view.is_fit_host(@plan, host, step) }
+
   offers = @plan.node_ids().filter_map(node => (node, try @run_cost(step, node)))
   offers.min_by(((_, cost)) => cost.rank())?.0
 }
@@ -63,9 +76,11 @@ fn Estimator.best_host(self, step: StepId) -> NodeId? {
 // Starts from the nodes that have the parcel or can make it, and tries each link until none gives
 // a cheaper route. So a parcel may go around a failing link, through nodes that may hold it.
 fn Estimator.best_routes(self, parcel: ParcelId) -> List<Route?> {
+  claim have_fit_makers(@plan, @view, parcel, result)
+
   var routes = @plan.node_ids().map(node => {
-    if @view.holds(@plan, node, parcel) { return some(Route { cost: Cost {} }) }
-    Route { cost: try @run_cost(@plan.parcels[parcel].step, node) }
+    if @view.holds(@plan, node, parcel) { return some(Route { cost: Cost {}, source: :held }) }
+    Route { cost: try @run_cost(@plan.parcels[parcel].step, node), source: :made }
   })
 
   keepers = @view.keepers(@plan, parcel)
@@ -77,7 +92,7 @@ fn Estimator.best_routes(self, parcel: ParcelId) -> List<Route?> {
       for to in keepers {
         cost = so_far.plus(@sending_cost(parcel, from, to))
         if routes[to] is some(best) and best.cost.rank() <= cost.rank() { continue }
-        routes[to] = Route { cost, from }
+        routes[to] = Route { cost, source: :sent(from) }
         has_improved = true
       }
     }
@@ -110,10 +125,12 @@ fn Estimator.checkpoint_of(self, parcel: ParcelId) -> Fetch? {
 // Follows a parcel's route back from a host, adding any transfer that can start now. Returns the
 // node where the route begins, if that node has yet to make the parcel.
 fn Estimator.supply(self, parcel: ParcelId, host: NodeId, edit fetches: List<Fetch>) -> NodeId? {
+  claim if result is some(maker) { @view.is_fit_host(@plan, maker, @plan.parcels[parcel].step) }
+
   var to = host
   loop {
     route = @routes[parcel][to] else panic("a host has a route for each input")
-    from = route.from else break
+    :sent(from) = route.source else return if route.source is :made { to } else { none }
     if @view.holds(@plan, from, parcel) {
       shipment = Shipment { parcel, purpose: if to == host { :input } else { :relay } }
       add_fetch(edit fetches, Fetch { shipment, from, to })
@@ -121,8 +138,6 @@ fn Estimator.supply(self, parcel: ParcelId, host: NodeId, edit fetches: List<Fet
 
     to = from
   }
-
-  if @view.holds(@plan, to, parcel) { none } else { to }
 }
 
 // One copy serves every purpose that a node has for a parcel.
@@ -137,10 +152,15 @@ fn add_fetch(edit fetches: List<Fetch>, fetch: Fetch) {
 // Works back from the report. If a step can't run, the steps that it reads are placed on their own,
 // so that an outage holds up only what depends on it.
 pub fn place(plan: Plan, view: View) -> Placement {
+  // A step is only ever given to a node that's thought to be alive, and may see all of its inputs.
+  claim every run in result.runs { view.is_fit_host(plan, run.host, run.step) }
+
   estimator = Estimator.new(plan, view)
   var runs = List<Run>(), fetches = List<Fetch>(), waits = List<Wait>()
   var wanted_anywhere = Set.of([plan.delivery()])
   for id, step in reverse plan.steps {
+    invariant every each in runs { view.is_fit_host(plan, each.host, each.step) }
+
     if wanted_anywhere.has(id) and not runs.any(run => run.step == id) {
       if estimator.best_host(id) is some(host) {
         runs.push(Run { step: id, host })

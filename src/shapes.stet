@@ -59,7 +59,11 @@ pub fn Shape.position(self, field: Str) -> Size {
 
 pub fn Shape.positions(self, fields: [Text]) -> List<Size> { fields.map(field => @position(field)) }
 
-fn Shape.column(self, field: Str) -> Column { @columns[@position(field)] }
+fn Shape.column(self, field: Str) -> Column {
+  claim if succeeds { result.name == field and @columns.has(result) }
+
+  @columns[@position(field)]
+}
 
 pub fn Shape.selected(self, fields: [Text]) -> Shape {
   // Dropping fields doesn't loosen the label of any that's left, or of the rows.

@@ -47,7 +47,20 @@ pub fn View.speaker(self, plan: Plan) -> NodeId {
   @statuses.find_where(status => status is not none) else panic("a node is in its own view")
 }
 
+// Whether the node is believed to be alive, and is in a country where each input is permitted.
+pub spec fn View.is_fit_host(self, plan: Plan, node: Int, step: Int) -> Bool {
+  0 <= node < min(@statuses.size, plan.sites.size)
+    and 0 <= step < plan.steps.size
+    and @statuses[node] is not none
+    and every input in plan.steps[step].inputs {
+      input < plan.parcels.size and plan.parcels[input].shape.permits(plan.sites[node].country)
+    }
+}
+
 pub fn View.can_host(self, plan: Plan, node: NodeId, step: StepId) -> Bool {
+  require node < plan.sites.size
+  claim result == (@is_fit_host(plan, node, step) and is_candidate(plan, node, step))
+
   @is_live(node) and is_candidate(plan, node, step) and is_permitted(plan, node, step)
 }
 
