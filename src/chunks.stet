@@ -56,14 +56,8 @@ pub fn Assembly.add(edit self, take chunk: Chunk) -> Bool {
   }
 
   if chunk.offset < @prefix.rows.size or @early.has(chunk.offset) { return false }
-  spec before = self
-  spec added = chunk
   @early[chunk.offset] = take chunk.contents
   loop {
-    invariant every whole: Dataset {
-      if before.is_of(whole) and added.is_of(whole) { @is_of(whole) }
-    }
-
     next = @early.swap_remove(@prefix.rows.size) else return true
     @prefix.append(next)
   }

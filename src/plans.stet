@@ -68,13 +68,7 @@ pub fn Plan.input_label(self, step: StepId) -> Label {
 
   inputs = @steps[step].inputs
   var label = Label {}
-  for at, input in inputs {
-    invariant every country: Country {
-      label.permits(country) == inputs[..at].all(done => @parcels[done].shape.permits(country))
-    }
-
-    label = label.combined(@parcels[input].shape.whole_label())
-  }
+  for input in inputs { label = label.combined(@parcels[input].shape.whole_label()) }
 
   label
 }

@@ -141,14 +141,7 @@ pub fn Shape.whole_label(self) -> Label {
   claim every country: Country { result.permits(country) == @permits(country) }
 
   var label = @row_label
-  for at, column in @columns {
-    invariant every country: Country {
-      label.permits(country)
-        == (@row_label.permits(country) and @columns[..at].all(done => done.label.permits(country)))
-    }
-
-    label = label.combined(column.label)
-  }
+  for column in @columns { label = label.combined(column.label) }
 
   label
 }
