@@ -29,6 +29,7 @@ pub type Node {
   downloads: Map<ParcelId, Download> = Map(),
   strikes: Map<NodeId, Int> = Map(),
   heartbeats: List<Heartbeat?>,  // The latest from each node, including this one.
+  heard_at: List<Tick>,          // When each of those arrived.
   view: View? = none,
   pub readonly placement: Placement = Placement {},
   pub readonly last_progress: Tick,
@@ -38,7 +39,16 @@ pub type Node {
 
 pub fn Node.new(plan: Frozen<Plan>, id: NodeId, pace: Pace, disk: Store, now: Tick) -> Node {
   heartbeats = List<Heartbeat?>.filled(plan.sites.size, none)
-  Node { plan, site: plan.sites[id], pace, started: now, disk, heartbeats, last_progress: now }
+  Node {
+    plan,
+    site: plan.sites[id],
+    pace,
+    started: now,
+    disk,
+    heartbeats,
+    heard_at: List.filled(plan.sites.size, now),
+    last_progress: now,
+  }
 }
 
 pub fn Node.restarted(self, now: Tick) -> Node { Node.new(@plan, @site.id, @pace, @disk, now) }
@@ -72,7 +82,7 @@ pub fn Node.receive(edit self, take envelope: Envelope, now: Tick) {
   require envelope.to == @site
 
   match envelope.message {
-    :gossip(heartbeats) => @hear(heartbeats.value)
+    :gossip(heartbeats) => @hear(heartbeats.value, now)
     :request(shipment, offsets) => @serve(envelope.from.id, shipment, offsets)
     :chunk(shipment, chunk) => {
       _ = @strikes.swap_remove(envelope.from.id)
@@ -81,11 +91,12 @@ pub fn Node.receive(edit self, take envelope: Envelope, now: Tick) {
   }
 }
 
-fn Node.hear(edit self, heartbeats: [Heartbeat?]) {
+fn Node.hear(edit self, heartbeats: [Heartbeat?], now: Tick) {
   for node, heard in heartbeats {
     heartbeat = heard else continue
     if @heartbeats[node] is not some(known) or known.tick < heartbeat.tick {
       @heartbeats[node] = heartbeat
+      @heard_at[node] = now
     }
   }
 }
@@ -135,6 +146,7 @@ fn Node.beat(edit self, now: Tick) {
   }
 
   @heartbeats[@site.id] = Heartbeat { tick: now, status: Frozen.of(status) }
+  @heard_at[@site.id] = now
   gossip = Frozen.of(copy @heartbeats)
   for node in @plan.node_ids() {
     if node != @site.id { @send(node, :gossip(gossip)) }
@@ -146,15 +158,11 @@ fn Node.current_view(self, now: Tick) -> View? {
   timeout = missed_beats * @pace.max_delay
   if now < @started + timeout and @heartbeats.any(heard => heard is none) { return none }
 
-  View {
-    statuses: @heartbeats.map(heard => {
-      if heard is some(heartbeat) and now <= heartbeat.tick + timeout {
-        some(heartbeat.status)
-      } else {
-        none
-      }
-    }),
-  }
+  // This goes by when a heartbeat arrived, since one that was passed along many links is old by
+  // then.
+  statuses = @plan.node_ids()
+    .map(node => if now <= @heard_at[node] + timeout { @heartbeats[node]?.status } else { none })
+  View { statuses }
 }
 
 fn Node.update_placement(edit self, now: Tick) {

@@ -109,6 +109,21 @@ test "a link that failed is tried again if there's no other way" {
   expect outcome.report() == small_report and outcome.ended > 100
 }
 
+test "nodes that are linked only in a long chain still finish the report" {
+  hops = List.filled_by(10, number => "hop{number}")
+  plan_json =
+    small.edited(`"munich": "DE", "paris": "FR"`, hops.map(hop => "\"{hop}\": \"JP\"").join(", "))
+  chain = ["tokyo"] + hops + ["berlin"]
+  var cuts = List<Text>()
+  for at, one in chain {
+    for other in chain[min(at + 2, chain.size)..] {
+      cuts.push("\{\"between\": [\"{one}\", \"{other}\"]}")
+    }
+  }
+
+  expect run_small("\{\"cuts\": [{cuts.join(", ")}]}", plan_json).report() == small_report
+}
+
 fn checkpointing_paid() -> Text {
   small.edited(`"value": "0"`, `"value": "0", "checkpoint": true`)
 }
