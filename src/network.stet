@@ -19,6 +19,11 @@ pub fn Network.send(edit self, take envelope: Envelope, now: Tick) {
     @trail.shows((old envelope).from, (old envelope).to, chunk.contents.shape)
   }
 
+  // What was on the trail stays there.
+  claim every earlier in (old self).trail.transfers {
+    @trail.shows(earlier.from, earlier.to, earlier.shape)
+  }
+
   @trail.record(envelope, now)
   if @faults.is_cut(envelope.from, envelope.to, now) { return }
   if @rng.below(100) < @faults.loss_percent { return }

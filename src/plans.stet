@@ -38,7 +38,11 @@ pub data Shipment { parcel: ParcelId, purpose: Purpose }
 // A step comes after those that it reads, and the last one delivers the report.
 pub data Plan { sites: List<Site>, steps: List<Step>, parcels: List<Parcel> }
 
-pub fn Plan.node_ids(self) -> List<NodeId> { List.filled_by(@sites.size, node => node) }
+pub fn Plan.node_ids(self) -> List<NodeId> {
+  claim result.size == @sites.size and every at, node in result { node == at }
+
+  List.filled_by(@sites.size, node => node)
+}
 
 pub fn Plan.delivery(self) -> StepId { @steps.size - 1 }
 
