@@ -7,7 +7,13 @@
   Whoever approves the total has to judge that.
 - **What counts as a derivative?** Any value worked out from a restricted field, and also which rows
   (and how many) passed a filter or a join on one. A source table's size and its field names are
-  known everywhere, and so is whether and when a step finished.
+  known everywhere, and so is whether and when a step finished, though timing can hint at a size.
+- **Is a stand-in for a restricted field restricted?** Only by derivation. If an open field, such as
+  a customer's name, is looked up by a restricted id, a total that's grouped by it can be approved.
+  Restrict the name too, to rule that out.
+- **Who reads the output?** The person who has all of the tables. The trail and the log are the
+  simulator's record, and belong to no country. They show no values, but the counts of cells and
+  retries do depend on restricted rows.
 
 ## Rules that must always hold
 1. A restricted field never leaves its permitted countries, even in a checkpoint or a retry.
@@ -18,3 +24,25 @@
 4. A finished total includes each source row exactly once, whatever was lost, repeated or moved.
 5. The trail leaves out no field that was sent over a border.
 6. If permitted nodes stay up and can reach each other, the report is finished.
+
+## Other rules
+- A table can't be at a node where any of its fields is restricted. Copies of it are identical.
+- A plan whose restrictions leave a step or the report no host at all isn't refused. It waits.
+- A total is refused if two of its inputs come from the same table, even through filters that can't
+  overlap, or if it sums a field that a join brought in or that was a group's key.
+- A lookup with a key twice, or a sum that doesn't fit, ends the run with 2. A lookup's rows that
+  nothing matches are ignored.
+- Every table and step has to be used by the report, and `report` can't be the name of one.
+- Numbers are exact, with up to 4 places and 14 whole digits or a little more. A blank isn't a number.
+- Text is compared byte by byte. A total's rows are sorted by their keys, and with no `by` it has
+  one row even if it has no input rows.
+- Placement first avoids links that keep losing transfers, then reduces the cells that cross borders,
+  and then all cells. It goes by guesses from the tables' sizes, never by a result's real size.
+- Data may be relayed around a failing link, but only through nodes that may hold it.
+- A node that goes down forgets all but its tables and checkpoints. A checkpoint isn't waited for,
+  so an outage can come before the copy is made.
+- A chunk that was lost still counts as having crossed the border.
+- A run is given up after `--patience` heartbeats with no progress, counted from the end of the last
+  outage or cut that has an end. Every tick up to then is simulated, so leave out `until` for "never".
+- A run that's given up is described as the report's node sees it, or the first live node if that
+  one is down. So "no answer" means down or cut off.
