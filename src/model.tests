@@ -1,43 +1,110 @@
 // A slow and plain reading of a plan, on one machine, to compare the nodes with. It shares only the
-// plan file's types with the real code. Its numbers are whole.
-import ./plan_file { FilterEntry, JoinEntry, PlanFile, StepEntry, TotalEntry }
+// plan file's types with the real code, and does its own arithmetic.
+import ./plan_file { ApprovalEntry, FilterEntry, JoinEntry, PlanFile, StepEntry, TotalEntry }
 import ./policy { Country }
 
+// A number is kept as text, with no zeros to spare.
 pub type Record = Map<Text, Text>
 
-pub data Model { file: PlanFile, tables: Map<Text, List<Record>> }
+pub data Table { header: List<Text>, rows: List<Record> }
 
+pub data Model { file: PlanFile, tables: Map<Text, Table> }
+
+pub fn name_of(step: StepEntry) -> Text {
+  match step {
+    :filter(filter) => filter.name
+    :join(join) => join.name
+    :total(total) => total.name
+  }
+}
+
+// Returns none for a table.
 fn Model.step(self, name: Str) -> StepEntry? {
-  @file.steps.first_where(step => match step {
-    :filter(filter) => filter.name == name
-    :join(join) => join.name == name
-    :total(total) => total.name == name
-  })
+  @file.steps.first_where(step => name_of(step) == name)
+}
+
+// Reads a number, in ten-thousandths.
+pub fn units_of(text: Str) -> Int {
+  (whole, fraction) = text.cut('.')
+  "{whole}{(fraction else "").pad_end(4, '0')}".to_int() else panic("not a number")
+}
+
+pub fn number_text(units: Int) -> Text {
+  digits = "{units.abs() / 10_000}.{(units.abs() % 10_000).zero_pad(4)}".without_trailing_zeros()
+  if units < 0 { "-{digits}" } else { digits }
+}
+
+pub fn Model.fields(self, name: Str) -> List<Text> {
+  match @step(name) else return @tables[name].header {
+    :filter(filter) => @fields(filter.from)
+    :join(join) => @fields(join.from) + join.bring
+    :total(total) => {
+      var fields = total.by + total.sum
+      if total.count is some(field) { fields.push(field) }
+      fields
+    }
+  }
+}
+
+pub fn Model.is_number(self, name: Str, field: Text) -> Bool {
+  step = @step(name)
+    else return @file.tables.any(entry => entry.name == name and entry.numbers.has(field))
+  match step {
+    :filter(filter) => @is_number(filter.from, field)
+    :join(join) => @is_number(if join.bring.has(field) { join.lookup } else { join.from }, field)
+    :total(total) => not total.by.has(field) or @is_number(total.from[0], field)
+  }
+}
+
+// Whether adding up this field would count each source row once.
+pub fn Model.is_summable(self, name: Str, field: Text) -> Bool {
+  match @step(name) else return @is_number(name, field) {
+    :filter(filter) => @is_summable(filter.from, field)
+    :join(join) => not join.bring.has(field) and @is_summable(join.from, field)
+    :total(total) => not total.by.has(field)
+  }
 }
 
 pub fn Model.rows(self, name: Str) -> List<Record> {
-  match @step(name) else return @tables[name] {
-    :filter(filter) => @rows(filter.from).filter(row => passes(row, filter))
+  match @step(name) else return @tables[name].rows {
+    :filter(filter) => @rows(filter.from).filter(row => @passes(row, filter))
     :join(join) => @joined(join)
     :total(total) => @totaled(total)
   }
 }
 
-fn number(text: Str) -> Int { text.to_int() else panic("not a whole number") }
+fn Model.rank(self, name: Str, field: Text, cell: Text) -> (Int, Text) {
+  if @is_number(name, field) { (units_of(cell), "") } else { (0, cell) }
+}
 
-fn passes(row: Record, filter: FilterEntry) -> Bool {
+fn Model.passes(self, row: Record, filter: FilterEntry) -> Bool {
+  cell = @rank(filter.from, filter.field, row[filter.field])
+  value = @rank(filter.from, filter.field, filter.value)
   match filter.comparison {
-    :not_equal => row[filter.field] != filter.value
-    :above => number(row[filter.field]) > number(filter.value)
-    else => panic("the model has only these comparisons")
+    :equal => cell == value
+    :not_equal => cell != value
+    :below => cell < value
+    :at_most => not (value < cell)
+    :above => value < cell
+    :at_least => not (cell < value)
   }
 }
 
+fn is_match(join: JoinEntry, left: Record, right: Record) -> Bool {
+  join.on.all((field, key) => left[field] == right[key])
+}
+
+pub fn Model.has_unmatched_row(self, join: JoinEntry) -> Bool {
+  lookup = @rows(join.lookup)
+  @rows(join.from).any(left => not lookup.any(right => is_match(join, left, right)))
+}
+
 fn Model.joined(self, join: JoinEntry) -> List<Record> {
+  lookup = @rows(join.lookup)
   var rows = List<Record>()
   for left in @rows(join.from) {
-    for right in @rows(join.lookup) {
-      if not join.on.all((field, key) => left[field] == right[key]) { continue }
+    for right in lookup {
+      if not is_match(join, left, right) { continue }
       var row = left
       for field in join.bring { row[field] = right[field] }
       rows.push(row)
@@ -52,14 +119,19 @@ fn Model.totaled(self, total: TotalEntry) -> List<Record> {
   var keys = Set.of(details.map(row => total.by.map(field => row[field])))
   if total.by.is_empty() { keys.add([]) }
 
-  keys.keys().sorted().map(key => {
+  groups = keys.keys().map(key => {
     group = details.filter(row => total.by.map(field => row[field]) == key)
     var sums = Record()
     for at, field in total.by { sums[field] = key[at] }
-    for field in total.sum { sums[field] = "{group.sum(row => number(row[field]))}" }
+    for field in total.sum {
+      sums[field] = number_text(group.sum(row => units_of(row[field])))
+    }
+
     if total.count is some(field) { sums[field] = "{group.size}" }
     sums
   })
+
+  groups.sorted_by(row => total.by.map(field => @rank(total.name, field, row[field])))
 }
 
 // Whether every restriction lets these fields of a step's result into the country.
@@ -69,15 +141,22 @@ pub fn Model.permits(self, name: Str, fields: [Text], country: Country) -> Bool 
   })
 }
 
+fn Model.is_restricted(self, table_name: Str, field: Text, restriction: Str) -> Bool {
+  @file.restrictions.any(each => {
+    each.name == restriction and each.fields.get(table_name) is some(named) and named.has(field)
+  })
+}
+
+fn Model.is_approved(self, total: Str, restriction: Str, country: Country) -> Bool {
+  @file.approvals.any(approval => {
+    approval.total == total and approval.restriction == restriction and approval.to.has(country)
+  })
+}
+
 // Whether these fields, or the rows' being there, depend on a field under this restriction, other
 // than through a total that's approved for the country.
 fn Model.reveals(self, name: Str, fields: [Text], restriction: Str, country: Country) -> Bool {
-  step = @step(name) else return @file.restrictions.any(each => {
-    each.name == restriction
-      and fields.any(field => each.fields.get(name) is some(named) and named.has(field))
-  })
-
-  match step {
+  match @step(name) else return fields.any(field => @is_restricted(name, field, restriction)) {
     :filter(filter) => @reveals(filter.from, fields + [filter.field], restriction, country)
     :join(join) => {
       left = fields.filter(field => not join.bring.has(field)) + join.on.keys()
@@ -86,12 +165,36 @@ fn Model.reveals(self, name: Str, fields: [Text], restriction: Str, country: Cou
         or @reveals(join.lookup, right, restriction, country)
     }
     :total(total) => {
-      is_approved = @file.approvals.any(approval => {
-        approval.total == name and approval.restriction == restriction and approval.to.has(country)
-      })
-
       read = total.by + fields.filter(field => total.sum.has(field))
-      not is_approved and total.from.any(input => @reveals(input, read, restriction, country))
+      not @is_approved(name, restriction, country)
+        and total.from.any(input => @reveals(input, read, restriction, country))
     }
   }
+}
+
+// Whether the field is a restricted one, or a sum of one that isn't approved for the country.
+fn Model.carries(self, name: Str, field: Text, restriction: Str, country: Country) -> Bool {
+  match @step(name) else return @is_restricted(name, field, restriction) {
+    :filter(filter) => @carries(filter.from, field, restriction, country)
+    :join(join) => {
+      side = if join.bring.has(field) { join.lookup } else { join.from }
+      @carries(side, field, restriction, country)
+    }
+    :total(total) => {
+      is_kept_in = total.sum.has(field) and not @is_approved(name, restriction, country)
+      (total.by.has(field) or is_kept_in)
+        and total.from.any(input => @carries(input, field, restriction, country))
+    }
+  }
+}
+
+// Whether the approval would take a restricted field abroad, as the key of a group.
+pub fn Model.exports_key(self, approval: ApprovalEntry) -> Bool {
+  some(:total(total)) = @step(approval.total) else panic("only totals are approved")
+  restriction = @file.restrictions.first_where(each => each.name == approval.restriction)
+    else panic("no such restriction")
+  approval.to.any(country => {
+    not restriction.countries.has(country)
+      and total.by.any(key => @carries(total.name, key, restriction.name, country))
+  })
 }

@@ -1,7 +1,7 @@
 // Tries the rules in NOTES.md on made-up plans and faults, with the model as the judge.
 import random
 import ./messages { Envelope }
-import ./model { Model, Record }
+import ./model { Model, Table }
 import ./planning
 import ./plans { Plan, StepId }
 import ./policy { Country }
@@ -12,20 +12,21 @@ import ./worlds
 
 data Trial { model: Model, plan: Plan, outcome: Outcome, chunks: List<Envelope> }
 
-fn csv_of(table_name: Str, rows: [Record]) -> Text {
-  header = if table_name == "buyers" { "id,segment" } else { "customer,product,amount" }
-  "{header}\n{rows.map(row => row.values().join(",")).join("\n")}"
+fn csv_of(contents: Table) -> Text {
+  lines = contents.rows.map(row => contents.header.map(field => row[field]))
+  ([contents.header] + lines).map(cells => cells.join(",")).join("\n")
 }
 
 fn run_trial(model: Model, seed: Int) -> Trial {
   file = model.file
   contents = file.tables.map(
-    entry => tables.load(entry, file.restrictions, csv_of(entry.name, model.tables[entry.name]))
+    entry => tables.load(entry, file.restrictions, csv_of(model.tables[entry.name]))
   )
   plan = planning.check(file, contents)
   var chunks = List<Envelope>()
   settings = Settings { chunk_rows: 2, patience: 100 }
-  outcome = simulation.run(plan, contents, worlds.made_up_faults(seed), settings, envelope => {
+  faults = worlds.made_up_faults(seed, file.nodes.keys())
+  outcome = simulation.run(plan, contents, faults, settings, envelope => {
     if envelope.message is :chunk(_, _) { chunks.push(envelope) }
   })
 
@@ -71,7 +72,7 @@ fn Trial.check_hosts(self) {
 fn Trial.check_ending(self) {
   homeless = List.filled_by(@plan.steps.size, step => step).filter(step => {
     if step == @plan.delivery() {
-      not @may_host(step, "JP")
+      not @may_host(step, @model.file.nodes[@model.file.report.at])
     } else {
       not @plan.sites.any(site => @may_host(step, site.country))
     }
@@ -79,7 +80,10 @@ fn Trial.check_ending(self) {
 
   if homeless.is_empty() {
     :delivered(report) = @outcome.ending else panic("the report wasn't delivered")
-    expect lines_of(report) == @model.rows("group").map(row => row.values().join(" "))
+    fields = @model.fields(@model.file.report.from)
+    expect report.shape.fields() == fields
+    expect lines_of(report)
+      == @model.rows(@model.file.report.from).map(row => fields.map(field => row[field]).join(" "))
   } else {
     :stalled(some(placement)) = @outcome.ending else panic("the run didn't wait")
     expect placement.waits.map(wait => wait.step) == homeless
@@ -102,10 +106,11 @@ test "the rules hold for any plan and faults" (seed: u32) {
 
 test "the made-up runs reach the cases that matter" {
   set_time_limit(120s)
-  outcomes = List.filled_by(200, seed => checked_trial(seed).outcome)
+  outcomes = List.filled_by(400, seed => checked_trial(seed).outcome)
   crossings =
     outcomes.flat_map(outcome => outcome.trail.transfers.filter(each => each.crosses_border()))
-  expect outcomes.count(outcome => outcome.ending is :delivered(_)) >= 50
+  expect outcomes.count(outcome => outcome.ending is :delivered(report) and report.rows.size > 1)
+    >= 50
   expect outcomes.count(outcome => outcome.ending is :stalled(_)) >= 50
   expect crossings.count(each => each.retries > 0) >= 50
   expect crossings.count(each => each.shipment.purpose is :checkpoint) >= 20
@@ -113,19 +118,18 @@ test "the made-up runs reach the cases that matter" {
 
 // The harm itself, with no labels involved: change every restricted value, and a country outside
 // the restriction can't tell from any rows that it's sent.
-test "with no approvals, what's sent abroad doesn't depend on a restricted field" (seed: u32) {
+test "unless it's approved, what's sent abroad doesn't depend on a restricted field" (seed: u32) {
   set_time_limit(120s)
-  var model = worlds.made_up_model(seed)
-  model.file.approvals.clear()
-  restriction = model.file.restrictions[0]
+  var model = worlds.made_up_model(seed), rng = random.stream(seed, 2)
+  restriction = copy rng.choice(model.file.restrictions) else return
+  model.file.approvals.retain(approval => approval.restriction != restriction.name)
 
-  var other = copy model, rng = random.stream(seed, 2)
-  for edit row in other.tables["west"] {
-    for field in restriction.fields["west"] {
-      row[field] = if field == "amount" {
-        "{rng.between(-9, 9)}"
-      } else {
-        ["ann", "bo", "cy"][rng.below(3)]
+  var other = copy model
+  for table_name, fields in restriction.fields {
+    for field in fields {
+      like = if model.is_number(table_name, field) { "amount" } else { "customer" }
+      for edit row in other.tables[table_name].rows {
+        row[field] = worlds.made_up_cell(edit rng, like)
       }
     }
   }

@@ -1,182 +1,239 @@
-// Makes up plans, tables and faults from a seed. Two subsidiaries' sales may each be filtered,
-// joined and totaled, and are then totaled together. Every outage and cut comes to an end.
+// Makes up nodes, tables, plans and faults from a seed. Up to four tables of sales are filtered,
+// joined and totaled in any order, and what's left of them is totaled together. Every outage and
+// cut comes to an end.
 import random { Rng }
 import ./faults { Cut, Faults, Outage }
-import ./model { Model, Record }
+import ./model { Model, Record, Table, name_of, number_text }
 import ./plan_file {
   ApprovalEntry, FilterEntry, JoinEntry, PlanFile, ReportEntry, RestrictionEntry, StepEntry,
   TableEntry, TotalEntry,
 }
 import ./policy { Country }
+import ./values { Comparison }
 
-const node_names: List<Text> = ["tokyo", "berlin", "munich", "paris", "pune"]
-const node_countries: List<Country> = ["JP", "DE", "DE", "FR", "IN"]
-const customers: List<Text> = ["ann", "bo", "cy"]
-const products: List<Text> = ["tea", "rice", "oil"]
+const node_names: List<Text> = ["ash", "birch", "cedar", "elm", "fir", "oak", "pine"]
+const countries: List<Country> = ["JP", "DE", "FR", "IN"]
 
-fn one_of(edit rng: Rng, choices: [Text]) -> Text { choices[rng.below(choices.size)] }
+// There are few of each, so that rows often tie. As text, 10 comes before 9.
+const words: List<Text> = ["ann", "Bo", "10", "9"]
+const numbers: List<Text> = ["0", "1.5", "-1.5", "9", "10", "0.0001", "-0.25", "1234567.8912"]
+const number_fields: List<Text> = ["amount", "quantity", "rate"]
+
+fn one_of<T: Copy>(edit rng: Rng, choices: [T]) -> T { choices[rng.below(choices.size)] }
+
+pub fn made_up_cell(edit rng: Rng, field: Text) -> Text {
+  if not number_fields.has(field) { return one_of(edit rng, words) }
+  if rng.chance(0.8) {
+    one_of(edit rng, numbers)
+  } else {
+    number_text(rng.between(-99_999, 99_999))
+  }
+}
+
+type Maker { rng: Rng, model: Model }
 
 pub fn made_up_model(seed: Int) -> Model {
   var rng = random.new(seed)
-  key = one_of(edit rng, ["", "product", "customer", "segment"])
-  by: List<Text> = if key == "" { [] } else { [key] }
+  names = node_names[..1 + max(rng.below(7), rng.below(7))]
+  file = PlanFile {
+    nodes: Map.of(names, name => (name, one_of(edit rng, countries))),
+    tables: [],
+    restrictions: [],
+    steps: [],
+    report: ReportEntry { from: "", at: one_of(edit rng, names) },
+  }
 
-  var steps = List<StepEntry>()
+  var maker = Maker { rng, model: Model { file, tables: Map() } }
+  maker.model.file.report.from = maker.add_steps()
+  for _ in 0..maker.rng.below(5) { maker.add_restriction() }
+  maker.add_approvals()
+  maker.model
+}
 
-  // Both branches may read this step, so the plan isn't always a tree.
-  lookup = if rng.chance(0.5) { "buyers" } else { "active" }
-  branches: List<Text> =
-    ["west", "east"].map(sales => add_branch(edit rng, edit steps, sales, lookup, by))
-  steps.push(total_of("group", branches, by, rng.chance(0.3)))
+// Returns the name of the last one.
+fn Maker.add_steps(edit self) -> Text {
+  var ends = List<Text>()
+  for _ in 0..1 + @rng.below(4) {
+    var end = @add_sales()
+    for _ in 0..@rng.below(4) {
+      end = match @rng.below(3) {
+        0 => @add_filter(end)
+        1 => @add_join(end)
+        else => @add_total([end])
+      }
+    }
 
-  var tables = [("west", ["berlin", "munich"]), ("east", ["pune", "pune"])].map(((name, at)) => {
-    TableEntry { name, at: at[..1 + rng.below(2)].map(node => Text(node)), numbers: ["amount"] }
+    ends.push(end)
+    if ends.size > 1 and @rng.chance(0.3) { ends = [@add_total(ends)] }
+  }
+
+  if ends.size == 1 and @rng.chance(0.3) { ends[0] } else { @add_total(ends) }
+}
+
+fn Maker.some_of(edit self, choices: [Text], most: Size) -> List<Text> {
+  @rng.sample(choices, max(@rng.below(most + 1), @rng.below(most + 1)))
+}
+
+fn Maker.made_up_row(edit self, header: [Text]) -> Record {
+  Map.of(header, field => (field, made_up_cell(edit @rng, field)))
+}
+
+fn Maker.add_sales(edit self) -> Text {
+  var header: List<Text> = ["customer", "product", "amount", "quantity"]
+  @rng.shuffle(edit header)
+  @add_table(Table { header, rows: List.filled_by(@rng.below(25), _ => @made_up_row(header)) })
+}
+
+// A table's copies are usually in one country.
+fn Maker.add_table(edit self, take contents: Table) -> Text {
+  nodes = copy @model.file.nodes
+  home = one_of(edit @rng, nodes.values())
+  holders = nodes.keys().filter(node => nodes[node] == home or @rng.chance(0.1))
+  name = "table{@model.tables.size}"
+  @model.file.tables.push(TableEntry {
+    name,
+    at: @rng.sample(holders, 1 + @rng.below(2)),
+    numbers: contents.header.filter(field => number_fields.has(field)),
   })
 
-  if steps.any(step => step is :join(_)) {
-    tables.push(TableEntry { name: "buyers", at: ["paris"] })
-    if lookup == "active" {
-      steps.insert(0, :filter(FilterEntry {
-        name: "active",
-        from: "buyers",
-        field: "id",
-        comparison: :not_equal,
-        value: "cy",
-      }))
+  @model.tables[name] = contents
+  name
+}
+
+fn Maker.next_name(self) -> Text { "step{@model.file.steps.size}" }
+
+fn Maker.add(edit self, take step: StepEntry) -> Text {
+  name = name_of(step)
+  @model.file.steps.push(step)
+  name
+}
+
+fn Maker.add_filter(edit self, from: Text) -> Text {
+  field = @rng.choice(@model.fields(from)) else return from
+  values: List<Text> = if @model.is_number(from, field) { numbers + ["1.50", "2"] } else { words }
+  @add(:filter(FilterEntry {
+    name: @next_name(),
+    from,
+    field,
+    comparison: one_of(edit @rng, Comparison.all),
+    value: one_of(edit @rng, values),
+    checkpoint: @rng.chance(0.4),
+  }))
+}
+
+fn Maker.add_join(edit self, from: Text) -> Text {
+  fields = @model.fields(from)
+  (lookup, on) = @lookup_for(from, @some_of(fields, 2))
+  var join = JoinEntry {
+    name: @next_name(),
+    from,
+    lookup,
+    on,
+    bring: @some_of(@model.fields(lookup).filter(field => not fields.has(field)), 3),
+    checkpoint: @rng.chance(0.4),
+  }
+
+  join.drop_unmatched = @model.has_unmatched_row(join) or @rng.chance(0.3)
+  @add(:join(join))
+}
+
+// Returns something with one row for each key, and how to match it. If that's an earlier lookup or
+// a total of the rows themselves, a step is read twice, and the plan isn't a tree.
+fn Maker.lookup_for(edit self, from: Text, matched: [Text]) -> (Text, Map<Text, Text>) {
+  fields = @model.fields(from)
+  for step in copy @model.file.steps {
+    if step is :join(join) and join.on.all((field, _) => fields.has(field)) and @rng.chance(0.4) {
+      return (join.lookup, join.on)
     }
   }
 
-  restrictions = tables.map(entry => made_up_restriction(edit rng, entry))
-  file = PlanFile {
-    nodes: Map.of_pairs(
-      List.filled_by(node_names.size, at => (node_names[at], node_countries[at]))
-    ),
-    tables,
-    restrictions,
-    steps,
-    approvals: made_up_approvals(edit rng, steps, restrictions, key),
-    report: ReportEntry { from: "group", at: "tokyo" },
+  if @rng.chance(0.3) {
+    return (@add_total_of([from], matched, []), Map.of(matched, field => (field, field)))
   }
 
-  Model { file, tables: Map.of(tables, entry => (entry.name, made_up_rows(edit rng, entry.name))) }
+  on = Map.of(matched, field => (field, "key_{field}"))
+  var rows = List<Record>()
+  for key in Set.of(@model.rows(from).map(row => matched.map(field => row[field]))) {
+    var row = @made_up_row(["segment", "rate"])
+    for at, field in matched { row[on[field]] = key[at] }
+    rows.push(row)
+  }
+
+  @rng.shuffle(edit rows)
+  name = @add_table(Table { header: on.values() + ["segment", "rate"], rows })
+  number_keys = matched.filter(field => @model.is_number(from, field)).map(field => on[field])
+  @model.file.tables[@model.tables.size - 1].numbers += number_keys
+  (if @rng.chance(0.3) { @add_filter(name) } else { name }, on)
 }
 
-// Returns the name of the branch's last step.
-fn add_branch(
-  edit rng: Rng,
-  edit steps: List<StepEntry>,
-  sales: Str,
-  lookup: Str,
-  by: [Text],
-) -> Text {
-  var last: Text = sales
-  if rng.chance(0.5) {
-    name = "{sales}_kept"
-    filter = FilterEntry {
-      name,
-      from: last,
-      field: "amount",
-      comparison: :above,
-      value: "0",
-      checkpoint: rng.chance(0.5),
-    }
+fn Maker.add_total(edit self, from: [Text]) -> Text {
+  common =
+    @model.fields(from[0]).filter(field => from.all(input => @model.fields(input).has(field)))
+  by = @rng.sample(common, @rng.below(3))
+  summable = common.filter(field => {
+    not by.has(field) and from.all(input => @model.is_summable(input, field))
+  })
 
-    steps.push(
-      :filter(
-        if rng.chance(0.5) {
-          filter
-        } else {
-          FilterEntry { ..filter, field: "customer", comparison: :not_equal, value: "bo" }
-        }
-      )
-    )
-    last = name
-  }
-
-  if by.has("segment") or rng.chance(0.3) {
-    name = "{sales}_joined"
-    steps.push(:join(JoinEntry {
-      name,
-      from: last,
-      lookup,
-      on: Map.of_pairs([("customer", "id")]),
-      bring: ["segment"],
-      drop_unmatched: lookup == "active",
-      checkpoint: rng.chance(0.5),
-    }))
-
-    last = name
-  }
-
-  if rng.chance(0.3) { return last }
-  steps.push(total_of("{sales}_total", [last], by, rng.chance(0.5)))
-  "{sales}_total"
+  @add_total_of(from, by, @some_of(summable, 3))
 }
 
-fn total_of(name: Str, from: [Text], by: [Text], checkpoint: Bool) -> StepEntry {
-  :total(TotalEntry { name, from: copy from, by, sum: ["amount"], count: "rows", checkpoint })
+fn Maker.add_total_of(edit self, from: [Text], by: [Text], sum: [Text]) -> Text {
+  count = one_of<Text>(edit @rng, ["rows", "rows", "orders"])
+  has_count = @rng.chance(0.8) and not (by + sum).has(count)
+  @add(:total(TotalEntry {
+    name: @next_name(),
+    from: copy from,
+    by,
+    sum,
+    count: if has_count { count } else { none },
+    checkpoint: @rng.chance(0.4),
+  }))
 }
 
-// The countries always include the table's own.
-fn made_up_restriction(edit rng: Rng, entry: TableEntry) -> RestrictionEntry {
-  fields: List<Text> = if entry.name == "buyers" {
-    ["id", "segment"]
-  } else {
-    ["customer", "product", "amount"]
+// It covers one or two tables, which others may cover too. Its countries include the tables' own.
+fn Maker.add_restriction(edit self) {
+  file = copy @model.file
+  covered = @rng.sample(file.tables, 1 + @rng.below(2))
+  homes = covered.flat_map(entry => entry.at.map(node => file.nodes[node]))
+  var restriction = RestrictionEntry {
+    name: "rule{file.restrictions.size}",
+    fields: Map(),
+    countries: countries.filter(country => homes.has(country) or @rng.chance(0.25)),
   }
 
-  home = node_countries[node_names.find(entry.at[0]) else panic("no such node")]
-  RestrictionEntry {
-    name: "{entry.name}_rule",
-    fields: Map.of_pairs([(entry.name, rng.sample(fields, 1 + rng.below(2)))]),
-    countries: [home] + node_countries.filter(_ => rng.chance(0.35)),
+  for entry in covered {
+    restriction.fields[entry.name] =
+      @rng.sample(@model.tables[entry.name].header, 1 + @rng.below(2))
   }
+
+  @model.file.restrictions.push(restriction)
 }
 
 // Leaves out approvals of a total that's grouped by a restricted field, since those are refused.
-fn made_up_approvals(
-  edit rng: Rng,
-  steps: [StepEntry],
-  restrictions: [RestrictionEntry],
-  key: Text,
-) -> List<ApprovalEntry> {
-  var approvals = List<ApprovalEntry>()
-  for step in steps {
+fn Maker.add_approvals(edit self) {
+  file = copy @model.file
+  goal = file.nodes[file.report.at]
+  for step in file.steps {
     :total(total) = step else continue
-    for restriction in restrictions {
-      if rng.chance(0.2) or restriction.fields.any((_, fields) => fields.has(key)) { continue }
-      to = node_countries.filter(country => rng.chance(if country == "JP" { 0.9 } else { 0.3 }))
-      approvals.push(ApprovalEntry { total: total.name, restriction: restriction.name, to })
+    for restriction in file.restrictions {
+      for _ in 0..@rng.below(3) {
+        to = countries.filter(country => @rng.chance(if country == goal { 0.8 } else { 0.3 }))
+        approval = ApprovalEntry { total: total.name, restriction: restriction.name, to }
+        if not @model.exports_key(approval) { @model.file.approvals.push(approval) }
+      }
     }
   }
-
-  approvals
 }
 
-pub fn made_up_rows(edit rng: Rng, table_name: Str) -> List<Record> {
-  if table_name == "buyers" {
-    return customers.map(id => Record.of_pairs([
-      ("id", id),
-      ("segment", one_of(edit rng, ["shop", "trade"])),
-    ]))
-  }
-
-  List.filled_by(rng.below(25), _ => Record.of_pairs([
-    ("customer", one_of(edit rng, customers)),
-    ("product", one_of(edit rng, products)),
-    ("amount", "{rng.between(-3, 9)}"),
-  ]))
-}
-
-pub fn made_up_faults(seed: Int) -> Faults {
+pub fn made_up_faults(seed: Int, nodes: [Text]) -> Faults {
   var rng = random.stream(seed, 1)
   outages = List.filled_by(rng.below(6), _ => {
     from = rng.below(40)
-    Outage { node: one_of(edit rng, node_names), from, until: from + 1 + rng.below(60) }
+    Outage { node: one_of(edit rng, nodes), from, until: from + 1 + rng.below(60) }
   })
 
-  cuts = List.filled_by(rng.below(5), _ => {
-    ends = rng.sample(node_names, 2)
+  cuts = List.filled_by(rng.below(nodes.size), _ => {
+    ends = rng.sample(nodes, 2)
     from = rng.below(20)
     Cut { between: [ends[0], ends[1]], from, until: from + 1 + rng.below(150) }
   })
