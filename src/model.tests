@@ -99,6 +99,13 @@ pub fn Model.has_unmatched_row(self, join: JoinEntry) -> Bool {
   @rows(join.from).any(left => not lookup.any(right => is_match(join, left, right)))
 }
 
+// Whether a step can't be carried out without repeating or losing a row.
+pub fn Model.has_bad_rows(self, name: Str) -> Bool {
+  some(:join(join)) = @step(name) else return false
+  keys = @rows(join.lookup).map(row => join.on.values().map(key => row[key]))
+  Set.of(keys).size < keys.size or (not join.drop_unmatched and @has_unmatched_row(join))
+}
+
 fn Model.joined(self, join: JoinEntry) -> List<Record> {
   lookup = @rows(join.lookup)
   var rows = List<Record>()
@@ -197,4 +204,42 @@ pub fn Model.exports_key(self, approval: ApprovalEntry) -> Bool {
     not restriction.countries.has(country)
       and total.by.any(key => @carries(total.name, key, restriction.name, country))
   })
+}
+
+// The tables whose rows a step's rows stand for, once for each way that they get there.
+fn Model.counted_tables(self, name: Str) -> List<Text> {
+  match @step(name) else return [name] {
+    :filter(filter) => @counted_tables(filter.from)
+    :join(join) => @counted_tables(join.from)
+    :total(total) => total.from.flat_map(input => @counted_tables(input))
+  }
+}
+
+// What makes a plan unsafe to run, and some words of the message that refuses it.
+pub table Flaw    | words: Str {
+  misplaced_table | "it can't be at"
+  counted_twice   | "could be counted twice"
+  not_summable    | "can't be summed"
+  exported_key    | "approving it would export a field"
+}
+
+pub fn Model.flaws(self) -> List<Flaw> {
+  var flaws = List<Flaw>()
+  for entry in @file.tables {
+    if not entry.at.all(node => @permits(entry.name, @fields(entry.name), @file.nodes[node])) {
+      flaws.push(:misplaced_table)
+    }
+  }
+
+  for step in @file.steps {
+    :total(total) = step else continue
+    counted = @counted_tables(total.name)
+    if Set.of(counted).size < counted.size { flaws.push(:counted_twice) }
+    if not total.sum.all(field => total.from.all(input => @is_summable(input, field))) {
+      flaws.push(:not_summable)
+    }
+  }
+
+  if @file.approvals.any(approval => @exports_key(approval)) { flaws.push(:exported_key) }
+  flaws
 }

@@ -1,7 +1,9 @@
 // Tries the rules in NOTES.md on made-up plans and faults, with the model as the judge.
 import random
+import ./datasets { BadRows }
 import ./messages { Envelope }
-import ./model { Model, Table }
+import ./model { Flaw, Model, Table }
+import ./plan_file { BadInput }
 import ./planning
 import ./plans { Plan, StepId }
 import ./policy { Country }
@@ -66,6 +68,10 @@ fn Trial.check_hosts(self) {
     if entry.happening is :noted(:ran(step) | :takes_on(step)) {
       expect @may_host(step, @plan.sites[entry.node].country)
     }
+
+    if entry.happening is :noted(:ran(step)) {
+      expect not @model.has_bad_rows(@plan.steps[step].name)
+    }
   }
 }
 
@@ -78,7 +84,9 @@ fn Trial.check_ending(self) {
     }
   })
 
-  if homeless.is_empty() {
+  if @outcome.ending is :failed(failure) {
+    expect @model.has_bad_rows(@plan.steps[failure.step].name)
+  } else if homeless.is_empty() {
     :delivered(report) = @outcome.ending else panic("the report wasn't delivered")
     fields = @model.fields(@model.file.report.from)
     expect report.shape.fields() == fields
@@ -91,8 +99,8 @@ fn Trial.check_ending(self) {
   }
 }
 
-fn checked_trial(seed: Int) -> Trial {
-  trial = run_trial(worlds.made_up_model(seed), seed)
+fn checked_trial(seed: Int, slip_chance: F64 = 0.0) -> Trial {
+  trial = run_trial(worlds.made_up_model(seed, slip_chance), seed)
   trial.check_transfers()
   trial.check_hosts()
   trial.check_ending()
@@ -114,6 +122,25 @@ test "the made-up runs reach the cases that matter" {
   expect outcomes.count(outcome => outcome.ending is :stalled(_)) >= 50
   expect crossings.count(each => each.retries > 0) >= 50
   expect crossings.count(each => each.shipment.purpose is :checkpoint) >= 20
+}
+
+test "a plan is refused just when it's unsafe, and a join with bad rows is never finished" {
+  set_time_limit(120s)
+  slip_chance = 0.1
+  var refusals = List<Flaw>(), problems = List<BadRows>()
+  for seed in 0..500 {
+    flaws = worlds.made_up_model(seed, slip_chance).flaws()
+    trial = checked_trial(seed, slip_chance) catch BadInput { message } {
+      refusals.push(flaws.first_where(flaw => message.contains(flaw.words)) else panic("{message}"))
+      continue
+    }
+
+    expect flaws == []
+    if trial.outcome.ending is :failed(failure) { problems.push(failure.problem) }
+  }
+
+  for flaw in Flaw.all { expect refusals.count(each => each == flaw) >= 10 }
+  expect problems.has(:repeated_key) and problems.has(:unmatched)
 }
 
 // The harm itself, with no labels involved: change every restricted value, and a country outside

@@ -30,9 +30,12 @@ pub fn made_up_cell(edit rng: Rng, field: Text) -> Text {
   }
 }
 
-type Maker { rng: Rng, model: Model }
+type Maker { rng: Rng, model: Model, slip_chance: F64 }
 
-pub fn made_up_model(seed: Int) -> Model {
+// Whether to risk a mistake here, which may make the plan unsafe or give a join bad rows.
+fn Maker.slips(edit self) -> Bool { @rng.chance(@slip_chance) }
+
+pub fn made_up_model(seed: Int, slip_chance: F64 = 0.0) -> Model {
   var rng = random.new(seed)
   names = node_names[..1 + max(rng.below(7), rng.below(7))]
   file = PlanFile {
@@ -43,7 +46,7 @@ pub fn made_up_model(seed: Int) -> Model {
     report: ReportEntry { from: "", at: one_of(edit rng, names) },
   }
 
-  var maker = Maker { rng, model: Model { file, tables: Map() } }
+  var maker = Maker { rng, model: Model { file, tables: Map() }, slip_chance }
   maker.model.file.report.from = maker.add_steps()
   for _ in 0..maker.rng.below(5) { maker.add_restriction() }
   maker.add_approvals()
@@ -54,7 +57,13 @@ pub fn made_up_model(seed: Int) -> Model {
 fn Maker.add_steps(edit self) -> Text {
   var ends = List<Text>()
   for _ in 0..1 + @rng.below(4) {
-    var end = @add_sales()
+    earlier = @model.tables.keys() + @model.file.steps.map(step => name_of(step))
+    var end = if not earlier.is_empty() and @slips() {
+      one_of(edit @rng, earlier)
+    } else {
+      @add_sales()
+    }
+
     for _ in 0..@rng.below(4) {
       end = match @rng.below(3) {
         0 => @add_filter(end)
@@ -133,7 +142,7 @@ fn Maker.add_join(edit self, from: Text) -> Text {
     checkpoint: @rng.chance(0.4),
   }
 
-  join.drop_unmatched = @model.has_unmatched_row(join) or @rng.chance(0.3)
+  join.drop_unmatched = (@model.has_unmatched_row(join) and not @slips()) or @rng.chance(0.3)
   @add(:join(join))
 }
 
@@ -159,6 +168,7 @@ fn Maker.lookup_for(edit self, from: Text, matched: [Text]) -> (Text, Map<Text, 
     rows.push(row)
   }
 
+  if not rows.is_empty() and @slips() { rows.push(copy rows[0]) }
   @rng.shuffle(edit rows)
   name = @add_table(Table { header: on.values() + ["segment", "rate"], rows })
   number_keys = matched.filter(field => @model.is_number(from, field)).map(field => on[field])
@@ -171,7 +181,9 @@ fn Maker.add_total(edit self, from: [Text]) -> Text {
     @model.fields(from[0]).filter(field => from.all(input => @model.fields(input).has(field)))
   by = @rng.sample(common, @rng.below(3))
   summable = common.filter(field => {
-    not by.has(field) and from.all(input => @model.is_summable(input, field))
+    is_safe = from.all(input => @model.is_summable(input, field))
+    not by.has(field)
+      and (is_safe or (number_fields.has(field) and @rng.chance(5.0 * @slip_chance)))
   })
 
   @add_total_of(from, by, @some_of(summable, 3))
@@ -198,7 +210,9 @@ fn Maker.add_restriction(edit self) {
   var restriction = RestrictionEntry {
     name: "rule{file.restrictions.size}",
     fields: Map(),
-    countries: countries.filter(country => homes.has(country) or @rng.chance(0.25)),
+    countries: countries.filter(
+      country => (homes.has(country) and not @slips()) or @rng.chance(0.25)
+    ),
   }
 
   for entry in covered {
@@ -209,7 +223,7 @@ fn Maker.add_restriction(edit self) {
   @model.file.restrictions.push(restriction)
 }
 
-// Leaves out approvals of a total that's grouped by a restricted field, since those are refused.
+// A total may have several approvals, even under one restriction.
 fn Maker.add_approvals(edit self) {
   file = copy @model.file
   goal = file.nodes[file.report.at]
@@ -219,7 +233,7 @@ fn Maker.add_approvals(edit self) {
       for _ in 0..@rng.below(3) {
         to = countries.filter(country => @rng.chance(if country == goal { 0.8 } else { 0.3 }))
         approval = ApprovalEntry { total: total.name, restriction: restriction.name, to }
-        if not @model.exports_key(approval) { @model.file.approvals.push(approval) }
+        if not @model.exports_key(approval) or @slips() { @model.file.approvals.push(approval) }
       }
     }
   }
