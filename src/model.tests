@@ -19,7 +19,7 @@ pub fn name_of(step: StepEntry) -> Text {
 }
 
 // Returns none for a table.
-fn Model.step(self, name: Str) -> StepEntry? {
+pub fn Model.step(self, name: Str) -> StepEntry? {
   @file.steps.first_where(step => name_of(step) == name)
 }
 

@@ -1,109 +1,130 @@
 // Tries the rules in NOTES.md on made-up plans and faults, with the model as the judge.
 import random
 import ./datasets { BadRows }
-import ./messages { Envelope }
-import ./model { Flaw, Model, Table }
+import ./hosting { Part, can_finish, permitted_hosts }
+import ./model { Flaw }
+import ./placement { Placement }
 import ./plan_file { BadInput }
-import ./planning
-import ./plans { Plan, StepId }
-import ./policy { Country }
+import ./plans { ParcelId }
 import ./samples { lines_of }
-import ./simulation { Outcome, Settings }
-import ./tables
+import ./trials { Trial }
 import ./worlds
 
-data Trial { model: Model, plan: Plan, outcome: Outcome, chunks: List<Envelope> }
+fn check_plan(trial: Trial) {
+  plan = trial.plan
+  expect plan.steps.map(step => step.name) == hosting.step_names(trial.model)
+  for step in plan.steps {
+    parts = step.inputs.map(input => {
+      Part { name: plan.name_of(input), fields: plan.parcels[input].shape.fields().sorted() }
+    })
 
-fn csv_of(contents: Table) -> Text {
-  lines = contents.rows.map(row => contents.header.map(field => row[field]))
-  ([contents.header] + lines).map(cells => cells.join(",")).join("\n")
+    expect parts == hosting.parts_read(trial.model, step.name)
+  }
 }
 
-fn run_trial(model: Model, seed: Int) -> Trial {
-  file = model.file
-  contents = file.tables.map(
-    entry => tables.load(entry, file.restrictions, csv_of(model.tables[entry.name]))
-  )
-  plan = planning.check(file, contents)
-  var chunks = List<Envelope>()
-  settings = Settings { chunk_rows: 2, patience: 100 }
-  faults = worlds.made_up_faults(seed, file.nodes.keys())
-  outcome = simulation.run(plan, contents, faults, settings, envelope => {
-    if envelope.message is :chunk(_, _) { chunks.push(envelope) }
-  })
-
-  Trial { model, plan, outcome, chunks }
-}
-
-fn Trial.may_host(self, step: StepId, country: Country) -> Bool {
-  @plan.steps[step].inputs.all(input => {
-    @model.permits(@plan.name_of(input), @plan.parcels[input].shape.fields(), country)
-  })
-}
-
-fn Trial.check_transfers(self) {
-  for envelope in @chunks {
-    :chunk(shipment, chunk) = envelope.message else panic("only chunks are kept")
-    name = @plan.name_of(shipment.parcel)
-    fields = chunk.contents.shape.fields()
-    expect @model.permits(name, fields, envelope.to.country)
-    expect @outcome.trail.transfers.any(transfer => {
-      transfer.from == envelope.from
-        and transfer.to == envelope.to
-        and transfer.shipment == shipment
+fn check_transfers(trial: Trial) {
+  transfers = trial.outcome.trail.transfers
+  for sent in trial.chunks {
+    name = trial.plan.name_of(sent.shipment.parcel)
+    fields = sent.chunk.contents.shape.fields()
+    expect trial.model.permits(name, fields, trial.country_of(sent.to))
+    expect transfers.any(transfer => {
+      transfer.from.name == sent.from
+        and transfer.to.name == sent.to
+        and transfer.shipment == sent.shipment
         and transfer.shape.fields() == fields
     })
 
     // It holds what it says that it does, and nothing more.
-    rows = @model.rows(name)[chunk.offset..][..chunk.contents.rows.size]
-    expect lines_of(chunk.contents) == rows.map(row => fields.map(field => row[field]).join(" "))
+    rows = trial.model.rows(name)[sent.chunk.offset..][..sent.chunk.contents.rows.size]
+    expect lines_of(sent.chunk.contents)
+      == rows.map(row => fields.map(field => row[field]).join(" "))
   }
 
-  expect @outcome.trail.transfers.sum(transfer => transfer.offsets.size + transfer.retries)
-    == @chunks.size
+  expect transfers.sum(transfer => transfer.offsets.size + transfer.retries) == trial.chunks.size
 }
 
-fn Trial.check_hosts(self) {
-  for entry in @outcome.log {
-    if entry.happening is :noted(:ran(step) | :takes_on(step)) {
-      expect @may_host(step, @plan.sites[entry.node].country)
-    }
-
-    if entry.happening is :noted(:ran(step)) {
-      expect not @model.has_bad_rows(@plan.steps[step].name)
-    }
+fn check_hosts(trial: Trial) {
+  for entry in trial.outcome.log {
+    :noted(:ran(step) | :takes_on(step)) = entry.happening else continue
+    name = trial.plan.steps[step].name
+    expect permitted_hosts(trial.model, name).has(trial.plan.sites[entry.node].name)
+    if entry.happening is :noted(:ran(_)) { expect not trial.model.has_bad_rows(name) }
   }
 }
 
-fn Trial.check_ending(self) {
-  homeless = List.filled_by(@plan.steps.size, step => step).filter(step => {
-    if step == @plan.delivery() {
-      not @may_host(step, @model.file.nodes[@model.file.report.at])
-    } else {
-      not @plan.sites.any(site => @may_host(step, site.country))
+fn check_ending(trial: Trial) {
+  model = trial.model
+  match trial.outcome.ending {
+    :delivered(report) => {
+      fields = model.fields(model.file.report.from)
+      expect report.shape.fields() == fields
+      expect lines_of(report)
+        == model.rows(model.file.report.from).map(row => fields.map(field => row[field]).join(" "))
+      expect hosting.step_names(model).all(name => not permitted_hosts(model, name).is_empty())
     }
+    :failed(failure) => expect model.has_bad_rows(trial.plan.steps[failure.step].name)
+    :stalled(placement) => {
+      expect not can_finish(model, trial.faults)
+      expect (placement is none) == hosting.lasting_nodes(model, trial.faults).is_empty()
+      if placement is some(last) { check_waits(trial, last) }
+    }
+  }
+}
+
+// Whether the node last said that it had this parcel. A node on its own has nobody to tell.
+fn holds(trial: Trial, node: Text, parcel: ParcelId) -> Bool {
+  gossip = trial.last_gossip.get(node) else return false
+  id = trial.model.file.nodes.keys().find(node) else panic("no such node")
+  status = gossip.value[id]?.status else panic("a node passes on its own heartbeat")
+  status.holds.has(parcel) or status.holds.has(trial.plan.whole(parcel))
+}
+
+fn waiting_among(trial: Trial, live: [Text]) -> List<Text> {
+  hosting.waiting_steps(trial.model, live, (name, at) => {
+    step = trial.plan.steps.first_where(step => step.name == name) else panic("no such step")
+    live.any(node => holds(trial, node, step.inputs[at]))
+  })
+}
+
+// The steps that wait are those with no host among the nodes that the speaker is linked to. Only if
+// six heartbeats in a row were lost may it overlook one of those nodes.
+fn check_waits(trial: Trial, placement: Placement) {
+  lasting = hosting.lasting_nodes(trial.model, trial.faults)
+  speaker = if lasting.has(trial.model.file.report.at) {
+    trial.model.file.report.at
+  } else {
+    lasting[0]
+  }
+
+  linked = hosting.linked([speaker], lasting, trial.faults)
+  heard = linked.filter(node => {
+    id = trial.model.file.nodes.keys().find(node) else panic("no such node")
+    node == speaker
+      or (trial.last_gossip[speaker].value[id] is some(heartbeat)
+        and trial.outcome.ended - heartbeat.tick <= 6 * trial.faults.max_delay)
   })
 
-  if @outcome.ending is :failed(failure) {
-    expect @model.has_bad_rows(@plan.steps[failure.step].name)
-  } else if homeless.is_empty() {
-    :delivered(report) = @outcome.ending else panic("the report wasn't delivered")
-    fields = @model.fields(@model.file.report.from)
-    expect report.shape.fields() == fields
-    expect lines_of(report)
-      == @model.rows(@model.file.report.from).map(row => fields.map(field => row[field]).join(" "))
-  } else {
-    :stalled(some(placement)) = @outcome.ending else panic("the run didn't wait")
-    expect placement.waits.map(wait => wait.step) == homeless
-    expect placement.waits.all(wait => not wait.limits.is_empty())
+  waiting = placement.waits.map(wait => trial.plan.steps[wait.step].name)
+  fewest = waiting_among(trial, linked)
+  most = waiting_among(trial, heard)
+  expect waiting == most.filter(name => waiting.has(name))
+  expect fewest.all(name => waiting.has(name))
+  for wait in placement.waits {
+    name = trial.plan.steps[wait.step].name
+    permitted = permitted_hosts(trial.model, name)
+    expect wait.limits.is_empty() == (permitted == hosting.candidates(trial.model, name))
+    expect wait.down.map(node => trial.plan.sites[node].name) == permitted
   }
 }
 
 fn checked_trial(seed: Int, slip_chance: F64 = 0.0) -> Trial {
-  trial = run_trial(worlds.made_up_model(seed, slip_chance), seed)
-  trial.check_transfers()
-  trial.check_hosts()
-  trial.check_ending()
+  model = worlds.made_up_model(seed, slip_chance)
+  trial = trials.run(model, worlds.made_up_faults(seed, model))
+  check_plan(trial)
+  check_transfers(trial)
+  check_hosts(trial)
+  check_ending(trial)
   trial
 }
 
@@ -114,7 +135,8 @@ test "the rules hold for any plan and faults" (seed: u32) {
 
 test "the made-up runs reach the cases that matter" {
   set_time_limit(120s)
-  outcomes = List.filled_by(400, seed => checked_trial(seed).outcome)
+  checked = List.filled_by(600, seed => checked_trial(seed))
+  outcomes = checked.map(trial => trial.outcome)
   crossings =
     outcomes.flat_map(outcome => outcome.trail.transfers.filter(each => each.crosses_border()))
   expect outcomes.count(outcome => outcome.ending is :delivered(report) and report.rows.size > 1)
@@ -122,6 +144,18 @@ test "the made-up runs reach the cases that matter" {
   expect outcomes.count(outcome => outcome.ending is :stalled(_)) >= 50
   expect crossings.count(each => each.retries > 0) >= 50
   expect crossings.count(each => each.shipment.purpose is :checkpoint) >= 20
+  expect crossings.count(each => each.shipment.purpose is :relay) >= 20
+
+  // A step waits because its permitted nodes are down, and a report is made despite a lasting
+  // fault.
+  expect outcomes.count(outcome => {
+    outcome.ending is :stalled(some(placement))
+      and placement.waits.any(wait => not wait.limits.is_empty() and not wait.down.is_empty())
+  }) >= 10
+
+  finished = checked.filter(trial => trial.outcome.ending is :delivered(_))
+  expect finished.count(trial => trial.faults.outages.any(outage => outage.until is none)) >= 10
+  expect finished.count(trial => trial.faults.cuts.any(cut => cut.until is none)) >= 10
 }
 
 test "a plan is refused just when it's unsafe, and a join with bad rows is never finished" {
@@ -161,13 +195,12 @@ test "unless it's approved, what's sent abroad doesn't depend on a restricted fi
     }
   }
 
-  trial = run_trial(model, seed)
-  for envelope in trial.chunks.filter(
-    envelope => not restriction.countries.has(envelope.to.country)
+  trial = trials.run(model, worlds.made_up_faults(seed, model))
+  for sent in trial.chunks.filter(
+    sent => not restriction.countries.has(trial.country_of(sent.to))
   ) {
-    :chunk(shipment, chunk) = envelope.message else panic("only chunks are kept")
-    name = trial.plan.name_of(shipment.parcel)
-    fields = chunk.contents.shape.fields()
+    name = trial.plan.name_of(sent.shipment.parcel)
+    fields = sent.chunk.contents.shape.fields()
     expect other.rows(name).map(row => fields.map(field => row[field]))
       == model.rows(name).map(row => fields.map(field => row[field]))
   }

@@ -1,6 +1,5 @@
 // Makes up nodes, tables, plans and faults from a seed. Up to four tables of sales are filtered,
-// joined and totaled in any order, and what's left of them is totaled together. Every outage and
-// cut comes to an end.
+// joined and totaled in any order, and what's left of them is totaled together.
 import random { Rng }
 import ./faults { Cut, Faults, Outage }
 import ./model { Model, Record, Table, name_of, number_text }
@@ -239,17 +238,24 @@ fn Maker.add_approvals(edit self) {
   }
 }
 
-pub fn made_up_faults(seed: Int, nodes: [Text]) -> Faults {
+// In half of the runs, some of the outages and cuts never end.
+pub fn made_up_faults(seed: Int, model: Model) -> Faults {
   var rng = random.stream(seed, 1)
+  nodes = model.file.nodes.keys()
+  has_lasting = rng.chance(0.5)
   outages = List.filled_by(rng.below(6), _ => {
     from = rng.below(40)
-    Outage { node: one_of(edit rng, nodes), from, until: from + 1 + rng.below(60) }
+    is_lasting = has_lasting and rng.chance(0.4)
+    until = made_up_end(edit rng, from, 60, is_lasting)
+    Outage { node: one_of(edit rng, nodes), from, until }
   })
 
-  cuts = List.filled_by(rng.below(nodes.size), _ => {
+  cuts = List.filled_by(rng.below(nodes.size * (nodes.size - 1) / 2 + 1), _ => {
     ends = rng.sample(nodes, 2)
-    from = rng.below(20)
-    Cut { between: [ends[0], ends[1]], from, until: from + 1 + rng.below(150) }
+    from = if rng.chance(0.5) { 0 } else { rng.below(20) }
+    is_lasting = has_lasting and rng.chance(0.8)
+    until = made_up_end(edit rng, from, 150, is_lasting)
+    Cut { between: [ends[0], ends[1]], from, until }
   })
 
   Faults {
@@ -260,4 +266,8 @@ pub fn made_up_faults(seed: Int, nodes: [Text]) -> Faults {
     outages,
     cuts,
   }
+}
+
+fn made_up_end(edit rng: Rng, from: Size, longest: Int, is_lasting: Bool) -> Size? {
+  if is_lasting { none } else { from + 1 + rng.below(longest) }
 }
