@@ -1,6 +1,8 @@
 // A slow and plain reading of a plan, on one machine, to compare the nodes with. It shares only the
 // plan file's types with the real code, and does its own arithmetic.
-import ./plan_file { ApprovalEntry, FilterEntry, JoinEntry, PlanFile, StepEntry, TotalEntry }
+import ./plan_file {
+  ApprovalEntry, FilterEntry, JoinEntry, PlanFile, RestrictionEntry, StepEntry, TotalEntry,
+}
 import ./policy { Country }
 
 // A number is kept as text, with no zeros to spare.
@@ -141,11 +143,27 @@ fn Model.totaled(self, total: TotalEntry) -> List<Record> {
   groups.sorted_by(row => total.by.map(field => @rank(total.name, field, row[field])))
 }
 
-// Whether every restriction lets these fields of a step's result into the country.
+pub fn Model.restriction(self, name: Str) -> RestrictionEntry {
+  @file.restrictions.first_where(each => each.name == name) else panic("no such restriction")
+}
+
+// A source field, as table.field, and one of its restrictions.
+pub data Origin { restriction: Text, field: Text }
+
+// The restricted fields that these fields of a step's result, or the rows' being there, depend on.
+pub fn Model.origins(self, name: Str, fields: [Text]) -> List<Origin> {
+  @file.restrictions.flat_map(restriction => @traced(name, fields, restriction.name, none))
+}
+
+// Those of the origins that keep the fields out of a country.
+pub fn Model.barring(self, name: Str, fields: [Text], country: Country) -> List<Origin> {
+  @file.restrictions
+    .filter(restriction => not restriction.countries.has(country))
+    .flat_map(restriction => @traced(name, fields, restriction.name, country))
+}
+
 pub fn Model.permits(self, name: Str, fields: [Text], country: Country) -> Bool {
-  @file.restrictions.all(restriction => {
-    restriction.countries.has(country) or not @reveals(name, fields, restriction.name, country)
-  })
+  @barring(name, fields, country).is_empty()
 }
 
 fn Model.is_restricted(self, table_name: Str, field: Text, restriction: Str) -> Bool {
@@ -160,21 +178,32 @@ fn Model.is_approved(self, total: Str, restriction: Str, country: Country) -> Bo
   })
 }
 
-// Whether these fields, or the rows' being there, depend on a field under this restriction, other
-// than through a total that's approved for the country.
-fn Model.reveals(self, name: Str, fields: [Text], restriction: Str, country: Country) -> Bool {
-  match @step(name) else return fields.any(field => @is_restricted(name, field, restriction)) {
-    :filter(filter) => @reveals(filter.from, fields + [filter.field], restriction, country)
+// Follows fields back to those that are under this restriction, but not through a total that's
+// approved for the destination.
+fn Model.traced(
+  self,
+  name: Str,
+  fields: [Text],
+  restriction: Str,
+  destination: Country?,
+) -> List<Origin> {
+  step = @step(name)
+    else return fields
+      .filter(field => @is_restricted(name, field, restriction))
+      .map(field => Origin { restriction, field: "{name}.{field}" })
+
+  match step {
+    :filter(filter) => @traced(filter.from, fields + [filter.field], restriction, destination)
     :join(join) => {
       left = fields.filter(field => not join.bring.has(field)) + join.on.keys()
       right = fields.filter(field => join.bring.has(field)) + join.on.values()
-      @reveals(join.from, left, restriction, country)
-        or @reveals(join.lookup, right, restriction, country)
+      @traced(join.from, left, restriction, destination)
+        + @traced(join.lookup, right, restriction, destination)
     }
     :total(total) => {
+      if destination is some(country) and @is_approved(name, restriction, country) { return [] }
       read = total.by + fields.filter(field => total.sum.has(field))
-      not @is_approved(name, restriction, country)
-        and total.from.any(input => @reveals(input, read, restriction, country))
+      total.from.flat_map(input => @traced(input, read, restriction, destination))
     }
   }
 }
@@ -198,8 +227,7 @@ fn Model.carries(self, name: Str, field: Text, restriction: Str, country: Countr
 // Whether the approval would take a restricted field abroad, as the key of a group.
 pub fn Model.exports_key(self, approval: ApprovalEntry) -> Bool {
   some(:total(total)) = @step(approval.total) else panic("only totals are approved")
-  restriction = @file.restrictions.first_where(each => each.name == approval.restriction)
-    else panic("no such restriction")
+  restriction = @restriction(approval.restriction)
   approval.to.any(country => {
     not restriction.countries.has(country)
       and total.by.any(key => @carries(total.name, key, restriction.name, country))
