@@ -1,6 +1,9 @@
 // These tests run the real main on a simulated machine.
+import json
 import server/scenarios { CommandResult, run_command, start_command, write_file }
 import ./small
+import ./trials
+import ./worlds
 
 // Runs a test's commands on a machine that has the small plan in the folder p.
 fn with_tool(scene: fn()) {
@@ -122,5 +125,22 @@ test "a reader that goes away ends the tool with 141" with scenarios {
     process = start_command("p")
     process.close_output()
     expect process.wait_for_exit(1m) == 141
+  })
+}
+
+// The other tests check a trial against the model, so this carries their checks over to the files.
+test "a made-up plan in files gives what its trial does" (seed: u32) with scenarios {
+  set_time_limit(120s)
+  model = worlds.made_up_model(seed)
+  trial = trials.run(model, worlds.made_up_faults(seed, model))
+  with_tool(() => {
+    write_file("p/plan.json", json.encode(model.file))
+    write_file("f.json", json.encode(trial.faults))
+    for name, contents in model.tables { write_file("p/{name}.csv", trials.csv_of(contents)) }
+
+    expect run_command("p --faults f.json --log --chunk-rows 2 --patience 100") == CommandResult {
+      exit_code: if trial.outcome.ending is :delivered(_) { 0 } else { 1 },
+      stdout: printout.describe(trial.plan, trial.outcome, shows_log: true),
+    }
   })
 }
