@@ -75,6 +75,8 @@ pub fn Shape.selected(self, fields: [Text]) -> Shape {
     every at, column in result.columns { column.name == fields[at] and @columns.has(column) }
   }
 
+  claim if succeeds { result.tables == @tables }
+
   Shape { ..self, columns: fields.map(field => @column(field)) }
 }
 
@@ -95,7 +97,7 @@ pub fn Shape.filtered(self, filter: Filter) -> Shape {
     }
   }
 
-  claim if succeeds { result.columns == @columns }
+  claim if succeeds { result.columns == @columns and result.tables == @tables }
 
   _ = @operand(filter)
   Shape { ..self, row_label: @row_label.combined(@column(filter.field).label) }
@@ -121,6 +123,12 @@ pub fn Shape.joined(self, lookup: Shape, join: Join) -> Shape {
       == @columns + lookup.selected(join.bring).columns.map(column => column.looked_up())
   }
 
+  // Each row still stands for the one that it extends, so nothing that was looked up can be summed.
+  claim if succeeds { result.tables == @tables }
+  claim if succeeds {
+    every column in result.columns[@columns.size..] { column.kind is not :amount }
+  }
+
   matched = @selected(join.on)
   keys = lookup.selected(join.keys)
   for at, column in matched.columns { check_alike(column, keys.columns[at]) }
@@ -132,6 +140,7 @@ pub fn Shape.joined(self, lookup: Shape, join: Join) -> Shape {
 
 fn Column.looked_up(self) -> Column {
   claim result.label == @label and result.name == @name
+  claim result.kind is not :amount and (result.kind is :text) == (@kind is :text)
 
   Column { ..self, kind: if @kind is :text { :text } else { :reference } }
 }
@@ -184,6 +193,14 @@ pub fn Shape.stacked(self, other: Shape) -> Shape {
 
   claim if succeeds { result.tables == @tables + other.tables }
 
+  // A field can be summed only if it could be in both parts.
+  claim if succeeds {
+    every at, column in result.columns {
+      (column.kind is :amount)
+        == (@columns[at].kind is :amount and other.columns[at].kind is :amount)
+    }
+  }
+
   if @tables.first_where(name => other.tables.has(name)) is some(shared) {
     fail Mistake.counted_twice(shared)
   }
@@ -227,6 +244,17 @@ pub fn Shape.totaled(self, total: Total) -> Shape {
         + count_column(total)
   }
 
+  // Only amounts are summed, and a key can't be summed later, since it stands for a whole group.
+  claim if succeeds {
+    every column in @selected(total.sum).columns { column.kind is :amount }
+  }
+
+  claim if succeeds {
+    every column in result.columns[..total.by.size] { column.kind is not :amount }
+  }
+
+  claim if succeeds { result.tables == @tables }
+
   keys = @selected(total.by)
   sums = @selected(total.sum).columns
   if sums.first_where(column => column.kind is not :amount) is some(column) {
@@ -261,6 +289,17 @@ pub fn Shape.approved(self, approval: Approval, key_count: Size) -> Shape {
   claim if succeeds {
     every at in key_count..@columns.size {
       result.columns[at].label == @columns[at].label.approved(approval)
+    }
+  }
+
+  // It changes only labels.
+  claim if succeeds {
+    result.tables == @tables and result.columns.size == @columns.size
+  }
+
+  claim if succeeds {
+    every at, column in result.columns {
+      column.name == @columns[at].name and column.kind == @columns[at].kind
     }
   }
 

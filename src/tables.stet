@@ -6,7 +6,23 @@ import ./policy { Country, Label, Limit }
 import ./shapes { Column, Shape }
 import ./values { Row }
 
+// Whether the rows stand for this table, and each field may be in just those countries that every
+// restriction on it lists.
+pub spec fn is_shape_of(shape: Shape, entry: TableEntry, restrictions: [RestrictionEntry]) -> Bool {
+  shape.tables == [entry.name] and every column in shape.columns {
+    every country: Country {
+      column.label.permits(country) == every restriction in restrictions {
+        if restriction.fields.get(entry.name) is some(fields) and fields.has(column.name) {
+          restriction.countries.has(country)
+        }
+      }
+    }
+  }
+}
+
 pub fn load(entry: TableEntry, restrictions: [RestrictionEntry], text: Str) -> Dataset {
+  claim if succeeds { is_shape_of(result.shape, entry, restrictions) }
+
   {
     var reader = csv.named_reader(text, ',')
     shape = shape_of(entry, restrictions, reader.names)
@@ -22,6 +38,8 @@ pub fn load(entry: TableEntry, restrictions: [RestrictionEntry], text: Str) -> D
 }
 
 fn shape_of(entry: TableEntry, restrictions: [RestrictionEntry], header: [Text]) -> Shape {
+  claim if succeeds { is_shape_of(result, entry, restrictions) }
+
   if entry.numbers.first_where(field => not header.has(field)) is some(field) {
     fail bad_input("table {entry.name}: it has no field {field}")
   }
