@@ -6,3 +6,5 @@ limits src/main.stet
   only src/main may use files
   // Rows get their labels in one place, so no node can put them under looser ones.
   only src/tables may use src/datasets.Dataset.of_table
+  // Only the plan file can approve a total.
+  only src/planning may use src/policy.Approval.new

@@ -96,6 +96,8 @@ pub fn Dataset.stack(take self, take other: Dataset) -> Dataset {
 }
 
 pub fn Dataset.total(self, total: Total) -> Dataset {
+  claim if succeeds { result.shape == @shape.approved_total(total) }
+
   // In a country that no approval names, a total is as restricted as what it was made from.
   claim if succeeds {
     every country: Country {
@@ -107,18 +109,7 @@ pub fn Dataset.total(self, total: Total) -> Dataset {
     }
   }
 
-  var shape = @shape.totaled(total)
-  spec unapproved = shape
-  for at, approval in total.approvals {
-    invariant every country: Country {
-      if not total.approvals[..at].any(done => done.to.has(country)) {
-        shape.permits(country) == unapproved.permits(country)
-      }
-    }
-
-    shape = shape.approved(approval, total.by.size)
-  }
-
+  shape = @shape.approved_total(total)
   width = shape.columns.size - total.by.size
   var groups = sums.add_up(@entries(total), width) catch _ { fail BadRows.overflow }
 

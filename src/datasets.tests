@@ -70,7 +70,7 @@ fn amount_by(by: [Text], approvals: [Approval] = []) -> Total {
   Total { by, sum: ["amount"], count: "orders", approvals }
 }
 
-fn to_japan() -> Approval { Approval { restriction: "eu", to: ["JP"] } }
+fn to_japan() -> Approval { Approval.new("eu", ["JP"]) }
 
 test "a total has a sorted row for each group" {
   expect lines_of(sales().total(amount_by(["product"]))) == ["rice -1.5 2", "tea 10 1"]

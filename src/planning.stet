@@ -1,6 +1,6 @@
 // Checks a plan file against its tables, and turns it into a Plan.
 import ./datasets { Dataset }
-import ./plan_file { PlanFile, StepEntry, TableEntry, bad_input }
+import ./plan_file { ApprovalEntry, PlanFile, StepEntry, TableEntry, bad_input }
 import ./plans { Action, NodeId, Parcel, ParcelId, Plan, Site, Step, StepId }
 import ./policy { Approval }
 import ./shapes { Filter, Join, Mistake, Total }
@@ -15,19 +15,32 @@ data Draft {
   is_checkpointed: Bool = false,
 }
 
-type Planner { sites: List<Site>, drafts: List<Draft> = [] }
+type Planner { sites: List<Site>, approvals: List<ApprovalEntry>, drafts: List<Draft> = [] }
+  claim every draft in @drafts { has_own_approvals(draft.name, draft.action, @approvals) }
+
+// Whether a step that's a total has all of the approvals that name it, and no others.
+pub spec fn has_own_approvals(name: Text, action: Action, approvals: [ApprovalEntry]) -> Bool {
+  :total(total) = action else return true
+  own = approvals.filter(approval => approval.total == name)
+  total.approvals.size == own.size and every at, approval in total.approvals {
+    approval.restriction == own[at].restriction and approval.to == own[at].to
+  }
+}
 
 // `tables` are in the file's order, and become the plan's first steps.
 pub fn check(file: PlanFile, tables: [Dataset]) -> Plan {
   require tables.size == file.tables.size
+  claim if succeeds {
+    every step in result.steps { has_own_approvals(step.name, step.action, file.approvals) }
+  }
 
   var sites = List<Site>()
   for name, country in file.nodes { sites.push(Site { id: sites.size, name, country }) }
 
   check_approvals(file)
-  var planner = Planner { sites }
+  var planner = Planner { sites, approvals: file.approvals }
   for at, entry in file.tables { planner.add_table(entry, tables[at]) }
-  for entry in file.steps { planner.add_entry(entry, file) }
+  for entry in file.steps { planner.add_entry(entry) }
   report_node = node_named(planner.sites, file.report.at, "report")
   planner.add_step("report", :deliver(report_node), [file.report.from], is_checkpointed: false)
   planner.finish()
@@ -74,7 +87,7 @@ fn Planner.add_table(edit self, entry: TableEntry, contents: Dataset) {
   })
 }
 
-fn Planner.add_entry(edit self, entry: StepEntry, file: PlanFile) {
+fn Planner.add_entry(edit self, entry: StepEntry) {
   match entry {
     :filter(step) => {
       filter = Filter { field: step.field, comparison: step.comparison, value: step.value }
@@ -91,9 +104,9 @@ fn Planner.add_entry(edit self, entry: StepEntry, file: PlanFile) {
       @add_step(step.name, :join(join), [step.from, step.lookup], step.checkpoint)
     }
     :total(step) => {
-      approvals = file.approvals
+      approvals = @approvals
         .filter(approval => approval.total == step.name)
-        .map(approval => Approval { restriction: approval.restriction, to: approval.to })
+        .map(approval => Approval.new(approval.restriction, approval.to))
       total = Total { by: step.by, sum: step.sum, count: step.count, approvals }
       @add_step(step.name, :total(total), step.from, step.checkpoint)
     }
@@ -108,6 +121,8 @@ fn Planner.add_step(
   input_names: [Text],
   is_checkpointed: Bool,
 ) {
+  proved require has_own_approvals(name, action, @approvals)
+
   inputs = input_names.map(input => @step_named(input, name))
   dry_run = action.run(inputs.map(input => @drafts[input].dry_run.slice(0, 0))) catch e {
     match e {
@@ -126,6 +141,8 @@ fn Planner.step_named(self, name: Str, reader: Str) -> StepId {
 }
 
 fn Planner.add(edit self, take draft: Draft) {
+  proved require has_own_approvals(draft.name, draft.action, @approvals)
+
   if @drafts.any(earlier => earlier.name == draft.name) {
     fail bad_input("the name {draft.name} is used twice (the last step is always named report)")
   }

@@ -20,7 +20,12 @@ pub fn Limit.permits(self, country: Country) -> Bool {
 }
 
 // Lifts one restriction from one total, for the countries in `to`.
-pub data Approval { restriction: Text, to: List<Country> }
+pub type Approval { pub readonly restriction: Text, pub readonly to: List<Country> }
+
+// package.stet lets only the planner call this, so a node can't approve anything for itself.
+pub fn Approval.new(take restriction: Text, take to: List<Country>) -> Approval {
+  Approval { restriction, to }
+}
 
 pub data Label { limits: List<Limit> = [] }
 
@@ -30,10 +35,24 @@ pub fn Label.permits(self, country: Country) -> Bool {
   @limits.all(limit => limit.permits(country))
 }
 
+// Whether each limit either permits the country, or is lifted for it by one of these approvals.
+pub spec fn Label.permits_with(self, approvals: [Approval], country: Country) -> Bool {
+  every limit in @limits {
+    limit.permits(country) or any approval in approvals {
+      approval.restriction == limit.restriction and approval.to.has(country)
+    }
+  }
+}
+
 // Returns the label of something that's derived from both.
 pub fn Label.combined(take self, other: Label) -> Label {
   claim every country: Country {
     result.permits(country) == (@permits(country) and other.permits(country))
+  }
+
+  // It has the limits of both, so an approval or a wait can still tell them apart.
+  claim every limit: Limit {
+    result.limits.has(limit) == (@limits.has(limit) or other.limits.has(limit))
   }
 
   added = other.limits.filter(limit => not @limits.has(limit))
@@ -51,6 +70,17 @@ pub fn Label.approved(self, approval: Approval) -> Label {
   }
 
   Label { limits: @limits.map(limit => limit.approved(approval)) }
+}
+
+// Applying the first of some approvals leaves the others to do the rest.
+pub proof fn approved_in_turn(label: Label, approvals: [Approval], at: Size) {
+  require at < approvals.size
+  claim if label.approved(approvals[at]) returns next {
+    every country: Country {
+      next.permits_with(approvals[at + 1..], country)
+        == label.permits_with(approvals[at..], country)
+    }
+  }
 }
 
 fn Limit.approved(self, approval: Approval) -> Limit {

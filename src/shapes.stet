@@ -1,6 +1,6 @@
 // A Shape describes a set of rows without holding them: their fields, and where they may be. Each
 // kind of step has a function here that checks it and works out the shape of its result.
-import ./policy { Approval, Country, Label }
+import ./policy { Approval, Country, Label, Limit }
 import ./values { Amount, Comparison, Value }
 
 // An `amount` is a number that can be added up. A `reference` is a number that doesn't stand for
@@ -149,10 +149,25 @@ fn Column.looked_up(self) -> Column {
 pub fn Shape.whole_label(self) -> Label {
   claim every country: Country { result.permits(country) == @permits(country) }
 
+  claim every limit: Limit {
+    result.limits.has(limit)
+      == (@row_label.limits.has(limit) or @columns.any(column => column.label.limits.has(limit)))
+  }
+
   var label = @row_label
   for column in @columns { label = label.combined(column.label) }
 
   label
+}
+
+proof fn whole_label_with(shape: Shape, approvals: [Approval]) {
+  claim if shape.whole_label() returns whole {
+    every country: Country {
+      whole.permits_with(approvals, country)
+        == (shape.row_label.permits_with(approvals, country)
+          and every column in shape.columns { column.label.permits_with(approvals, country) })
+    }
+  }
 }
 
 fn check_alike(one: Column, other: Column) {
@@ -272,8 +287,105 @@ fn count_column(total: Total) -> List<Column> {
   [Column { name, kind: :amount, label: Label {} }]
 }
 
+// The shape of a total, once its approvals are applied.
+pub fn Shape.approved_total(self, total: Total) -> Shape {
+  // Each approval lifts its own restriction for its own countries, and all the others still hold.
+  claim if succeeds {
+    every country: Country {
+      result.row_label.permits(country)
+        == (@row_label.permits_with(total.approvals, country)
+          and every key in @selected(total.by).columns {
+            key.label.permits_with(total.approvals, country)
+          })
+    }
+  }
+
+  claim if succeeds { result.is_approved_from(@totaled(total), total) }
+
+  // So the rows and the sums need an approval for each restriction that bars a country, and no
+  // approval helps a key.
+  claim if succeeds {
+    every country: Country {
+      result.permits(country)
+        == (@row_label.permits_with(total.approvals, country)
+          and @selected(total.by).columns.all(key => key.label.permits(country))
+          and every summed in @selected(total.sum).columns {
+            summed.label.permits_with(total.approvals, country)
+          })
+    }
+  }
+
+  var shape = @totaled(total)
+  spec unapproved = shape
+  for at, approval in total.approvals {
+    invariant shape.tables == unapproved.tables and shape.columns.size == unapproved.columns.size
+    invariant shape.columns[..total.by.size] == unapproved.columns[..total.by.size]
+    invariant every place, column in shape.columns {
+      column.name == unapproved.columns[place].name
+        and column.kind == unapproved.columns[place].kind
+    }
+
+    invariant every country: Country {
+      shape.row_label.permits_with(total.approvals[at..], country)
+        == unapproved.row_label.permits_with(total.approvals, country)
+    }
+
+    invariant every place in total.by.size..shape.columns.size {
+      every country: Country {
+        shape.columns[place].label.permits_with(total.approvals[at..], country)
+          == unapproved.columns[place].label.permits_with(total.approvals, country)
+      }
+    }
+
+    proof policy.approved_in_turn(shape.row_label, total.approvals, at)
+    shape = shape.approved(approval, total.by.size)
+  }
+
+  spec keys = @selected(total.by).columns
+  spec sums = @selected(total.sum).columns
+  prove shape.is_approved_from(unapproved, total)
+  prove every country: Country {
+    shape.row_label.permits(country) == unapproved.row_label.permits_with(total.approvals, country)
+  }
+
+  proof whole_label_with(@selected(total.by), total.approvals)
+
+  prove every at, key in keys { shape.columns[at].label == key.label }
+  prove every at, summed in sums {
+    every country: Country {
+      shape.columns[keys.size + at].label.permits(country)
+        == summed.label.permits_with(total.approvals, country)
+    }
+  }
+
+  prove every at in keys.size + sums.size..shape.columns.size {
+    every country: Country { shape.columns[at].label.permits(country) }
+  }
+
+  shape
+}
+
+// Whether the fields are those of the unapproved total, with the approvals applied to all but the
+// keys.
+pub spec fn Shape.is_approved_from(self, unapproved: Shape, total: Total) -> Bool {
+  @tables == unapproved.tables
+    and @columns.size == unapproved.columns.size
+    and every at, column in @columns {
+      before = unapproved.columns[at]
+      column.name == before.name
+        and column.kind == before.kind
+        and if at < total.by.size {
+          column.label == before.label
+        } else {
+          every country: Country {
+            column.label.permits(country) == before.label.permits_with(total.approvals, country)
+          }
+        }
+    }
+}
+
 // Applies an approval to a total, whose keys are its first `key_count` fields.
-pub fn Shape.approved(self, approval: Approval, key_count: Size) -> Shape {
+fn Shape.approved(self, approval: Approval, key_count: Size) -> Shape {
   require key_count <= @columns.size
 
   // An approval opens no country that it doesn't name.
