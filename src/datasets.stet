@@ -6,6 +6,7 @@ import ./sums { Entry }
 import ./values { Amount, Row, Value }
 
 pub type Dataset { pub readonly shape: Shape, pub readonly rows: List<Row> }
+  claim every row in @rows { row.size == @shape.columns.size }
 
 // Something wrong with a step's rows. It holds no value, since that might be a restricted one.
 pub table BadRows | message: Str {
@@ -21,7 +22,15 @@ pub fn Dataset.of_table(take shape: Shape, take rows: List<Row>) -> Dataset {
   Dataset { shape, rows }
 }
 
-fn cells_at(row: Row, positions: [Size]) -> Row { positions.map(position => row[position]) }
+pub spec fn cells_of(row: Row, positions: [Size]) -> [Value] {
+  positions.map(position => row.get(position) else :text(""))
+}
+
+fn cells_at(row: Row, positions: [Size]) -> Row {
+  claim result == cells_of(row, positions)
+
+  positions.map(position => row[position])
+}
 
 pub fn Dataset.select(self, fields: [Text]) -> Dataset {
   claim if succeeds {
@@ -43,12 +52,45 @@ pub fn Dataset.select(self, fields: [Text]) -> Dataset {
 pub fn Dataset.filter(self, filter: Filter) -> Dataset {
   claim if succeeds { result.shape == @shape.filtered(filter) }
 
+  // Each row that passes is kept, once and unchanged, and there are no others.
+  claim if succeeds {
+    tested = @shape.position(filter.field)
+    value = @shape.operand(filter)
+    result.rows == @rows.filter(row => filter.comparison.holds(row[tested], value))
+  }
+
   position = @shape.position(filter.field)
   operand = @shape.operand(filter)
   Dataset {
     shape: @shape.filtered(filter),
     rows: @rows.filter(row => filter.comparison.holds(row[position], operand)),
   }
+}
+
+// The positions of a join's fields.
+pub data Pairing { on: List<Size>, keys: List<Size>, bring: List<Size> }
+
+pub fn pairing_of(shape: Shape, lookup: Shape, join: Join) -> Pairing {
+  claim if succeeds {
+    result.on == shape.positions(join.on)
+      and result.keys == lookup.positions(join.keys)
+      and result.bring == lookup.positions(join.bring)
+  }
+
+  Pairing {
+    on: shape.positions(join.on),
+    keys: lookup.positions(join.keys),
+    bring: lookup.positions(join.bring),
+  }
+}
+
+pub spec fn with_key(rows: [Row], positions: [Size], key: [Value]) -> [Row] {
+  rows.filter(row => cells_of(row, positions) == key)
+}
+
+// The row, extended by each row of the lookup that it matches.
+pub spec fn Pairing.extensions(self, row: Row, lookup: [Row]) -> [[Value]] {
+  with_key(lookup, @keys, cells_of(row, @on)).map(other => row + cells_of(other, @bring))
 }
 
 pub fn Dataset.join(self, lookup: Dataset, join: Join) -> Dataset {
@@ -58,12 +100,30 @@ pub fn Dataset.join(self, lookup: Dataset, join: Join) -> Dataset {
   claim if succeeds { result.rows.size <= @rows.size }
   claim if succeeds and not join.drops_unmatched { result.rows.size == @rows.size }
 
+  // Each row is there once for each of its matches, unchanged but for the fields that it gains.
+  claim if succeeds {
+    pairing = pairing_of(@shape, lookup.shape, join)
+    result.rows == @rows.flat_map(row => pairing.extensions(row, lookup.rows))
+      and every row in @rows {
+        matches = pairing.extensions(row, lookup.rows).size
+        matches == 1 or (matches == 0 and join.drops_unmatched)
+      }
+  }
+
   shape = @shape.joined(lookup.shape, join)
-  matched = @shape.positions(join.on)
-  brought_by_key = lookup.index(join.keys, join.bring)
+  pairing = pairing_of(@shape, lookup.shape, join)
+  brought_by_key = lookup.index(pairing)
   var rows = List<Row>()
-  for row in @rows {
-    if brought_by_key.get(cells_at(row, matched)) is some(brought) {
+  for at, row in @rows {
+    invariant rows == @rows[..at].flat_map(done => pairing.extensions(done, lookup.rows))
+    invariant every done in rows { done.size == shape.columns.size }
+    invariant every done in @rows[..at] {
+      matches = pairing.extensions(done, lookup.rows).size
+      matches == 1 or (matches == 0 and join.drops_unmatched)
+    }
+
+    if brought_by_key.get(cells_at(row, pairing.on)) is some(brought) {
+      prove pairing.extensions(row, lookup.rows) == [row + brought]
       rows.push(row + brought)
     } else if not join.drops_unmatched {
       fail BadRows.unmatched
@@ -73,14 +133,25 @@ pub fn Dataset.join(self, lookup: Dataset, join: Join) -> Dataset {
   Dataset { shape, rows }
 }
 
-fn Dataset.index(self, keys: [Text], fields: [Text]) -> Map<Row, Row> {
-  key_positions = @shape.positions(keys)
-  field_positions = @shape.positions(fields)
+spec fn is_index_of(index: Map<Row, Row>, rows: [Row], pairing: Pairing) -> Bool {
+  every key: Row {
+    matches = with_key(rows, pairing.keys, key)
+    if index.get(key) is some(cells) {
+      matches.size == 1 and cells == cells_of(matches[0], pairing.bring)
+    } else {
+      matches.size == 0
+    }
+  }
+}
+
+fn Dataset.index(self, pairing: Pairing) -> Map<Row, Row> {
+  claim if succeeds { is_index_of(result, @rows, pairing) }
+
   var cells_by_key = Map<Row, Row>()
   for row in @rows {
-    key = cells_at(row, key_positions)
+    key = cells_at(row, pairing.keys)
     if cells_by_key.has(key) { fail BadRows.repeated_key }
-    cells_by_key[key] = cells_at(row, field_positions)
+    cells_by_key[key] = cells_at(row, pairing.bring)
   }
 
   cells_by_key

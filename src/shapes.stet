@@ -57,7 +57,15 @@ pub fn Shape.position(self, field: Str) -> Size {
   @columns.find_where(column => column.name == field) else fail Mistake.no_such_field(field)
 }
 
-pub fn Shape.positions(self, fields: [Text]) -> List<Size> { fields.map(field => @position(field)) }
+pub fn Shape.positions(self, fields: [Text]) -> List<Size> {
+  claim if succeeds {
+    result.size == fields.size and every at, position in result {
+      position < @columns.size and @columns[position].name == fields[at]
+    }
+  }
+
+  fields.map(field => @position(field))
+}
 
 fn Shape.column(self, field: Str) -> Column {
   claim if succeeds { result.name == field and @columns.has(result) }

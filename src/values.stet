@@ -26,7 +26,24 @@ pub Comparison is Json {
   at_least as ">="
 }
 
+pub spec fn Comparison.accepts(self, is_less: Bool, is_tie: Bool) -> Bool {
+  if is_tie { return self is :equal | :at_most | :at_least }
+  if is_less {
+    self is :not_equal | :below | :at_most
+  } else {
+    self is :not_equal | :above | :at_least
+  }
+}
+
 pub fn Comparison.holds(self, left: Value, right: Value) -> Bool {
+  claim if left is :number(one) and right is :number(other) {
+    result == @accepts(one.units < other.units, one.units == other.units)
+  }
+
+  claim if left is :text(one) and right is :text(other) {
+    result == @accepts(one < other, one == other)
+  }
+
   match self {
     :equal => left == right
     :not_equal => left != right
