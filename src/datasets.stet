@@ -2,8 +2,8 @@
 // parted from their labels by mistake.
 import ./policy { Country }
 import ./shapes { Filter, Join, Shape, Total }
-import ./sums { Entry }
-import ./values { Amount, Row, Value }
+import ./totals
+import ./values { Row, Value, cells_at, cells_of, with_key }
 
 pub type Dataset { pub readonly shape: Shape, pub readonly rows: List<Row> }
   claim every row in @rows { row.size == @shape.columns.size }
@@ -20,16 +20,6 @@ pub fn Dataset.of_table(take shape: Shape, take rows: List<Row>) -> Dataset {
   require rows.all(row => row.size == shape.columns.size)
 
   Dataset { shape, rows }
-}
-
-pub spec fn cells_of(row: Row, positions: [Size]) -> [Value] {
-  positions.map(position => row.get(position) else :text(""))
-}
-
-fn cells_at(row: Row, positions: [Size]) -> Row {
-  claim result == cells_of(row, positions)
-
-  positions.map(position => row[position])
 }
 
 pub fn Dataset.select(self, fields: [Text]) -> Dataset {
@@ -82,10 +72,6 @@ pub fn pairing_of(shape: Shape, lookup: Shape, join: Join) -> Pairing {
     keys: lookup.positions(join.keys),
     bring: lookup.positions(join.bring),
   }
-}
-
-pub spec fn with_key(rows: [Row], positions: [Size], key: [Value]) -> [Row] {
-  rows.filter(row => cells_of(row, positions) == key)
 }
 
 // The row, extended by each row of the lookup that it matches.
@@ -180,36 +166,18 @@ pub fn Dataset.total(self, total: Total) -> Dataset {
     }
   }
 
+  claim if succeeds {
+    totals.is_total_of(result.rows, @rows, @shape.positions(total.by), @shape.positions(total.sum))
+  }
+
   shape = @shape.approved_total(total)
-  width = shape.columns.size - total.by.size
-  var groups = sums.add_up(@entries(total), width) catch _ { fail BadRows.overflow }
-
-  // A grand total has its one row even if there was nothing to add up.
-  if total.by.is_empty() and groups.is_empty() {
-    groups.push(Entry { key: [], amounts: List.filled(width, 0) })
-  }
-
-  // Otherwise the order of the groups would tell which came first among the details.
-  groups.sort_by(group => group.key.map(value => value.sort_key()))
-  Dataset {
-    shape,
-    rows: groups.map(group => group.key + group.amounts.map(sum => Value.number(sum))),
-  }
-}
-
-fn Dataset.entries(self, total: Total) -> List<Entry> {
   keys = @shape.positions(total.by)
   summed = @shape.positions(total.sum)
-  @rows.map(row => {
-    var amounts = summed.map(position => amount_in(row[position]))
-    if total.count is not none { amounts.push(1) }
-    Entry { key: cells_at(row, keys), amounts }
-  })
-}
+  rows = totals.of(@rows, keys, summed, has_count: total.count is not none) catch _ {
+    fail BadRows.overflow
+  }
 
-fn amount_in(value: Value) -> Amount {
-  :number(amount) = value else panic("a field that can be summed holds only numbers")
-  amount
+  Dataset { shape, rows }
 }
 
 pub fn Dataset.slice(self, from: Size, to: Size) -> Dataset {

@@ -35,6 +35,10 @@ pub fn add_up(entries: [Entry], width: Size) -> List<Entry> {
     every total in result { total.amounts.size == width and is_sum_of(total, entries) }
   }
 
+  claim if succeeds {
+    every total in result { entries.any(entry => entry.key == total.key) }
+  }
+
   groups = entries.group_by(entry => entry.key)
   groups.entry_list()
     .map(group => Entry { key: group.key, amounts: sum_columns(group.value, width) })

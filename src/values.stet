@@ -15,6 +15,20 @@ pub fn Value.sort_key(self) -> (Amount, Str) {
 
 pub type Row = List<Value>
 
+pub spec fn cells_of(row: Row, positions: [Size]) -> [Value] {
+  positions.map(position => row.get(position) else :text(""))
+}
+
+pub fn cells_at(row: Row, positions: [Size]) -> Row {
+  claim result == cells_of(row, positions)
+
+  positions.map(position => row[position])
+}
+
+pub spec fn with_key(rows: [Row], positions: [Size], key: [Value]) -> [Row] {
+  rows.filter(row => cells_of(row, positions) == key)
+}
+
 pub type Comparison = equal | not_equal | below | at_most | above | at_least
 
 pub Comparison is Json {
