@@ -152,8 +152,31 @@ pub fn Dataset.stack(take self, take other: Dataset) -> Dataset {
   Dataset { shape: @shape.stacked(other.shape), rows: @rows + other.rows }
 }
 
+// Puts the parts of a total's input together. They have to have the same fields, in the same order.
+fn stack_all(take parts: List<Dataset>) -> Dataset {
+  require parts.size > 0
+  claim if succeeds { result.rows == (old parts).flat_map(part => part.rows) }
+  claim if succeeds {
+    result.shape.is_stack_of((old parts).map(part => part.shape))
+  }
+
+  spec all = parts
+  spec part_shapes = parts.map(part => part.shape)
+  var stacked = parts.remove(0)
+  for at, part in take parts {
+    invariant stacked.rows == all[..at + 1].flat_map(done => done.rows)
+    invariant stacked.shape.is_stack_of(part_shapes[..at + 1])
+
+    stacked = stacked.stack(part)
+  }
+
+  stacked
+}
+
 pub fn Dataset.total(self, total: Total) -> Dataset {
-  claim if succeeds { result.shape == @shape.approved_total(total) }
+  claim if succeeds {
+    result.shape == @shape.approved_total(total) and result.shape.tables == @shape.tables
+  }
 
   // In a country that no approval names, a total is as restricted as what it was made from.
   claim if succeeds {
@@ -170,7 +193,24 @@ pub fn Dataset.total(self, total: Total) -> Dataset {
     totals.is_total_of(result.rows, @rows, @shape.positions(total.by), @shape.positions(total.sum))
   }
 
+  // This is how total_of calls it.
+  claim if succeeds and @shape.has_just_fields_of(total) {
+    totals.is_total_of(
+      result.rows,
+      @rows,
+      range_list(0, total.by.size),
+      range_list(total.by.size, total.by.size + total.sum.size),
+    )
+  }
+
+  claim if succeeds and @shape.has_just_fields_of(total) {
+    every country: Country {
+      result.shape.permits(country) == @shape.permits_total(total, country)
+    }
+  }
+
   shape = @shape.approved_total(total)
+  proof shapes.fields_in_order(@shape, total)
   keys = @shape.positions(total.by)
   summed = @shape.positions(total.sum)
   rows = totals.of(@rows, keys, summed, has_count: total.count is not none) catch _ {
@@ -178,6 +218,46 @@ pub fn Dataset.total(self, total: Total) -> Dataset {
   }
 
   Dataset { shape, rows }
+}
+
+// Totals the rows of all the inputs together.
+pub fn total_of(inputs: [Dataset], total: Total) -> Dataset {
+  // Every row of every input is counted once.
+  claim if succeeds and inputs.map(input => input.select(total.by + total.sum)) returns parts {
+    keys = range_list(0, total.by.size)
+    summed = range_list(total.by.size, total.by.size + total.sum.size)
+    totals.is_total_of(result.rows, parts.flat_map(part => part.rows), keys, summed)
+  }
+
+  // No table's rows come in by two of the inputs, now or in a later total.
+  claim if succeeds {
+    every i in 0..inputs.size {
+      every j in 0..i {
+        every name in inputs[j].shape.tables { not inputs[i].shape.tables.has(name) }
+      }
+    }
+  }
+
+  claim if succeeds {
+    result.shape.tables == inputs.flat_map(input => input.shape.tables)
+  }
+
+  // It's permitted only where each restriction on what it reads of any input is met or lifted.
+  claim if succeeds and inputs.map(input => input.select(total.by + total.sum)) returns parts {
+    every country: Country {
+      result.shape.permits(country)
+        == every part in parts { part.shape.permits_total(total, country) }
+    }
+  }
+
+  fields = total.by + total.sum
+  selections = inputs.map(input => input.select(fields))
+  spec part_shapes = selections.map(part => part.shape)
+  details = stack_all(selections)
+  prove details.shape.has_just_fields_of(total)
+  proof shapes.stack_permits_total(details.shape, part_shapes, total)
+  proof shapes.same_tables(part_shapes, inputs, input => input.shape.tables)
+  details.total(total)
 }
 
 pub fn Dataset.slice(self, from: Size, to: Size) -> Dataset {

@@ -85,16 +85,21 @@ pub fn Plan.tables_at(self, node: NodeId) -> List<ParcelId> {
 // The same inputs always give the same rows, in the same order. So a step can be run again
 // anywhere, and the pieces of two runs fit together.
 pub fn Action.run(self, take inputs: List<Dataset>) -> Dataset {
+  claim if succeeds {
+    match self {
+      :source(_) => false
+      :filter(filter) => result == (old inputs)[0].filter(filter)
+      :join(join) => result == (old inputs)[0].join((old inputs)[1], join)
+      :total(total) => result == datasets.total_of(old inputs, total)
+      :deliver(_) => result == (old inputs)[0]
+    }
+  }
+
   match self {
     :source(_) => panic("a table is loaded, and never run")
     :filter(filter) => inputs[0].filter(filter)
     :join(join) => inputs[0].join(inputs[1], join)
-    :total(total) => {
-      fields = total.by + total.sum
-      var stacked = inputs[0].select(fields)
-      for input in inputs[1..] { stacked = stacked.stack(input.select(fields)) }
-      stacked.total(total)
-    }
+    :total(total) => datasets.total_of(inputs, total)
     :deliver(_) => inputs.remove(0)
   }
 }

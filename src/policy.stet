@@ -44,16 +44,21 @@ pub spec fn Label.permits_with(self, approvals: [Approval], country: Country) ->
   }
 }
 
+// Whether this has just the limits that those have. Permitting the same countries wouldn't be
+// enough, since approvals and waits go by each limit's restriction.
+pub spec fn Label.is_union_of(self, labels: [Label]) -> Bool {
+  every limit: Limit {
+    @limits.has(limit) == labels.any(label => label.limits.has(limit))
+  }
+}
+
 // Returns the label of something that's derived from both.
 pub fn Label.combined(take self, other: Label) -> Label {
   claim every country: Country {
     result.permits(country) == (@permits(country) and other.permits(country))
   }
 
-  // It has the limits of both, so an approval or a wait can still tell them apart.
-  claim every limit: Limit {
-    result.limits.has(limit) == (@limits.has(limit) or other.limits.has(limit))
-  }
+  claim result.is_union_of([old self, other])
 
   added = other.limits.filter(limit => not @limits.has(limit))
   Label { limits: @limits + added }
@@ -70,6 +75,18 @@ pub fn Label.approved(self, approval: Approval) -> Label {
   }
 
   Label { limits: @limits.map(limit => limit.approved(approval)) }
+}
+
+pub proof fn union_permits(union: Label, labels: [Label], approvals: [Approval]) {
+  require union.is_union_of(labels)
+  claim every country: Country {
+    union.permits(country) == every label in labels { label.permits(country) }
+  }
+
+  claim every country: Country {
+    union.permits_with(approvals, country)
+      == every label in labels { label.permits_with(approvals, country) }
+  }
 }
 
 // Applying the first of some approvals leaves the others to do the rest.

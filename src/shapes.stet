@@ -1,5 +1,7 @@
 // A Shape describes a set of rows without holding them: their fields, and where they may be. Each
 // kind of step has a function here that checks it and works out the shape of its result.
+part proofs/shapes
+
 import ./policy { Approval, Country, Label, Limit }
 import ./values { Amount, Comparison, Value }
 
@@ -105,6 +107,10 @@ pub fn Shape.filtered(self, filter: Filter) -> Shape {
     }
   }
 
+  claim if succeeds {
+    result.row_label.is_union_of([@row_label, @column(filter.field).label])
+  }
+
   claim if succeeds { result.columns == @columns and result.tables == @tables }
 
   _ = @operand(filter)
@@ -123,6 +129,13 @@ pub fn Shape.joined(self, lookup: Shape, join: Join) -> Shape {
       result.row_label.permits(country)
         == (@selected(join.on).permits(country) and lookup.selected(join.keys).permits(country))
     }
+  }
+
+  claim if succeeds {
+    result.row_label.is_union_of([
+      @selected(join.on).whole_label(),
+      lookup.selected(join.keys).whole_label(),
+    ])
   }
 
   // Every field keeps the label that it came with.
@@ -168,23 +181,21 @@ pub fn Shape.whole_label(self) -> Label {
   label
 }
 
-proof fn whole_label_with(shape: Shape, approvals: [Approval]) {
-  claim if shape.whole_label() returns whole {
-    every country: Country {
-      whole.permits_with(approvals, country)
-        == (shape.row_label.permits_with(approvals, country)
-          and every column in shape.columns { column.label.permits_with(approvals, country) })
-    }
-  }
-}
-
 fn check_alike(one: Column, other: Column) {
   if (one.kind is :text) != (other.kind is :text) {
     fail Mistake.different_kinds(one.name, other.name)
   }
 }
 
+pub spec fn are_distinct(names: [Text]) -> Bool {
+  every i in 0..names.size {
+    every j in 0..i { names[j] != names[i] }
+  }
+}
+
 pub fn check_distinct(columns: [Column]) {
+  claim succeeds == are_distinct(columns.map(column => column.name))
+
   for at, column in columns {
     if columns[..at].any(earlier => earlier.name == column.name) {
       fail Mistake.repeated_field(column.name)
@@ -204,6 +215,7 @@ pub fn Shape.stacked(self, other: Shape) -> Shape {
     }
   }
 
+  claim if succeeds { result.row_label.is_union_of([@row_label, other.row_label]) }
   claim if succeeds { result.columns.size == @columns.size }
   claim if succeeds {
     every at, column in result.columns { column == @columns[at].stacked(other.columns[at]) }
@@ -237,10 +249,32 @@ pub fn Shape.stacked(self, other: Shape) -> Shape {
   }
 }
 
+// Whether this has the tables of all the parts, no two of which share one, and all of their limits.
+pub spec fn Shape.is_stack_of(self, parts: [Shape]) -> Bool {
+  @tables == parts.flat_map(part => part.tables)
+    and (every i in 0..parts.size {
+      every j in 0..i {
+        every name in parts[j].tables { not parts[i].tables.has(name) }
+      }
+    })
+    and @row_label.is_union_of(parts.map(part => part.row_label))
+    and parts.size > 0
+    and (every part in parts { part.columns.size == @columns.size })
+    and every at, column in @columns {
+      column.name == parts[0].columns[at].name
+        and column.label.is_union_of(parts.map(part => part.columns[at].label))
+        and every part in parts {
+          column.kind is not :amount or part.columns[at].kind is :amount
+        }
+    }
+}
+
 fn Column.stacked(self, other: Column) -> Column {
   claim every country: Country {
     result.label.permits(country) == (@label.permits(country) and other.label.permits(country))
   }
+
+  claim result.name == @name and result.label.is_union_of([@label, other.label])
 
   kind = if other.kind is :reference { other.kind } else { @kind }
   Column { name: @name, kind, label: @label.combined(other.label) }
@@ -278,6 +312,8 @@ pub fn Shape.totaled(self, total: Total) -> Shape {
 
   claim if succeeds { result.tables == @tables }
 
+  claim if succeeds { are_distinct(total.by + total.sum) }
+
   keys = @selected(total.by)
   sums = @selected(total.sum).columns
   if sums.first_where(column => column.kind is not :amount) is some(column) {
@@ -308,6 +344,7 @@ pub fn Shape.approved_total(self, total: Total) -> Shape {
     }
   }
 
+  claim if succeeds { are_distinct(total.by + total.sum) }
   claim if succeeds { result.is_approved_from(@totaled(total), total) }
 
   // So the rows and the sums need an approval for each restriction that bars a country, and no
@@ -371,6 +408,22 @@ pub fn Shape.approved_total(self, total: Total) -> Shape {
   }
 
   shape
+}
+
+// Whether the fields are the total's keys, and then those that it sums.
+pub spec fn Shape.has_just_fields_of(self, total: Total) -> Bool {
+  @columns.map(column => column.name) == total.by + total.sum
+}
+
+// Whether a total of these rows may be in the country, if they have just its fields.
+pub spec fn Shape.permits_total(self, total: Total, country: Country) -> Bool {
+  @row_label.permits_with(total.approvals, country) and every at, column in @columns {
+    if at < total.by.size {
+      column.label.permits(country)
+    } else {
+      column.label.permits_with(total.approvals, country)
+    }
+  }
 }
 
 // Whether the fields are those of the unapproved total, with the approvals applied to all but the

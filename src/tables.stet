@@ -71,6 +71,13 @@ fn label_of(table_name: Str, field: Text, restrictions: [RestrictionEntry]) -> L
     }
   }
 
+  // Each limit has its restriction's name, which is what an approval lifts and a wait names.
+  claim every limit in result.limits {
+    limit.approved_for.is_empty() and restrictions.any(restriction => {
+      restriction.name == limit.restriction and restriction.countries == limit.countries
+    })
+  }
+
   covering = restrictions.filter(restriction => {
     restriction.fields.get(table_name) is some(fields) and fields.has(field)
   })
