@@ -6,5 +6,11 @@ limits src/main.stet
   only src/main may use files
   // Rows get their labels in one place, so no node can put them under looser ones.
   only src/tables may use src/datasets.Dataset.of_table
-  // Only the plan file can approve a total.
+  only src/main may use src/tables.load
+  // Only the plan file can say where a node is, or approve a total.
+  only src/planning may use src/sites.of
   only src/planning may use src/policy.Approval.new
+  only src/main may use src/planning.check
+  // An approval is applied only by running its step.
+  only src/plans may use src/datasets.total_of
+  only src/nodes, src/planning may use src/plans.Action.run

@@ -173,7 +173,7 @@ fn stack_all(take parts: List<Dataset>) -> Dataset {
   stacked
 }
 
-pub fn Dataset.total(self, total: Total) -> Dataset {
+fn Dataset.total(self, total: Total) -> Dataset {
   claim if succeeds {
     result.shape == @shape.approved_total(total) and result.shape.tables == @shape.tables
   }

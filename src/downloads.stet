@@ -4,7 +4,7 @@ import ./chunks { Assembly, Chunk, ChunkRows }
 import ./datasets { Dataset }
 import ./faults { Delay }
 import ./messages { Tick }
-import ./plans { NodeId }
+import ./sites { NodeId }
 
 const chunks_per_request = 8
 

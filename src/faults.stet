@@ -3,7 +3,7 @@ import json { Json }
 import ./messages { Tick }
 import ./plan_file { bad_input }
 import ./planning { node_named }
-import ./plans { Site }
+import ./sites { Site }
 
 pub type Percent = Int where 0 <= it <= 100
 pub type Delay = Int where 1 <= it <= 100  // A tick has no set length, so only the spread matters.

@@ -1,7 +1,8 @@
 // All that nodes can say to each other. A chunk is the only message with rows in it, and it can
 // only be put in an envelope that's addressed to a country where those rows are permitted.
 import ./chunks { Chunk }
-import ./plans { Shipment, Site }
+import ./plans { Shipment }
+import ./sites { Site }
 import ./views { Status }
 
 pub type Tick = Int

@@ -1,12 +1,14 @@
 import ./chunks
 import ./messages { Message }
 import ./plan_file { BadInput }
-import ./plans { Shipment, Site }
+import ./plans { Shipment }
 import ./samples { sales }
+import ./sites { Site }
 
-const berlin = Site { id: 0, name: "berlin", country: "DE" }
-const munich = Site { id: 1, name: "munich", country: "DE" }
-const tokyo = Site { id: 2, name: "tokyo", country: "JP" }
+const all_sites = sites.of(Map.of_pairs([("berlin", "DE"), ("munich", "DE"), ("tokyo", "JP")]))
+const berlin = all_sites[0]
+const munich = all_sites[1]
+const tokyo = all_sites[2]
 
 fn chunk_with(fields: [Text]) -> Message {
   :chunk(

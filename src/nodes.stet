@@ -6,7 +6,8 @@ import ./datasets { BadRows, Dataset }
 import ./downloads { Download, Pace }
 import ./messages { Envelope, Heartbeat, Message, Tick }
 import ./placement { Placement }
-import ./plans { NodeId, ParcelId, Plan, Shipment, Site, StepId }
+import ./plans { ParcelId, Plan, Shipment, StepId }
+import ./sites { NodeId, Site }
 import ./views { Status, View, Wait }
 
 // A node is taken to be down once this many of its heartbeats are overdue.

@@ -1,7 +1,8 @@
 // Decides where the unfinished steps should run. There's no coordinator: each node works this out
 // from its own view and does its own share. Nodes with the same view reach the same answer. While
 // views differ, a step may be run twice or put off, and neither changes the report.
-import ./plans { NodeId, ParcelId, Plan, Shipment, StepId }
+import ./plans { ParcelId, Plan, Shipment, StepId }
+import ./sites { NodeId }
 import ./views { View, Wait }
 
 pub data Run { step: StepId, host: NodeId }

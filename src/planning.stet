@@ -1,9 +1,10 @@
 // Checks a plan file against its tables, and turns it into a Plan.
 import ./datasets { Dataset }
 import ./plan_file { ApprovalEntry, PlanFile, StepEntry, TableEntry, bad_input }
-import ./plans { Action, NodeId, Parcel, ParcelId, Plan, Site, Step, StepId }
+import ./plans { Action, Parcel, ParcelId, Plan, Step, StepId }
 import ./policy { Approval }
 import ./shapes { Filter, Join, Mistake, Total }
+import ./sites { NodeId, Site }
 
 // A step that has been checked, before it's known which of its fields later steps need.
 data Draft {
@@ -30,15 +31,13 @@ pub spec fn has_own_approvals(name: Text, action: Action, approvals: [ApprovalEn
 // `tables` are in the file's order, and become the plan's first steps.
 pub fn check(file: PlanFile, tables: [Dataset]) -> Plan {
   require tables.size == file.tables.size
+  claim if succeeds { sites.are_sites_of(result.sites, file.nodes) }
   claim if succeeds {
     every step in result.steps { has_own_approvals(step.name, step.action, file.approvals) }
   }
 
-  var sites = List<Site>()
-  for name, country in file.nodes { sites.push(Site { id: sites.size, name, country }) }
-
   check_approvals(file)
-  var planner = Planner { sites, approvals: file.approvals }
+  var planner = Planner { sites: sites.of(file.nodes), approvals: file.approvals }
   for at, entry in file.tables { planner.add_table(entry, tables[at]) }
   for entry in file.steps { planner.add_entry(entry) }
   report_node = node_named(planner.sites, file.report.at, "report")

@@ -3,13 +3,11 @@
 import ./datasets { Dataset }
 import ./policy { Country, Label }
 import ./shapes { Filter, Join, Shape, Total }
+import ./sites { NodeId, Site }
 
 // These are positions in a Plan's lists.
-pub type NodeId = Size
 pub type StepId = Size
 pub type ParcelId = Size
-
-pub data Site { id: NodeId, name: Text, country: Country }
 
 pub type Action =
   | source(at: List<NodeId>)  // A table, which these nodes have from the start.

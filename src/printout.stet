@@ -3,9 +3,10 @@ import printf
 import unicode { Align }
 import ./datasets { Dataset }
 import ./placement { Placement }
-import ./plans { NodeId, Plan, Site }
+import ./plans { Plan }
 import ./policy { Country, Limit }
 import ./simulation { Happening, Outcome }
+import ./sites { NodeId, Site }
 import ./trail { Trail, Transfer }
 import ./values { Amount, Value }
 import ./views { Wait }

@@ -8,7 +8,8 @@ import ./messages { Envelope, Tick }
 import ./network { Network }
 import ./nodes { Event, Node, StepFailed, Store }
 import ./placement { Placement }
-import ./plans { NodeId, Plan }
+import ./plans { Plan }
+import ./sites { NodeId }
 import ./trail { Trail }
 
 pub type Patience = Int where 10 <= it <= 1 << 32

@@ -3,7 +3,8 @@
 import ./datasets { Dataset }
 import ./plan_file
 import ./planning
-import ./plans { NodeId, Plan }
+import ./plans { Plan }
+import ./sites { NodeId }
 import ./tables
 
 pub const plan_json: Str = embed "../test/small/plan.json"

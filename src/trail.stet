@@ -1,8 +1,9 @@
 // The record of which fields were sent where. The network keeps it, from what's really in each
 // envelope, so it doesn't depend on what the nodes meant to send.
 import ./messages { Envelope, Tick }
-import ./plans { Shipment, Site }
+import ./plans { Shipment }
 import ./shapes { Shape }
+import ./sites { Site }
 
 // All the chunks of one shipment that one node sent to another. A chunk that was lost counts, since
 // nobody knows how far it got.

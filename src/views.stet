@@ -1,6 +1,7 @@
 // What one node believes about all of them, and where that lets a step run.
-import ./plans { NodeId, ParcelId, Plan, StepId }
+import ./plans { ParcelId, Plan, StepId }
 import ./policy { Limit }
+import ./sites { NodeId }
 
 // What a node tells all the others about itself. It crosses every border, so it must never hold a
 // value or a size that comes from a table's rows.
