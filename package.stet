@@ -14,3 +14,5 @@ limits src/main.stet
   // An approval is applied only by running its step.
   only src/plans may use src/datasets.total_of
   only src/nodes, src/planning may use src/plans.Action.run
+  // A node signs its envelopes with its own site.
+  only src/nodes may use src/messages.Envelope.seal

@@ -1,6 +1,7 @@
 // A dataset travels in chunks, which may be lost, repeated or reordered, and may come from several
 // senders. An Assembly puts them together with each row exactly once.
 import ./datasets { Dataset }
+import ./policy { Country }
 
 pub type ChunkRows = Int where 1 <= it <= 1 << 32
 
@@ -40,10 +41,18 @@ pub spec fn Assembly.is_of(self, whole: Dataset) -> Bool {
     and every offset, part in @early { is_part_at(part, offset, whole) }
 }
 
+pub spec fn Assembly.permits(self, country: Country) -> Bool {
+  @prefix.shape.permits(country) and every _, part in @early { part.shape.permits(country) }
+}
+
 // Returns an empty assembly for the dataset that this chunk is from.
 pub fn Assembly.awaiting(chunk: Chunk) -> Assembly {
   claim every whole: Dataset {
     if chunk.is_of(whole) { result.is_of(whole) }
+  }
+
+  claim every country: Country {
+    result.permits(country) == chunk.contents.shape.permits(country)
   }
 
   Assembly { total_rows: chunk.total_rows, prefix: chunk.contents.slice(0, 0), early: Map() }
@@ -53,6 +62,12 @@ pub fn Assembly.awaiting(chunk: Chunk) -> Assembly {
 pub fn Assembly.add(edit self, take chunk: Chunk) -> Bool {
   claim every whole: Dataset {
     if (old self).is_of(whole) and (old chunk).is_of(whole) { @is_of(whole) }
+  }
+
+  claim every country: Country {
+    if (old self).permits(country) and (old chunk).contents.shape.permits(country) {
+      @permits(country)
+    }
   }
 
   if chunk.offset < @prefix.rows.size or @early.has(chunk.offset) { return false }
@@ -71,6 +86,10 @@ pub fn Assembly.finish(take self) -> Dataset {
   // The rows are just those that were sent: none is missing, repeated or out of order.
   claim every whole: Dataset {
     if (old self).is_of(whole) { result.rows == whole.rows }
+  }
+
+  claim every country: Country {
+    if (old self).permits(country) { result.shape.permits(country) }
   }
 
   take @prefix

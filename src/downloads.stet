@@ -4,6 +4,7 @@ import ./chunks { Assembly, Chunk, ChunkRows }
 import ./datasets { Dataset }
 import ./faults { Delay }
 import ./messages { Tick }
+import ./policy { Country }
 import ./sites { NodeId }
 
 const chunks_per_request = 8
@@ -20,6 +21,14 @@ pub type Download {
   assembly: Assembly? = none,
   request: Request? = none,
   unanswered: Int = 0,  // How many requests in a row to one supplier have brought nothing new.
+}
+
+pub spec fn Download.is_of(self, whole: Dataset) -> Bool {
+  @assembly is not some(assembly) or assembly.is_of(whole)
+}
+
+pub spec fn Download.permits(self, country: Country) -> Bool {
+  @assembly is not some(assembly) or assembly.permits(country)
 }
 
 pub fn Download.new() -> Download { Download {} }
@@ -51,6 +60,19 @@ fn Download.missing(self, pace: Pace) -> List<Size> {
 pub type Receipt = repeat | progress | complete(Dataset)
 
 pub fn Download.receive(edit self, take chunk: Chunk) -> Receipt {
+  // Given only chunks of one result, it completes with just that result's rows.
+  claim every whole: Dataset {
+    if (old self).is_of(whole) and (old chunk).is_of(whole) {
+      @is_of(whole) and (result is not :complete(dataset) or dataset.rows == whole.rows)
+    }
+  }
+
+  claim every country: Country {
+    if (old self).permits(country) and (old chunk).contents.shape.permits(country) {
+      @permits(country) and (result is not :complete(dataset) or dataset.shape.permits(country))
+    }
+  }
+
   var assembly = @assembly.take() else Assembly.awaiting(chunk)
   is_new = assembly.add(chunk)
   if assembly.is_complete() { return :complete(assembly.finish()) }

@@ -37,8 +37,17 @@ pub type Node {
   outbox: List<Envelope> = [],
   events: List<Event> = [],
 }
+  // A node never has rows that its country may not, so it can't run a step on any.
+  claim every _, dataset in @disk { dataset.shape.permits(@site.country) }
+  claim every _, dataset in @memory { dataset.shape.permits(@site.country) }
+  claim every _, download in @downloads { download.permits(@site.country) }
+
+  // The trail goes by an envelope's sender.
+  claim every envelope in @outbox { envelope.from == @site }
 
 pub fn Node.new(plan: Frozen<Plan>, id: NodeId, pace: Pace, disk: Store, now: Tick) -> Node {
+  require disk.all((_, dataset) => dataset.shape.permits(plan.sites[id].country))
+
   heartbeats = List<Heartbeat?>.filled(plan.sites.size, none)
   Node {
     plan,
@@ -60,6 +69,8 @@ pub fn Node.take_events(edit self) -> List<Event> { replace(edit @events, []) }
 pub fn Node.report(self) -> Frozen<Dataset>? { @stored(@plan.steps[@plan.delivery()].output) }
 
 fn Node.store(edit self, parcel: ParcelId, take dataset: Dataset) {
+  proved require dataset.shape.permits(@site.country)
+
   is_checkpoint = @plan.steps.any(step => step.is_checkpointed and step.output == parcel)
   edit store = if is_checkpoint { @disk } else { @memory }
   store[parcel] = Frozen.of(dataset)
@@ -117,6 +128,8 @@ fn Node.serve(edit self, asker: NodeId, shipment: Shipment, offsets: [Size]) {
 }
 
 fn Node.collect(edit self, parcel: ParcelId, take chunk: Chunk, now: Tick) {
+  proved require chunk.contents.shape.permits(@site.country)
+
   edit download = @downloads.get(parcel) else return  // It's a late copy.
   match take download.receive(chunk) {
     :repeat => return

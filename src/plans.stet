@@ -56,6 +56,10 @@ pub fn Plan.name_of(self, parcel: ParcelId) -> Str { @steps[@parcels[parcel].ste
 
 // Drops the fields of a step's result that aren't part of this parcel of it.
 pub fn Plan.narrow(self, dataset: Dataset, parcel: ParcelId) -> Dataset {
+  claim every country: Country {
+    if dataset.shape.permits(country) { result.shape.permits(country) }
+  }
+
   dataset.select(@parcels[parcel].shape.fields()) catch _ {
     panic("a result has its parcels' fields")
   }
@@ -90,6 +94,13 @@ pub fn Action.run(self, take inputs: List<Dataset>) -> Dataset {
       :join(join) => result == (old inputs)[0].join((old inputs)[1], join)
       :total(total) => result == datasets.total_of(old inputs, total)
       :deliver(_) => result == (old inputs)[0]
+    }
+  }
+
+  // So a node that may have the inputs may keep the result.
+  claim if succeeds {
+    every country: Country {
+      if (old inputs).all(input => input.shape.permits(country)) { result.shape.permits(country) }
     }
   }
 
