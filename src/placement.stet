@@ -156,8 +156,11 @@ pub fn place(plan: Plan, view: View) -> Placement {
   // A step is only ever given to a node that's thought to be alive, and may see all of its inputs.
   claim every run in result.runs { view.is_fit_host(plan, run.host, run.step) }
 
+  // No step that the report needs is left with no host and no word of why.
+  claim view.is_explained_by(plan, result.waits)
+
   estimator = Estimator.new(plan, view)
-  var runs = List<Run>(), fetches = List<Fetch>(), waits = List<Wait>()
+  var runs = List<Run>(), fetches = List<Fetch>()
   var wanted_anywhere = Set.of([plan.delivery()])
   for id, step in reverse plan.steps {
     invariant every each in runs { view.is_fit_host(plan, each.host, each.step) }
@@ -166,10 +169,7 @@ pub fn place(plan: Plan, view: View) -> Placement {
       if estimator.best_host(id) is some(host) {
         runs.push(Run { step: id, host })
       } else {
-        if view.wait_for(plan, id) is some(wait) { waits.push(wait) }
-        for input in step.inputs {
-          if view.holders(plan, input).is_empty() { wanted_anywhere.add(plan.parcels[input].step) }
-        }
+        wanted_anywhere.extend(view.missing_inputs(plan, id))
       }
     }
 
@@ -185,5 +185,5 @@ pub fn place(plan: Plan, view: View) -> Placement {
     if estimator.checkpoint_of(step.output) is some(fetch) { add_fetch(edit fetches, fetch) }
   }
 
-  Placement { runs: runs.sorted_by(run => run.step), fetches, waits: waits.reversed() }
+  Placement { runs: runs.sorted_by(run => run.step), fetches, waits: view.waits(plan) }
 }

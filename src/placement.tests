@@ -1,5 +1,8 @@
+import random
 import ./small { berlin, munich, paris, tokyo }
+import ./trials
 import ./views { Status }
+import ./worlds
 
 // A view in which these nodes are alive, with their tables and the results in `finished`.
 fn view_of(plan: Plan, live: [NodeId], finished: [(NodeId, Str)] = []) -> View {
@@ -70,4 +73,47 @@ test "a total that isn't approved is worked out, but the report waits" {
   view = view_of(plan, everyone)
   expect runs_in(plan, view) == "paid@berlin sorted@berlin by_unit@berlin"
   expect waits_in(plan, view) == ["report prices []"]
+}
+
+// Some nodes are down, and the others have their tables and some results that they're permitted.
+fn made_up_view(plan: Plan, seed: Int) -> View {
+  var rng = random.stream(seed, 3)
+  statuses = plan.sites.map(site => {
+    if rng.chance(0.25) { return none }
+    var holds = Set.of(plan.tables_at(site.id))
+    for id, parcel in plan.parcels {
+      if parcel.step != plan.delivery()
+          and parcel.shape.permits(site.country)
+          and rng.chance(0.05) {
+        holds.add(id)
+      }
+    }
+
+    some(Frozen.of(Status {
+      holds,
+      strikes: Map.of(plan.node_ids(), node => (node, rng.below(2))),
+    }))
+  })
+
+  View { statuses }
+}
+
+test "a needed step is placed unless it waits, or lacks an input that isn't placed" (seed: u32) {
+  set_time_limit(120s)
+  plan = trials.plan_of(worlds.made_up_model(seed))
+  view = made_up_view(plan, seed)
+  placement = place(plan, view)
+  placed = placement.runs.map(run => run.step)
+  expect placed.has(plan.delivery()) == placement.waits.is_empty()
+
+  var needed = Set.of([plan.delivery()])
+  for id, step in reverse plan.steps {
+    if not needed.has(id) { continue }
+    makers = step.inputs
+      .filter(input => view.holders(plan, input).is_empty())
+      .map(input => plan.parcels[input].step)
+    needed.extend(makers)
+    is_waiting = placement.waits.any(wait => wait.step == id)
+    expect placed.has(id) == (not is_waiting and makers.all(maker => placed.has(maker)))
+  }
 }

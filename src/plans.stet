@@ -1,7 +1,7 @@
 // The checked plan, which every node knows. It holds no table's values: just the steps, the fields
 // that each one needs, where those may be, and a guess at their size.
 import ./datasets { Dataset }
-import ./policy { Country, Label }
+import ./policy { Country, Label, Limit }
 import ./shapes { Filter, Join, Shape, Total }
 import ./sites { NodeId, Site }
 
@@ -65,12 +65,23 @@ pub fn Plan.narrow(self, dataset: Dataset, parcel: ParcelId) -> Dataset {
   }
 }
 
+// Whether one of the step's inputs has this limit.
+pub spec fn Plan.is_limit_on(self, step: Int, limit: Limit) -> Bool {
+  0 <= step < @steps.size and any input in @steps[step].inputs {
+    input < @parcels.size
+      and (@parcels[input].shape.row_label.limits.has(limit)
+        or @parcels[input].shape.columns.any(column => column.label.limits.has(limit)))
+  }
+}
+
 // Says where a step may run, which is where all of its inputs may be.
 pub fn Plan.input_label(self, step: StepId) -> Label {
   claim every country: Country {
     result.permits(country)
       == @steps[step].inputs.all(input => @parcels[input].shape.permits(country))
   }
+
+  claim every limit in result.limits { @is_limit_on(step, limit) }
 
   inputs = @steps[step].inputs
   var label = Label {}

@@ -1,5 +1,6 @@
 // Runs a made-up plan under made-up faults, and keeps what was sent.
 import ./chunks { Chunk }
+import ./datasets { Dataset }
 import ./faults { Faults }
 import ./messages { Heartbeat }
 import ./model { Model, Table }
@@ -25,15 +26,19 @@ pub fn csv_of(contents: Table) -> Text {
   ([contents.header] + lines).map(cells => cells.join(",")).join("\n")
 }
 
-pub fn run(model: Model, faults: Faults) -> Trial {
-  file = model.file
-  contents = file.tables.map(
-    entry => tables.load(entry, file.restrictions, csv_of(model.tables[entry.name]))
+fn load_tables(model: Model) -> List<Dataset> {
+  model.file.tables.map(
+    entry => tables.load(entry, model.file.restrictions, csv_of(model.tables[entry.name]))
   )
-  plan = planning.check(file, contents)
+}
+
+pub fn plan_of(model: Model) -> Plan { planning.check(model.file, load_tables(model)) }
+
+pub fn run(model: Model, faults: Faults) -> Trial {
+  plan = plan_of(model)
   var chunks = List<SentChunk>(), last_gossip = Map<Text, Frozen<List<Heartbeat?>>>()
   settings = Settings { chunk_rows: 2, patience: 100 }
-  outcome = simulation.run(plan, contents, faults, settings, envelope => {
+  outcome = simulation.run(plan, load_tables(model), faults, settings, envelope => {
     match envelope.message {
       :gossip(heartbeats) => last_gossip[envelope.from.name] = heartbeats
       :request(_, _) => {}

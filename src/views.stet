@@ -23,6 +23,9 @@ pub fn View.holds(self, plan: Plan, node: NodeId, parcel: ParcelId) -> Bool {
 }
 
 pub fn View.holders(self, plan: Plan, parcel: ParcelId) -> List<NodeId> {
+  require parcel < plan.parcels.size
+  claim result.is_empty() != @has_holder(plan, parcel)
+
   plan.node_ids().filter(node => @holds(plan, node, parcel))
 }
 
@@ -84,18 +87,30 @@ pub data Wait {
   down: List<NodeId>,   // and these are the rest.
 }
 
+// Whether the step has no host, and the wait accounts for each node that could otherwise run it: by
+// a restriction that keeps it out, or else as being down. It blames nothing else.
+pub spec fn View.is_true_wait(self, plan: Plan, wait: Wait) -> Bool {
+  @is_hostless(plan, wait.step)
+    and (every node in 0..plan.sites.size {
+      if is_candidate(plan, node, wait.step) {
+        wait.limits.any(limit => not limit.permits(plan.sites[node].country)) != wait.down.has(node)
+      }
+    })
+    and (every node in wait.down { node < @statuses.size and @statuses[node] is none })
+    and every limit in wait.limits { plan.is_limit_on(wait.step, limit) }
+}
+
+pub spec fn View.is_hostless(self, plan: Plan, step: Int) -> Bool {
+  0 <= step < plan.steps.size and every node in 0..plan.sites.size {
+    not (@is_fit_host(plan, node, step) and is_candidate(plan, node, step))
+  }
+}
+
 // Returns none if the step has a host.
 pub fn View.wait_for(self, plan: Plan, step: StepId) -> Wait? {
   claim (result is none) == plan.node_ids().any(node => @can_host(plan, node, step))
 
-  // For each live node that's passed over, the wait names a restriction that keeps it out.
-  claim if result is some(wait) {
-    every node in plan.node_ids() {
-      if @is_live(node) and is_candidate(plan, node, step) {
-        wait.limits.any(limit => not limit.permits(plan.sites[node].country))
-      }
-    }
-  }
+  claim if result is some(wait) { wait.step == step and @is_true_wait(plan, wait) }
 
   if plan.node_ids().any(node => @can_host(plan, node, step)) { return none }
 
@@ -105,4 +120,73 @@ pub fn View.wait_for(self, plan: Plan, step: StepId) -> Wait? {
   })
 
   Wait { step, limits, down: candidates.filter(node => is_permitted(plan, node, step)) }
+}
+
+// Whether the step is the report, or makes an input of a needed step that no live node has.
+pub spec fn View.needs(self, plan: Plan, step: Int) -> Bool {
+  decreases plan.steps.size - step
+
+  if not (0 <= step < plan.steps.size) { return false }
+  step == plan.steps.size - 1 or any reader in step + 1..plan.steps.size {
+    @needs(plan, reader) and @lacks(plan, reader, step)
+  }
+}
+
+pub spec fn View.lacks(self, plan: Plan, reader: Int, step: Int) -> Bool {
+  0 <= reader < plan.steps.size and any input in plan.steps[reader].inputs {
+    input < plan.parcels.size and plan.parcels[input].step == step and not @has_holder(plan, input)
+  }
+}
+
+pub spec fn View.has_holder(self, plan: Plan, parcel: Int) -> Bool {
+  0 <= parcel < plan.parcels.size and any node in 0..min(plan.sites.size, @statuses.size) {
+    step = plan.parcels[parcel].step
+    @statuses[node] is some(status)
+      and (status.holds.has(parcel)
+        or (step < plan.steps.size and status.holds.has(plan.steps[step].output)))
+  }
+}
+
+// Whether there's a true wait for just those needed steps that have no host.
+pub spec fn View.is_explained_by(self, plan: Plan, waits: [Wait]) -> Bool {
+  (every wait in waits { @needs(plan, wait.step) and @is_true_wait(plan, wait) })
+    and every step in 0..plan.steps.size {
+      if @needs(plan, step) and @is_hostless(plan, step) { waits.any(wait => wait.step == step) }
+    }
+}
+
+// Works back from the report, and returns the waits in the order of their steps.
+pub fn View.waits(self, plan: Plan) -> List<Wait> {
+  claim @is_explained_by(plan, result)
+
+  var waits = List<Wait>(), needed = Set.of([plan.delivery()])
+  for id in reverse 0..plan.steps.size {
+    invariant every step in 0..id {
+      needed.has(step)
+        == (step == plan.steps.size - 1 or any reader in id..plan.steps.size {
+          @needs(plan, reader) and @lacks(plan, reader, step)
+        })
+    }
+
+    invariant every wait in waits { @needs(plan, wait.step) and @is_true_wait(plan, wait) }
+    invariant every step in id..plan.steps.size {
+      if @needs(plan, step) and @is_hostless(plan, step) { waits.any(wait => wait.step == step) }
+    }
+
+    prove needed.has(id) == @needs(plan, id)
+    if not needed.has(id) { continue }
+    if @wait_for(plan, id) is some(wait) { waits.push(wait) }
+    needed.extend(@missing_inputs(plan, id))
+  }
+
+  waits.reversed()
+}
+
+// The steps whose results this one reads, and that no live node has.
+pub fn View.missing_inputs(self, plan: Plan, reader: StepId) -> List<StepId> {
+  claim every step: StepId { result.has(step) == @lacks(plan, reader, step) }
+
+  plan.steps[reader].inputs
+    .filter(input => @holders(plan, input).is_empty())
+    .map(input => plan.parcels[input].step)
 }
