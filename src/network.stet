@@ -10,6 +10,9 @@ pub type Network {
   in_flight: Map<Tick, List<Envelope>> = Map(),  // By the tick when they arrive.
   pub readonly trail: Trail = Trail.new(),
 }
+  claim every _, envelopes in @in_flight {
+    every envelope in envelopes { @trail.covers(envelope) }
+  }
 
 pub fn Network.new(faults: Faults) -> Network { Network { faults, rng: random.new(faults.seed) } }
 
@@ -32,10 +35,15 @@ pub fn Network.send(edit self, take envelope: Envelope, now: Tick) {
 }
 
 fn Network.schedule(edit self, take envelope: Envelope, now: Tick) {
+  proved require @trail.covers(envelope)
+
   arrival = now + 1 + @rng.below(@faults.max_delay)
   @in_flight.get_or_insert(arrival, []).push(envelope)
 }
 
 pub fn Network.take_arrivals(edit self, now: Tick) -> List<Envelope> {
+  // Nothing arrives that isn't on the trail.
+  claim every envelope in result { @trail.covers(envelope) }
+
   @in_flight.swap_remove(now) else []
 }

@@ -28,6 +28,11 @@ pub spec fn Trail.shows(self, from: Site, to: Site, shape: Shape) -> Bool {
   }
 }
 
+pub spec fn Trail.covers(self, envelope: Envelope) -> Bool {
+  envelope.message is not :chunk(_, chunk)
+    or @shows(envelope.from, envelope.to, chunk.contents.shape)
+}
+
 pub fn Trail.new() -> Trail { Trail {} }
 
 pub fn Trail.record(edit self, envelope: Envelope, now: Tick) {
