@@ -169,7 +169,9 @@ pub fn place(plan: Plan, view: View) -> Placement {
       if estimator.best_host(id) is some(host) {
         runs.push(Run { step: id, host })
       } else {
-        wanted_anywhere.extend(view.missing_inputs(plan, id))
+        for input in step.inputs {
+          if view.holders(plan, input).is_empty() { wanted_anywhere.add(plan.parcels[input].step) }
+        }
       }
     }
 
@@ -185,5 +187,6 @@ pub fn place(plan: Plan, view: View) -> Placement {
     if estimator.checkpoint_of(step.output) is some(fetch) { add_fetch(edit fetches, fetch) }
   }
 
-  Placement { runs: runs.sorted_by(run => run.step), fetches, waits: view.waits(plan) }
+  waits = view.waits(plan, placed: runs.map(run => run.step))
+  Placement { runs: runs.sorted_by(run => run.step), fetches, waits }
 }

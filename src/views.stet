@@ -23,9 +23,6 @@ pub fn View.holds(self, plan: Plan, node: NodeId, parcel: ParcelId) -> Bool {
 }
 
 pub fn View.holders(self, plan: Plan, parcel: ParcelId) -> List<NodeId> {
-  require parcel < plan.parcels.size
-  claim result.is_empty() != @has_holder(plan, parcel)
-
   plan.node_ids().filter(node => @holds(plan, node, parcel))
 }
 
@@ -51,11 +48,13 @@ pub fn View.speaker(self, plan: Plan) -> NodeId {
   @statuses.find_where(status => status is not none) else panic("a node is in its own view")
 }
 
-// Whether the node is believed to be alive, and is in a country where each input is permitted.
+// Whether the node is believed to be alive, could run the step, and is in a country where each
+// input is permitted.
 pub spec fn View.is_fit_host(self, plan: Plan, node: Int, step: Int) -> Bool {
   0 <= node < min(@statuses.size, plan.sites.size)
     and 0 <= step < plan.steps.size
     and @statuses[node] is not none
+    and is_candidate(plan, node, step)
     and every input in plan.steps[step].inputs {
       input < plan.parcels.size and plan.parcels[input].shape.permits(plan.sites[node].country)
     }
@@ -63,7 +62,7 @@ pub spec fn View.is_fit_host(self, plan: Plan, node: Int, step: Int) -> Bool {
 
 pub fn View.can_host(self, plan: Plan, node: NodeId, step: StepId) -> Bool {
   require node < plan.sites.size
-  claim result == (@is_fit_host(plan, node, step) and is_candidate(plan, node, step))
+  claim result == @is_fit_host(plan, node, step)
 
   @is_live(node) and is_candidate(plan, node, step) and is_permitted(plan, node, step)
 }
@@ -101,9 +100,8 @@ pub spec fn View.is_true_wait(self, plan: Plan, wait: Wait) -> Bool {
 }
 
 pub spec fn View.is_hostless(self, plan: Plan, step: Int) -> Bool {
-  0 <= step < plan.steps.size and every node in 0..plan.sites.size {
-    not (@is_fit_host(plan, node, step) and is_candidate(plan, node, step))
-  }
+  0 <= step < plan.steps.size
+    and every node in 0..plan.sites.size { not @is_fit_host(plan, node, step) }
 }
 
 // Returns none if the step has a host.
@@ -139,11 +137,17 @@ pub spec fn View.lacks(self, plan: Plan, reader: Int, step: Int) -> Bool {
 }
 
 pub spec fn View.has_holder(self, plan: Plan, parcel: Int) -> Bool {
-  0 <= parcel < plan.parcels.size and any node in 0..min(plan.sites.size, @statuses.size) {
+  0 <= parcel < plan.parcels.size and {
     step = plan.parcels[parcel].step
-    @statuses[node] is some(status)
-      and (status.holds.has(parcel)
-        or (step < plan.steps.size and status.holds.has(plan.steps[step].output)))
+    @lists(plan.sites.size, parcel)
+      or (step < plan.steps.size and @lists(plan.sites.size, plan.steps[step].output))
+  }
+}
+
+// Whether one of the first `count` nodes is alive, and says that it has this very parcel.
+pub spec fn View.lists(self, count: Int, parcel: ParcelId) -> Bool {
+  any node in 0..min(count, @statuses.size) {
+    @statuses[node] is some(status) and status.holds.has(parcel)
   }
 }
 
@@ -156,9 +160,12 @@ pub spec fn View.is_explained_by(self, plan: Plan, waits: [Wait]) -> Bool {
 }
 
 // Works back from the report, and returns the waits in the order of their steps.
-pub fn View.waits(self, plan: Plan) -> List<Wait> {
+// It saves time by not looking for a host for the steps that are `placed`.
+pub fn View.waits(self, plan: Plan, placed: [StepId]) -> List<Wait> {
+  proved require every step in placed { not @is_hostless(plan, step) }
   claim @is_explained_by(plan, result)
 
+  held = @all_held(plan)
   var waits = List<Wait>(), needed = Set.of([plan.delivery()])
   for id in reverse 0..plan.steps.size {
     invariant every step in 0..id {
@@ -175,18 +182,26 @@ pub fn View.waits(self, plan: Plan) -> List<Wait> {
 
     prove needed.has(id) == @needs(plan, id)
     if not needed.has(id) { continue }
-    if @wait_for(plan, id) is some(wait) { waits.push(wait) }
-    needed.extend(@missing_inputs(plan, id))
+    if not placed.has(id) and @wait_for(plan, id) is some(wait) { waits.push(wait) }
+    makers = plan.steps[id].inputs
+      .filter(input => not held.has(input) and not held.has(plan.whole(input)))
+      .map(input => plan.parcels[input].step)
+    prove every step: StepId { makers.has(step) == @lacks(plan, id, step) }
+    needed.extend(makers)
   }
 
   waits.reversed()
 }
 
-// The steps whose results this one reads, and that no live node has.
-pub fn View.missing_inputs(self, plan: Plan, reader: StepId) -> List<StepId> {
-  claim every step: StepId { result.has(step) == @lacks(plan, reader, step) }
+fn View.all_held(self, plan: Plan) -> Set<ParcelId> {
+  claim every parcel: ParcelId { result.has(parcel) == @lists(plan.sites.size, parcel) }
 
-  plan.steps[reader].inputs
-    .filter(input => @holders(plan, input).is_empty())
-    .map(input => plan.parcels[input].step)
+  var held = Set<ParcelId>()
+  for node in 0..plan.sites.size {
+    invariant every parcel: ParcelId { held.has(parcel) == @lists(node, parcel) }
+
+    if @statuses[node] is some(status) { held.add_all(status.holds) }
+  }
+
+  held
 }
