@@ -209,6 +209,10 @@ fn Dataset.total(self, total: Total) -> Dataset {
     }
   }
 
+  claim if succeeds and @shape.has_just_fields_of(total) {
+    every at in total.by.size..@shape.columns.size { @shape.columns[at].kind is :amount }
+  }
+
   shape = @shape.approved_total(total)
   proof shapes.fields_in_order(@shape, total)
   keys = @shape.positions(total.by)
@@ -240,6 +244,13 @@ pub fn total_of(inputs: [Dataset], total: Total) -> Dataset {
 
   claim if succeeds {
     result.shape.tables == inputs.flat_map(input => input.shape.tables)
+  }
+
+  // What it sums can be summed in every input.
+  claim if succeeds and inputs.map(input => input.select(total.by + total.sum)) returns parts {
+    every part in parts {
+      every at in total.by.size..part.shape.columns.size { part.shape.columns[at].kind is :amount }
+    }
   }
 
   // It's permitted only where each restriction on what it reads of any input is met or lifted.

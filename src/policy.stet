@@ -74,6 +74,12 @@ pub fn Label.approved(self, approval: Approval) -> Label {
     }
   }
 
+  // A later total's approvals, and a wait, still find each limit under its own name.
+  claim result.limits.size == @limits.size
+  claim every at, limit in result.limits {
+    limit == Limit { ..@limits[at], approved_for: limit.approved_for }
+  }
+
   Label { limits: @limits.map(limit => limit.approved(approval)) }
 }
 

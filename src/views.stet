@@ -159,8 +159,8 @@ pub spec fn View.is_explained_by(self, plan: Plan, waits: [Wait]) -> Bool {
     }
 }
 
-// Works back from the report, and returns the waits in the order of their steps.
-// It saves time by not looking for a host for the steps that are `placed`.
+// Works back from the report, and returns the waits in the order of their steps. To save time, it
+// doesn't look for a host for the steps that are `placed`.
 pub fn View.waits(self, plan: Plan, placed: [StepId]) -> List<Wait> {
   proved require every step in placed { not @is_hostless(plan, step) }
   claim @is_explained_by(plan, result)

@@ -54,8 +54,6 @@ pub proof fn fields_in_order(shape: Shape, total: Total) {
         sums.columns == shape.columns[total.by.size..]
       })
   }
-
-  if not shape.has_just_fields_of(total) { return }
 }
 
 pub proof fn same_tables<T: Exact>(shapes: [Shape], items: [T], tables_of: fn(T) -> List<Text>) {
