@@ -45,4 +45,4 @@
 - A run is given up after `--patience` heartbeats with no progress, counted from the end of the last
   outage or cut that has an end. Every tick up to then is simulated, so leave out `until` for "never".
 - A run that's given up is described as the report's node sees it, or the first live node if that
-  one is down. So "no answer" means down or cut off.
+  one is down. So "no answer" means down or cut off, or that six heartbeats in a row were lost.

@@ -64,30 +64,66 @@ rows carries a label that lists the restrictions behind it (src/shapes.stet), an
 addressed to a country that its label rules out (src/messages.stet).
 
 ## What's proved
+Each of these is about calls that succeed. That a good plan isn't refused is only tested.
+
+**Borders**
 - No chunk of rows is addressed to a country that its labels rule out, whether it's an input, a
-  checkpoint, a relay or a retry.
-- A table's field is labeled with just the countries that all of its restrictions permit. The labels
-  of a filter's, a join's or a total's result cover the fields that it tested, matched, grouped by
-  and summed. An approval lifts only its own restriction, only for its own countries, and never
-  from the label of a group's key.
+  checkpoint, a relay or a retry. A node never has such rows either, on disk, in memory or in a
+  download, so it can't run a step on them.
+- A table's field is labeled with just the countries that all of its restrictions permit, and a
+  node's country is the one in the plan file.
+- The labels of a filter's, a join's or a total's result cover the fields that it tested, matched,
+  grouped by and summed, in every input.
+- A total gets just the approvals that name it. It may enter a country only if each restriction that
+  bars the country has its own approval for it, and no approval lifts the label of a group's key.
+- Every chunk that's given to the network is put on the trail and stays there, and the network
+  delivers no other.
+
+**Each row once**
+- A filter keeps just the rows that pass its comparison. A join keeps each row once, with the fields
+  of its one match, and drops an unmatched row only if the plan says that it may.
+- A total has one row for each key, whose sums and count are those of all its inputs' rows with that
+  key.
+- Every step passes on which tables its rows stand for, and no two inputs of a total share one. A
+  number that a join looked up, or that was a group's key, can't be summed.
+- A download that's given chunks of one result, in any order and with any repeats, can complete only
+  with exactly that result's rows.
+
+**Hosts and waits**
 - A step is given only to a node that's believed to be alive, in a country where all of its inputs
-  are permitted. If there's no such node, its wait names a restriction for each live node that
-  could otherwise have run it.
-- Chunks of one result, in any order and with any repeats, can be assembled only into exactly the
-  rows that were sent.
-- A join never adds rows, and loses none unless the plan says that it may. Adding up puts each
-  amount in the sum for its own key, exactly once.
-- Every chunk that's given to the network is put on the trail, and later sends don't remove it.
+  are permitted.
+- The steps that wait are just those that the report still needs and that have no such node. A wait
+  accounts for each node that could otherwise run the step, by a restriction on the step's inputs
+  that keeps it out, or else as believed to be down.
+
+The proofs trust the labels and the countries, so the compiler limits who can make them
+(package.stet). Only src/tables can put rows under a new label, only the planner can make a node's
+address or an approval, and only the command can call those two.
 
 ## What's only tested
-- The code that connects those parts: reading the files, giving each step its fields and applying
-  its approvals in turn, which rows a filter or a join picks, what a total hands to the adding up,
-  the nodes' use of all this, and the printing. On made-up plans and faults, every chunk and report
-  is compared with a separate, plain model.
-- That the report is finished once faults allow, that every step with no host is reported, and that
-  placement reduces traffic.
+The proofs stop at single steps, messages and placements. The rest is compared with a separate, plain
+model, on made-up plans and faults. Those have up to seven nodes, overlapping restrictions, decimals,
+every comparison, unsafe plans, and outages and cuts that never end.
+- Reading the files, including a filter's value, and giving each step its own inputs and fields.
+- That a node runs each step on the right rows, answers a request with the right chunks, and keeps
+  the chunks of different results apart. So a whole report's counting each source row once is tested,
+  though each step's is proved.
+- That a plan is refused only if it's unsafe or wrong.
+- That a step with a host is placed once its inputs can be had, and that the report is finished if
+  the nodes and links that last could finish it.
+- That the simulation gives every message to the network.
+- The printed report, trail and waits, which are read back. The ticks in them are checked only in
+  fixed cases.
+
+These are tested in fixed cases:
+- That placement reduces traffic.
 - Size: 61 nodes take about half a second, and a million rows about a second and 700 MB. Time grows
   steeply with nodes, and 201 took 17 s by hand.
 
-It's checked at run time that a lookup has no key twice, that a sum fits, and that a node opens only
-envelopes that are addressed to it. NOTES.md has the open questions and the finer rules.
+Heartbeats and requests cross any border. Their types have no room for rows, but nothing checks
+what their numbers are worked out from.
+
+It's checked at run time that a lookup has no key twice, that a sum fits, that a node starts only
+with tables that its country permits, that it opens only envelopes that are addressed to it, and that
+the chunks of a download have the same fields and labels. NOTES.md has the open questions and the
+finer rules.
