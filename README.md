@@ -70,8 +70,8 @@ Each of these is about calls that succeed. That a good plan isn't refused is onl
 - No chunk of rows is addressed to a country that its labels rule out, whether it's an input, a
   checkpoint, a relay or a retry. A node never has such rows either, on disk, in memory or in a
   download, so it can't run a step on them.
-- A table's field is labeled with just the countries that all of its restrictions permit, and a
-  node's country is the one in the plan file.
+- A table's field is labeled with just the countries that all of its restrictions permit, and the
+  checked plan gives each node the country that the plan file does.
 - The labels of a filter's, a join's or a total's result cover the fields that it tested, matched,
   grouped by and summed, in every input.
 - A total gets just the approvals that name it. It may enter a country only if each restriction that
