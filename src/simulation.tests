@@ -109,6 +109,14 @@ test "a link that failed is tried again if there's no other way" {
   expect outcome.report() == small_report and outcome.ended > 100
 }
 
+test "a link that comes back is used, however long it was cut" {
+  outages = `"outages": [{"node": "munich", "until": 950}]`
+  cuts =
+    `"cuts": [{"between": ["tokyo", "berlin"], "until": 1000}, {"between": ["tokyo", "munich"]}]`
+  outcome = run_small("\{{outages}, {cuts}}", small.edited(`["DE", "FR"]`, `["DE"]`))
+  expect outcome.report() == small_report
+}
+
 test "nodes that are linked only in a long chain still finish the report" {
   hops = List.filled_by(10, number => "hop{number}")
   plan_json =
@@ -121,6 +129,17 @@ test "nodes that are linked only in a long chain still finish the report" {
     }
   }
 
+  expect run_small("\{\"cuts\": [{cuts.join(", ")}]}", plan_json).report() == small_report
+}
+
+test "a node's one working link is found, however many others it has" {
+  branches = List.filled_by(40, number => "branch{number}")
+  plan_json = small.edited(
+    `"munich": "DE", "paris": "FR"`,
+    branches.map(branch => "\"{branch}\": \"JP\"").join(", "),
+    small.edited(`["tokyo"]`, `["berlin"]`),
+  )
+  cuts = (["tokyo"] + branches[..39]).map(node => "\{\"between\": [\"berlin\", \"{node}\"]}")
   expect run_small("\{\"cuts\": [{cuts.join(", ")}]}", plan_json).report() == small_report
 }
 
