@@ -118,19 +118,40 @@ fn check_waits(trial: Trial, placement: Placement) {
   }
 }
 
-fn checked_trial(seed: Int, slip_chance: F64 = 0.0) -> Trial {
-  model = worlds.made_up_model(seed, slip_chance)
-  trial = trials.run(model, worlds.made_up_faults(seed, model))
+fn check_trial(trial: Trial) {
   check_plan(trial)
   check_transfers(trial)
   check_hosts(trial)
   check_ending(trial)
+}
+
+fn checked_trial(seed: Int, slip_chance: F64 = 0.0) -> Trial {
+  model = worlds.made_up_model(seed, slip_chance)
+  trial = trials.run(model, worlds.made_up_faults(seed, model))
+  check_trial(trial)
   trial
 }
 
 test "the rules hold for any plan and faults" (seed: u32) {
   set_time_limit(120s)
   _ = checked_trial(seed)
+}
+
+// The patience covers noticing a cut, and news that crosses the network and comes back. It doesn't
+// grow with the number of cuts, or with how long they lasted.
+test "a report that the lasting links can carry is finished with little patience" {
+  set_time_limit(120s)
+  var relayed_reports = 0
+  for seed in 0..150 {
+    var model = worlds.made_up_model(seed)
+    worlds.add_branches(seed, edit model)
+    trial = trials.run(model, worlds.made_up_breakdown(seed, model), patience: 30)
+    check_trial(trial)
+    is_relayed = trial.chunks.any(sent => sent.shipment.purpose is :relay)
+    if is_relayed and trial.outcome.ending is :delivered(_) { relayed_reports += 1 }
+  }
+
+  expect relayed_reports >= 20
 }
 
 test "the made-up runs reach the cases that matter" {

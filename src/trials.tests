@@ -7,7 +7,7 @@ import ./model { Model, Table }
 import ./planning
 import ./plans { Plan, Shipment }
 import ./policy { Country }
-import ./simulation { Outcome, Settings }
+import ./simulation { Outcome, Patience, Settings }
 import ./tables
 
 pub data SentChunk { from: Text, to: Text, shipment: Shipment, chunk: Chunk }
@@ -34,10 +34,10 @@ fn load_tables(model: Model) -> List<Dataset> {
 
 pub fn plan_of(model: Model) -> Plan { planning.check(model.file, load_tables(model)) }
 
-pub fn run(model: Model, faults: Faults) -> Trial {
+pub fn run(model: Model, faults: Faults, patience: Patience = 100) -> Trial {
   plan = plan_of(model)
   var chunks = List<SentChunk>(), last_gossip = Map<Text, Frozen<List<Heartbeat?>>>()
-  settings = Settings { chunk_rows: 2, patience: 100 }
+  settings = Settings { chunk_rows: 2, patience }
   outcome = simulation.run(plan, load_tables(model), faults, settings, envelope => {
     match envelope.message {
       :gossip(heartbeats) => last_gossip[envelope.from.name] = heartbeats

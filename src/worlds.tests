@@ -268,6 +268,36 @@ pub fn made_up_faults(seed: Int, model: Model) -> Faults {
   }
 }
 
+// Adds nodes that have no tables, though they may run steps and relay results.
+pub fn add_branches(seed: Int, edit model: Model) {
+  var rng = random.stream(seed, 4)
+  for number in 0..rng.below(12) {
+    model.file.nodes["branch{number}"] = one_of(edit rng, countries)
+  }
+}
+
+// Most links are cut for good, and the other cuts and the outages may be long. No message is lost
+// at random, so a run that's given up can't be put down to bad luck.
+pub fn made_up_breakdown(seed: Int, model: Model) -> Faults {
+  var rng = random.stream(seed, 5), faults = Faults { seed }
+  nodes = model.file.nodes.keys()
+  lasting_chance = one_of(edit rng, [0.3, 0.6, 0.8])
+  for at, node in nodes {
+    if rng.chance(0.3) {
+      faults.outages.push(Outage { node, until: 1 + rng.below(200) })
+    }
+
+    for other in nodes[..at] {
+      is_lasting = rng.chance(lasting_chance)
+      if not is_lasting and rng.chance(0.5) { continue }
+      until = made_up_end(edit rng, 0, 200, is_lasting)
+      faults.cuts.push(Cut { between: [node, other], until })
+    }
+  }
+
+  faults
+}
+
 fn made_up_end(edit rng: Rng, from: Size, longest: Int, is_lasting: Bool) -> Size? {
   if is_lasting { none } else { from + 1 + rng.below(longest) }
 }
