@@ -36,8 +36,10 @@
 - Numbers are exact, with up to 4 places and 14 whole digits or a little more. A blank isn't a number.
 - Text is compared byte by byte. A total's rows are sorted by their keys, and with no `by` it has
   one row even if it has no input rows.
-- Placement first avoids links that keep losing transfers, then reduces the cells that cross borders,
-  and then all cells. It goes by guesses from the tables' sizes, never by a result's real size.
+- Placement first avoids failing links, then reduces the cells that cross borders, and then all
+  cells. It goes by guesses from the tables' sizes, never by a result's real size.
+- A link is failing once eight heartbeats in a row from its other end have come only by way of other
+  nodes, and until any message gets through. A transfer that's lost at random is just asked for again.
 - Data may be relayed around a failing link, but only through nodes that may hold it.
 - A node that goes down forgets all but its tables and checkpoints. A checkpoint isn't waited for,
   so an outage can come before the copy is made.

@@ -9,19 +9,12 @@ import ./sites { NodeId }
 
 const chunks_per_request = 8
 
-// This many requests take longer than noticing an outage, so an outage isn't blamed on a link.
-const tries_per_strike = 4
-
 // What all nodes agree on about the network.
 pub data Pace { max_delay: Delay, chunk_rows: ChunkRows }
 
 data Request { supplier: NodeId, offsets: List<Size>, deadline: Tick }
 
-pub type Download {
-  assembly: Assembly? = none,
-  request: Request? = none,
-  unanswered: Int = 0,  // How many requests in a row to one supplier have brought nothing new.
-}
+pub type Download { assembly: Assembly? = none, request: Request? = none }
 
 pub spec fn Download.is_of(self, whole: Dataset) -> Bool {
   @assembly is not some(assembly) or assembly.is_of(whole)
@@ -40,16 +33,8 @@ pub fn Download.next_request(edit self, supplier: NodeId, now: Tick, pace: Pace)
     if last.offsets.any(offset => offsets.has(offset)) { return none }
   }
 
-  @unanswered = if @request?.supplier == supplier { @unanswered + 1 } else { 1 }
   @request = Request { supplier, offsets, deadline: now + 2 * pace.max_delay }
   offsets
-}
-
-// Returns true, once, each time that several requests in a row have come to nothing.
-pub fn Download.take_strike(edit self) -> Bool {
-  if @unanswered <= tries_per_strike { return false }
-  @unanswered -= tries_per_strike
-  true
 }
 
 fn Download.missing(self, pace: Pace) -> List<Size> {
@@ -78,7 +63,5 @@ pub fn Download.receive(edit self, take chunk: Chunk) -> Receipt {
   if assembly.is_complete() { return :complete(assembly.finish()) }
 
   @assembly = assembly
-  if not is_new { return :repeat }
-  @unanswered = 0
-  :progress
+  if is_new { :progress } else { :repeat }
 }

@@ -13,8 +13,12 @@ import ./views { Status, View, Wait }
 // A node is taken to be down once this many of its heartbeats are overdue.
 const missed_beats = 6
 
+// A link is doubted once this many heartbeats from its other end have come only by way of other
+// nodes. A node that's down has no new heartbeats, so its outage isn't blamed on its links.
+const strikes_to_doubt = 8
+
 // What a node notes in its own log.
-pub type Event = takes_on(StepId) | ran(StepId) | waits(Wait) | doubts_link(supplier: NodeId)
+pub type Event = takes_on(StepId) | ran(StepId) | waits(Wait) | doubts_link(from: NodeId)
 
 pub data StepFailed { step: StepId, host: NodeId, problem: BadRows }
 
@@ -28,9 +32,9 @@ pub type Node {
   disk: Store,  // Tables and checkpoints, which are all that outlasts an outage.
   memory: Store = Map(),
   downloads: Map<ParcelId, Download> = Map(),
-  strikes: Map<NodeId, Int> = Map(),
   heartbeats: List<Heartbeat?>,  // The latest from each node, including this one.
-  heard_at: List<Tick>,          // When each of those arrived.
+  heard_at: List<Tick>,  // When each of those arrived.
+  strikes: List<Int>,  // How many new ones have come since a message came straight from that node.
   view: View? = none,
   pub readonly placement: Placement = Placement {},
   pub readonly last_progress: Tick,
@@ -57,6 +61,7 @@ pub fn Node.new(plan: Frozen<Plan>, id: NodeId, pace: Pace, disk: Store, now: Ti
     disk,
     heartbeats,
     heard_at: List.filled(plan.sites.size, now),
+    strikes: List.filled(plan.sites.size, 0),
     last_progress: now,
   }
 }
@@ -93,24 +98,28 @@ fn Node.send(edit self, to: NodeId, take message: Message) {
 pub fn Node.receive(edit self, take envelope: Envelope, now: Tick) {
   require envelope.to == @site
 
+  @strikes[envelope.from.id] = 0
   match envelope.message {
-    :gossip(heartbeats) => @hear(heartbeats.value, now)
+    :gossip(heartbeats) => @hear(envelope.from.id, heartbeats.value, now)
     :request(shipment, offsets) => @serve(envelope.from.id, shipment, offsets)
-    :chunk(shipment, chunk) => {
-      _ = @strikes.swap_remove(envelope.from.id)
-      @collect(shipment.parcel, chunk, now)
-    }
+    :chunk(shipment, chunk) => @collect(shipment.parcel, chunk, now)
   }
 }
 
-fn Node.hear(edit self, heartbeats: [Heartbeat?], now: Tick) {
+fn Node.hear(edit self, sender: NodeId, heartbeats: [Heartbeat?], now: Tick) {
   for node, heard in heartbeats {
     heartbeat = heard else continue
     if @heartbeats[node] is not some(known) or known.tick < heartbeat.tick {
       @heartbeats[node] = heartbeat
       @heard_at[node] = now
+      if node != sender and node != @site.id { @strike(node) }
     }
   }
+}
+
+fn Node.strike(edit self, node: NodeId) {
+  @strikes[node] += 1
+  if @strikes[node] == strikes_to_doubt { @events.push(:doubts_link(node)) }
 }
 
 fn Node.serve(edit self, asker: NodeId, shipment: Shipment, offsets: [Size]) {
@@ -152,7 +161,7 @@ pub fn Node.tick(edit self, now: Tick) {
 
 // Each node passes on what it has heard, so that nodes with no working link still share a view.
 fn Node.beat(edit self, now: Tick) {
-  status = Status { holds: Set.of(@disk.keys() + @memory.keys()), strikes: @strikes }
+  status = Status { holds: Set.of(@disk.keys() + @memory.keys()), doubts: @doubts() }
   if @heartbeats[@site.id] is some(last)
       and last.status.value == status
       and now < last.tick + @pace.max_delay {
@@ -165,6 +174,13 @@ fn Node.beat(edit self, now: Tick) {
   for node in @plan.node_ids() {
     if node != @site.id { @send(node, :gossip(gossip)) }
   }
+}
+
+// On a lossy network doubts come and go, and each change makes every node place the steps again.
+// They only choose among ways to do the work, so they aren't told while there's none to do.
+fn Node.doubts(self) -> Set<NodeId> {
+  if @placement.runs.is_empty() and @placement.fetches.is_empty() { return Set() }
+  Set.of(@plan.node_ids().filter(node => @strikes[node] >= strikes_to_doubt))
 }
 
 // Returns none while a node that has just started can't yet tell who's down.
@@ -228,11 +244,6 @@ fn Node.request_inputs(edit self, now: Tick) {
   for fetch in @placement.fetches.filter(fetch => fetch.to == @site.id) {
     edit download = @downloads.get_or_insert(fetch.shipment.parcel, Download.new())
     offsets = download.next_request(fetch.from, now, @pace) else continue
-    if download.take_strike() {
-      if not @strikes.has(fetch.from) { @events.push(:doubts_link(fetch.from)) }
-      @strikes.increment(fetch.from)
-    }
-
     @send(fetch.from, :request(fetch.shipment, offsets))
   }
 }

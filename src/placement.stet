@@ -16,19 +16,18 @@ pub data Placement {
 
 // Estimated traffic. These are floats because a step that's read twice is costed twice, which can
 // double the estimate at every level of a plan.
-data Cost { strikes: F64 = 0.0, border_cells: F64 = 0.0, cells: F64 = 0.0 }
+data Cost { failing_links: F64 = 0.0, border_cells: F64 = 0.0, cells: F64 = 0.0 }
 
 fn Cost.plus(self, other: Cost) -> Cost {
   Cost {
-    strikes: @strikes + other.strikes,
+    failing_links: @failing_links + other.failing_links,
     border_cells: @border_cells + other.border_cells,
     cells: @cells + other.cells,
   }
 }
 
-// A link that loses transfers is avoided at any price, but never ruled out. If every way uses one,
-// the strikes on the one being tried mount up until another gets its turn.
-fn Cost.rank(self) -> (F64, F64, F64) { (@strikes, @border_cells, @cells) }
+// A failing link is avoided at any price, but it's still tried if there's no other way.
+fn Cost.rank(self) -> (F64, F64, F64) { (@failing_links, @border_cells, @cells) }
 
 type Source = held | made | sent(from: NodeId)
 
@@ -108,7 +107,7 @@ fn Estimator.sending_cost(self, parcel: ParcelId, from: NodeId, to: NodeId) -> C
   cells = F64(@plan.parcels[parcel].estimated_cells + 1)  // An empty parcel still takes a message.
   crosses_border = @plan.sites[from].country != @plan.sites[to].country
   Cost {
-    strikes: F64(@view.strikes(from, to)),
+    failing_links: if @view.is_failing(from, to) { 1.0 } else { 0.0 },
     border_cells: if crosses_border { cells } else { 0.0 },
     cells,
   }

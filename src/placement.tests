@@ -89,10 +89,7 @@ fn made_up_view(plan: Plan, seed: Int) -> View {
       }
     }
 
-    some(Frozen.of(Status {
-      holds,
-      strikes: Map.of(plan.node_ids(), node => (node, rng.below(2))),
-    }))
+    some(Frozen.of(Status { holds, doubts: Set.of(plan.node_ids().filter(_ => rng.chance(0.5))) }))
   })
 
   View { statuses }

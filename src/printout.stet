@@ -188,7 +188,7 @@ fn describe_happening(plan: Plan, happening: Happening) -> Text {
     :came_up => "comes back"
     :noted(:takes_on(step)) => "takes on {plan.steps[step].name}"
     :noted(:ran(step)) => "runs {plan.steps[step].name}"
-    :noted(:doubts_link(supplier)) => "keeps losing transfers from {plan.sites[supplier].name}"
+    :noted(:doubts_link(from)) => "keeps losing messages from {plan.sites[from].name}"
     :noted(:waits(wait)) => describe_wait(plan, wait)
   }
 }

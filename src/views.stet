@@ -7,8 +7,7 @@ import ./sites { NodeId }
 // value or a size that comes from a table's rows.
 pub data Status {
   holds: Set<ParcelId>,
-  // How often transfers from each node have failed since one last got through.
-  strikes: Map<NodeId, Int> = Map(),
+  doubts: Set<NodeId> = Set(),  // The nodes whose messages keep being lost on the way to this one.
 }
 
 // Has the status of each node that's believed to be alive.
@@ -32,14 +31,13 @@ pub fn View.keepers(self, plan: Plan, parcel: ParcelId) -> List<NodeId> {
     .filter(node => @is_live(node) and plan.parcels[parcel].shape.permits(plan.sites[node].country))
 }
 
-// How often the link between two nodes has failed lately, in either direction.
-pub fn View.strikes(self, one: NodeId, other: NodeId) -> Int {
-  @strikes_by(one, other) + @strikes_by(other, one)
+// Whether the link between two nodes keeps losing messages, in either direction.
+pub fn View.is_failing(self, one: NodeId, other: NodeId) -> Bool {
+  @doubts(one, other) or @doubts(other, one)
 }
 
-fn View.strikes_by(self, receiver: NodeId, sender: NodeId) -> Int {
-  status = @statuses[receiver] else return 0
-  status.strikes.get(sender) else 0
+fn View.doubts(self, receiver: NodeId, sender: NodeId) -> Bool {
+  @statuses[receiver] is some(status) and status.doubts.has(sender)
 }
 
 // The node that reports on behalf of all those in this view.

@@ -1,5 +1,5 @@
 {
-  "seed": 3,
+  "seed": 4,
   "loss_percent": 15,
   "repeat_percent": 10,
   "max_delay": 2,
