@@ -99,6 +99,13 @@ test "a total that's grouped by a restricted field stays home, and can't be appr
   )
 }
 
+test "nor can a total be approved that's grouped by a join's copy of a restricted field" {
+  customers = table_of("customers", "id segment", ["ann retail", "bo trade"])
+  joined = sales().join(customers, join_on("customer", ["id", "segment"]))
+  expect joined.total(amount_by(["id"], [to_japan()])) fails :restricted_key("id", "eu")
+  expect joined.total(amount_by(["segment"], [to_japan()])).shape.permits("JP")
+}
+
 test "stacked rows have the restrictions of both parts" {
   open = table_of("open", "amount#", ["1"])
   closed = table_of("closed", "amount#!", ["2"])
