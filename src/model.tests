@@ -208,13 +208,18 @@ fn Model.traced(
   }
 }
 
-// Whether the field is a restricted one, or a sum of one that isn't approved for the country.
+// Whether the field is a restricted one, a join's copy of one, or a sum of one that isn't approved
+// for the country.
 fn Model.carries(self, name: Str, field: Text, restriction: Str, country: Country) -> Bool {
   match @step(name) else return @is_restricted(name, field, restriction) {
     :filter(filter) => @carries(filter.from, field, restriction, country)
     :join(join) => {
       side = if join.bring.has(field) { join.lookup } else { join.from }
-      @carries(side, field, restriction, country)
+      is_copy = join.bring.has(field) and join.on.any((matched, key) => {
+        key == field and @carries(join.from, matched, restriction, country)
+      })
+
+      is_copy or @carries(side, field, restriction, country)
     }
     :total(total) => {
       is_kept_in = total.sum.has(field) and not @is_approved(name, restriction, country)

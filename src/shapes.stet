@@ -144,6 +144,17 @@ pub fn Shape.joined(self, lookup: Shape, join: Join) -> Shape {
       == @columns + lookup.selected(join.bring).columns.map(column => column.looked_up())
   }
 
+  // A key that's brought has the very values of each field that it was matched with, so a total
+  // that's grouped by it would show them.
+  claim if succeeds {
+    every column in result.columns[@columns.size..] {
+      every at, key in join.keys {
+        column.name != key
+          or every limit in @column(join.on[at]).label.limits { column.label.limits.has(limit) }
+      }
+    }
+  }
+
   // Each row still stands for the one that it extends, so nothing that was looked up can be summed.
   claim if succeeds { result.tables == @tables }
   claim if succeeds {
