@@ -10,7 +10,9 @@
   known everywhere, and so is whether and when a step finished, though timing can hint at a size.
 - **Is a stand-in for a restricted field restricted?** Only by derivation. If an open field, such as
   a customer's name, is looked up by a restricted id, a total that's grouped by it can be approved.
-  Restrict the name too, to rule that out.
+  So can one that's grouped by the rows' own open id, after it was matched with a restricted one.
+  Restrict the name or that id too, to rule that out. A lookup's key that a join brings is a copy of
+  the field that it was matched with, and has that field's restrictions.
 - **Who reads the output?** The person who has all of the tables. The trail and the log are the
   simulator's record, and belong to no country. They show no values, but the counts of cells and
   retries do depend on restricted rows.

@@ -138,10 +138,11 @@ pub fn Shape.joined(self, lookup: Shape, join: Join) -> Shape {
     ])
   }
 
-  // Every field keeps the label that it came with.
+  // Every field keeps the limits that it came with.
   claim if succeeds {
     result.columns
-      == @columns + lookup.selected(join.bring).columns.map(column => column.looked_up())
+      == @columns + lookup.selected(join.bring).columns
+        .map(column => column.brought(@selected(join.on).columns, join.keys))
   }
 
   // A key that's brought has the very values of each field that it was matched with, so a total
@@ -165,9 +166,29 @@ pub fn Shape.joined(self, lookup: Shape, join: Join) -> Shape {
   keys = lookup.selected(join.keys)
   for at, column in matched.columns { check_alike(column, keys.columns[at]) }
 
-  columns = @columns + lookup.selected(join.bring).columns.map(column => column.looked_up())
+  brought =
+    lookup.selected(join.bring).columns.map(column => column.brought(matched.columns, join.keys))
+  columns = @columns + brought
   check_distinct(columns)
   Shape { columns, row_label: matched.whole_label().combined(keys.whole_label()), tables: @tables }
+}
+
+// A lookup's field, once a join has matched the fields `matched` with the lookup's `keys`.
+fn Column.brought(self, matched: [Column], keys: [Text]) -> Column {
+  require matched.size == keys.size
+  claim result == Column { ..@looked_up(), label: result.label }
+  claim every limit: Limit {
+    result.label.limits.has(limit)
+      == (@label.limits.has(limit)
+        or any at, key in keys { key == @name and matched[at].label.limits.has(limit) })
+  }
+
+  var label = @label
+  for at, key in keys {
+    if key == @name { label = label.combined(matched[at].label) }
+  }
+
+  Column { ..@looked_up(), label }
 }
 
 fn Column.looked_up(self) -> Column {
