@@ -52,6 +52,25 @@ test "a column's numbers are printed exactly, with the places that they need" wi
   })
 }
 
+test "columns with no name keep their own values, and don't stop a join" with scenarios {
+  with_tool(() => {
+    write_file("p/sales.csv", "customer,product,amount,,\nann,tea,5,,\n")
+    expect run_command("p").stdout.contains("food       5       1\n")
+
+    write_file("p/notes.csv", "id,,\n1,left,right\n")
+    write_file(
+      "p/plan.json",
+      """
+        \{
+          "nodes": \{"tokyo": "JP"}, "tables": [\{"name": "notes", "at": ["tokyo"]}],
+          "restrictions": [], "steps": [], "report": \{"from": "notes", "at": "tokyo"}
+        }
+        """,
+    )
+    expect run_command("p").stdout.lines()[2].words().list() == ["1", "left", "right"]
+  })
+}
+
 test "a checkpoint that crosses a border is on the trail" with scenarios {
   with_tool(() => {
     write_file("f.json", `{"outages": [{"node": "munich"}]}`)
