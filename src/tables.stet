@@ -23,6 +23,9 @@ pub spec fn is_shape_of(shape: Shape, entry: TableEntry, restrictions: [Restrict
 pub fn load(entry: TableEntry, restrictions: [RestrictionEntry], text: Str) -> Dataset {
   claim if succeeds { is_shape_of(result.shape, entry, restrictions) }
 
+  // Fields are found by name, so one of two namesakes would stand in for the other.
+  claim if succeeds { shapes.are_distinct(result.shape.fields()) }
+
   {
     var reader = csv.named_reader(text, ',')
     shape = shape_of(entry, restrictions, reader.names)
