@@ -29,6 +29,7 @@
 
 ## Other rules
 - A table can't be at a node where any of its fields is restricted. Copies of it are identical.
+- A column whose header is blank is named by its place, as in `column 3`.
 - A plan whose restrictions leave a step or the report no host at all isn't refused. It waits.
 - A total is refused if two of its inputs come from the same table, even through filters that can't
   overlap, or if it sums a field that a join brought in or that was a group's key.

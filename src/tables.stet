@@ -28,7 +28,7 @@ pub fn load(entry: TableEntry, restrictions: [RestrictionEntry], text: Str) -> D
 
   {
     var reader = csv.named_reader(text, ',')
-    shape = shape_of(entry, restrictions, reader.names)
+    shape = shape_of(entry, restrictions, field_names(reader.names))
     var rows = List<Row>()
     while reader.next() {
       rows.push(read_row(shape, reader.row, "{entry.name}.csv", reader.line))
@@ -40,8 +40,18 @@ pub fn load(entry: TableEntry, restrictions: [RestrictionEntry], text: Str) -> D
   }
 }
 
+// A spreadsheet may leave several cells of the header blank.
+fn field_names(header: [Text]) -> List<Text> {
+  List.filled_by(header.size, at => if header[at].is_empty() {
+    "column {at + 1}"
+  } else {
+    header[at]
+  })
+}
+
 fn shape_of(entry: TableEntry, restrictions: [RestrictionEntry], header: [Text]) -> Shape {
   claim if succeeds { is_shape_of(result, entry, restrictions) }
+  claim if succeeds { shapes.are_distinct(result.fields()) }
 
   if entry.numbers.first_where(field => not header.has(field)) is some(field) {
     fail bad_input("table {entry.name}: it has no field {field}")
@@ -60,6 +70,10 @@ fn shape_of(entry: TableEntry, restrictions: [RestrictionEntry], header: [Text])
     kind: if entry.numbers.has(name) { :amount } else { :text },
     label: label_of(entry.name, name, restrictions),
   })
+
+  shapes.check_distinct(columns) catch mistake {
+    fail bad_input("table {entry.name}: {mistake.message()}")
+  }
 
   Shape { columns, tables: [entry.name] }
 }

@@ -55,5 +55,7 @@ test "a damaged table is refused" {
   expect problem_with(each("name,salary\nAnn\n", "name,salary\nAnn,1,2\n"))
     == "pay.csv: a row has a different number of cells than the header, on line 2"
   expect problem_with("name,name,salary\n").ends_with("on line 1")
+  expect problem_with("name,salary,,column 3\n")
+    == "table pay: it would have two fields named column 3"
   expect problem_with("") == "table pay: it has no field salary"
 }
