@@ -71,6 +71,27 @@ test "columns with no name keep their own values, and don't stop a join" with sc
   })
 }
 
+test "an empty file isn't taken for a table with no rows" with scenarios {
+  with_tool(() => {
+    write_file(
+      "p/plan.json",
+      """
+        \{
+          "nodes": \{"tokyo": "JP"}, "tables": [\{"name": "staff", "at": ["tokyo"]}],
+          "restrictions": [], "report": \{"from": "all", "at": "tokyo"},
+          "steps": [\{"name": "all", "do": "total", "from": ["staff"], "count": "people"}]
+        }
+        """,
+    )
+    write_file("p/staff.csv", "name\n")
+    expect run_command("p").stdout.contains("people\n     0\n")
+
+    write_file("p/staff.csv", each("", "\r\n"))
+    expect run_command("p")
+      == CommandResult { exit_code: 2, stderr: "borders: staff.csv: it has no header row\n" }
+  })
+}
+
 test "a checkpoint that crosses a border is on the trail" with scenarios {
   with_tool(() => {
     write_file("f.json", `{"outages": [{"node": "munich"}]}`)
