@@ -23,6 +23,9 @@ pub spec fn is_shape_of(shape: Shape, entry: TableEntry, restrictions: [Restrict
 pub fn load(entry: TableEntry, restrictions: [RestrictionEntry], text: Str) -> Dataset {
   claim if succeeds { is_shape_of(result.shape, entry, restrictions) }
 
+  // A file with no header is a failed export, and not a table with no rows.
+  claim if succeeds { result.shape.columns.size > 0 }
+
   // Fields are found by name, so one of two namesakes would stand in for the other.
   claim if succeeds { shapes.are_distinct(result.shape.fields()) }
 
