@@ -31,6 +31,7 @@ pub fn load(entry: TableEntry, restrictions: [RestrictionEntry], text: Str) -> D
 
   {
     var reader = csv.named_reader(text, ',')
+    if reader.names.is_empty() { fail bad_input("{entry.name}.csv: it has no header row") }
     shape = shape_of(entry, restrictions, field_names(reader.names))
     var rows = List<Row>()
     while reader.next() {

@@ -57,5 +57,6 @@ test "a damaged table is refused" {
   expect problem_with("name,name,salary\n").ends_with("on line 1")
   expect problem_with("name,salary,,column 3\n")
     == "table pay: it would have two fields named column 3"
-  expect problem_with("") == "table pay: it has no field salary"
+  expect problem_with("name\n") == "table pay: it has no field salary"
+  expect problem_with("") == "pay.csv: it has no header row"
 }
