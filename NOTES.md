@@ -13,6 +13,10 @@
   So can one that's grouped by the rows' own open id, after it was matched with a restricted one.
   Restrict the name or that id too, to rule that out. A lookup's key that a join brings is a copy of
   the field that it was matched with, and has that field's restrictions.
+- **Is a blank line a row?** It's skipped. In a table of one column it could have been an empty
+  value, and then a count misses it. Write `""` for such a row.
+- **Should a field in `bring` or `sum` be dropped if no later step uses it?** It isn't. So it travels,
+  where that's permitted, and its restriction can make the step wait.
 - **Who reads the output?** The person who has all of the tables. The trail and the log are the
   simulator's record, and belong to no country. They show no values, but the counts of cells and
   retries do depend on restricted rows.
@@ -49,5 +53,6 @@
 - A chunk that was lost still counts as having crossed the border.
 - A run is given up after `--patience` heartbeats with no progress, counted from the end of the last
   outage or cut that has an end. Every tick up to then is simulated, so leave out `until` for "never".
+  If nearly all messages are lost, a run may be given up that more patience would finish.
 - A run that's given up is described as the report's node sees it, or the first live node if that
   one is down. So "no answer" means down or cut off, or that six heartbeats in a row were lost.

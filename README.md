@@ -57,11 +57,12 @@ A faults file, such as [storm.json](examples/trading-house/storm.json), may have
 forever). The same input and seed always give the same run.
 
 ## How the nodes work
-There's no coordinator. Nodes pass on heartbeats that say who has which result, and each one works
-out the same placement from them (src/placement.stet) and does its own share (src/nodes.stet). A
-node asks for just the fields that it needs, in chunks, until it has them all. Every field and set of
-rows carries a label that lists the restrictions behind it (src/shapes.stet), and a chunk can't be
-addressed to a country that its label rules out (src/messages.stet).
+There's no coordinator. Nodes pass on heartbeats that say who has which result and which links are
+failing, and each one works out the same placement from them (src/placement.stet) and does its own
+share (src/nodes.stet). A node asks for just the fields that the remaining steps name, in chunks,
+until it has them all. Every field and set of rows carries a label that lists the restrictions behind
+it (src/shapes.stet), and a chunk can't be addressed to a country that its label rules out
+(src/messages.stet).
 
 ## What's proved
 Each of these is about calls that succeed. That a good plan isn't refused is only tested.
@@ -70,14 +71,18 @@ Each of these is about calls that succeed. That a good plan isn't refused is onl
 - No chunk of rows is addressed to a country that its labels rule out, whether it's an input, a
   checkpoint, a relay or a retry. A node never has such rows either, on disk, in memory or in a
   download, so it can't run a step on them.
-- A table's field is labeled with just the countries that all of its restrictions permit, and the
-  checked plan gives each node the country that the plan file does.
+- A table's field is labeled with just the countries that all of its restrictions permit, and no two
+  of its fields have one name. The checked plan gives each node the country that the plan file does.
 - The labels of a filter's, a join's or a total's result cover the fields that it tested, matched,
-  grouped by and summed, in every input.
+  grouped by and summed, in every input. A key that a join brings is as restricted as the field that
+  it was matched with.
 - A total gets just the approvals that name it. It may enter a country only if each restriction that
   bars the country has its own approval for it, and no approval lifts the label of a group's key.
-- Every chunk that's given to the network is put on the trail and stays there, and the network
-  delivers no other.
+  An approved total can still give details away, by a group of one row or by an open key that stands
+  in for a restricted one (NOTES.md).
+- The sender, receiver and fields of every chunk that's given to the network are put on the trail and
+  stay there, and the network delivers no other chunk. The trail's step names and counts are only
+  tested.
 
 **Each row once**
 - A filter keeps just the rows that pass its comparison. A join keeps each row once, with the fields
@@ -110,7 +115,8 @@ every comparison, unsafe plans, and outages and cuts that never end.
   though each step's is proved.
 - That a plan is refused only if it's unsafe or wrong.
 - That a step with a host is placed once its inputs can be had, and that the report is finished if
-  the nodes and links that last could finish it.
+  the nodes and links that last could finish it. That's also tried on up to 18 nodes, with most links
+  cut.
 - That the simulation gives every message to the network.
 - The printed report, trail and waits, which are read back. The ticks in them are checked only in
   fixed cases.
@@ -118,7 +124,7 @@ every comparison, unsafe plans, and outages and cuts that never end.
 These are tested in fixed cases:
 - That placement reduces traffic.
 - Size: 61 nodes take about half a second, and a million rows about a second and 700 MB. Time grows
-  steeply with nodes, and 201 took 17 s by hand.
+  steeply with nodes, and by hand 201 took 9 s, and 61 that were linked only in a chain took 14 s.
 
 Heartbeats and requests cross any border. Their types have no room for rows, but nothing checks
 what their numbers are worked out from.
