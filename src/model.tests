@@ -208,18 +208,20 @@ fn Model.traced(
   }
 }
 
-// Whether the field is a restricted one, a join's copy of one, or a sum of one that isn't approved
-// for the country.
+// Whether the field is a restricted one, one that a join matched with one, or a sum of one that
+// isn't approved for the country.
 fn Model.carries(self, name: Str, field: Text, restriction: Str, country: Country) -> Bool {
   match @step(name) else return @is_restricted(name, field, restriction) {
     :filter(filter) => @carries(filter.from, field, restriction, country)
     :join(join) => {
-      side = if join.bring.has(field) { join.lookup } else { join.from }
-      is_copy = join.bring.has(field) and join.on.any((matched, key) => {
-        key == field and @carries(join.from, matched, restriction, country)
-      })
+      if not join.bring.has(field) and not join.on.has(field) {
+        return @carries(join.from, field, restriction, country)
+      }
 
-      is_copy or @carries(side, field, restriction, country)
+      in_lookup = join.on.get(field) else field
+      @carries(join.lookup, in_lookup, restriction, country) or join.on.any((matched, key) => {
+        key == in_lookup and @carries(join.from, matched, restriction, country)
+      })
     }
     :total(total) => {
       is_kept_in = total.sum.has(field) and not @is_approved(name, restriction, country)

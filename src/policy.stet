@@ -52,6 +52,10 @@ pub spec fn Label.is_union_of(self, labels: [Label]) -> Bool {
   }
 }
 
+pub spec fn Label.includes(self, other: Label) -> Bool {
+  every limit in other.limits { @limits.has(limit) }
+}
+
 // Returns the label of something that's derived from both.
 pub fn Label.combined(take self, other: Label) -> Label {
   claim every country: Country {

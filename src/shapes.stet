@@ -122,6 +122,11 @@ pub fn Shape.filtered(self, filter: Filter) -> Shape {
 pub data Join { on: List<Text>, keys: List<Text>, bring: List<Text>, drops_unmatched: Bool }
   where on.size == keys.size
 
+// Whether the join matches this field of the rows with this key of the lookup.
+spec fn Join.pairs(self, field: Text, key: Text) -> Bool {
+  any at, matched in @on { matched == field and @keys[at] == key }
+}
+
 pub fn Shape.joined(self, lookup: Shape, join: Join) -> Shape {
   // The joined rows may go only where the matched fields of both sides may.
   claim if succeeds {
@@ -145,13 +150,21 @@ pub fn Shape.joined(self, lookup: Shape, join: Join) -> Shape {
         .map(column => column.brought(@selected(join.on).columns, join.keys))
   }
 
-  // A key that's brought has the very values of each field that it was matched with, so a total
-  // that's grouped by it would show them.
+  // A key and the fields that were matched with it have the very same values, so a total that's
+  // grouped by any of them, from either side, would show them all.
   claim if succeeds {
-    every column in result.columns[@columns.size..] {
+    every place, column in result.columns {
       every at, key in join.keys {
-        column.name != key
-          or every limit in @column(join.on[at]).label.limits { column.label.limits.has(limit) }
+        has_its_values = if place < @columns.size {
+          join.pairs(column.name, key)
+        } else {
+          column.name == key
+        }
+
+        if has_its_values {
+          column.label.includes(@column(join.on[at]).label)
+            and column.label.includes(lookup.column(key).label)
+        }
       }
     }
   }

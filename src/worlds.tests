@@ -159,6 +159,18 @@ fn Maker.lookup_for(edit self, from: Text, matched: [Text]) -> (Text, Map<Text, 
     return (@add_total_of([from], matched, []), Map.of(matched, field => (field, field)))
   }
 
+  if matched is [one, other]
+      and @model.is_number(from, one) == @model.is_number(from, other)
+      and @rng.chance(0.5) {
+    (lookup, on) = @add_lookup(from, [one])
+    return (lookup, Map.of(matched, field => (field, on[one])))
+  }
+
+  @add_lookup(from, matched)
+}
+
+// Adds a table that has a key for each of the fields.
+fn Maker.add_lookup(edit self, from: Text, matched: [Text]) -> (Text, Map<Text, Text>) {
   on = Map.of(matched, field => (field, "key_{field}"))
   var rows = List<Record>()
   for key in Set.of(@model.rows(from).map(row => matched.map(field => row[field]))) {
