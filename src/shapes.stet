@@ -143,11 +143,15 @@ pub fn Shape.joined(self, lookup: Shape, join: Join) -> Shape {
     ])
   }
 
-  // Every field keeps the limits that it came with.
+  // Every field keeps the limits that it came with, and gains only those of what it was matched
+  // with.
   claim if succeeds {
+    on = @selected(join.on).columns
+    partners = lookup.selected(join.keys).columns.map(key => key.matched_with(on, join.keys))
     result.columns
-      == @columns + lookup.selected(join.bring).columns
-        .map(column => column.brought(@selected(join.on).columns, join.keys))
+      == @columns.map(column => column.matched_with(partners, join.on))
+        + lookup.selected(join.bring).columns
+          .map(column => column.looked_up().matched_with(on, join.keys))
   }
 
   // A key and the fields that were matched with it have the very same values, so a total that's
@@ -169,6 +173,13 @@ pub fn Shape.joined(self, lookup: Shape, join: Join) -> Shape {
     }
   }
 
+  // The result may be wherever both sides may.
+  claim if succeeds {
+    every country: Country {
+      if @permits(country) and lookup.permits(country) { result.permits(country) }
+    }
+  }
+
   // Each row still stands for the one that it extends, so nothing that was looked up can be summed.
   claim if succeeds { result.tables == @tables }
   claim if succeeds {
@@ -179,29 +190,59 @@ pub fn Shape.joined(self, lookup: Shape, join: Join) -> Shape {
   keys = lookup.selected(join.keys)
   for at, column in matched.columns { check_alike(column, keys.columns[at]) }
 
-  brought =
-    lookup.selected(join.bring).columns.map(column => column.brought(matched.columns, join.keys))
-  columns = @columns + brought
+  // A key gathers the limits of all the fields that it matched, and passes them on to each one.
+  matched_keys = keys.columns.map(key => key.matched_with(matched.columns, join.keys))
+  kept = @columns.map(column => column.matched_with(matched_keys, join.on))
+  brought = lookup.selected(join.bring).columns
+    .map(column => column.looked_up().matched_with(matched.columns, join.keys))
+  prove every at, key in join.keys {
+    every other, same in join.keys {
+      if same == key {
+        matched_keys[other].label.includes(matched.columns[at].label)
+          and matched_keys[other].label.includes(keys.columns[at].label)
+      }
+    }
+  }
+
+  prove every column in kept {
+    every at, key in join.keys {
+      if join.pairs(column.name, key) {
+        column.label.includes(matched.columns[at].label)
+          and column.label.includes(keys.columns[at].label)
+      }
+    }
+  }
+
+  prove every column in brought {
+    every at, key in join.keys {
+      if column.name == key {
+        column.label.includes(matched.columns[at].label)
+          and column.label.includes(keys.columns[at].label)
+      }
+    }
+  }
+
+  columns = kept + brought
   check_distinct(columns)
   Shape { columns, row_label: matched.whole_label().combined(keys.whole_label()), tables: @tables }
 }
 
-// A lookup's field, once a join has matched the fields `matched` with the lookup's `keys`.
-fn Column.brought(self, matched: [Column], keys: [Text]) -> Column {
-  require matched.size == keys.size
-  claim result == Column { ..@looked_up(), label: result.label }
+// A field of one side of a join, once that side's `fields` have each been matched with a partner.
+fn Column.matched_with(self, partners: [Column], fields: [Text]) -> Column {
+  require partners.size == fields.size
+  claim result == Column { ..self, label: result.label }
   claim every limit: Limit {
     result.label.limits.has(limit)
       == (@label.limits.has(limit)
-        or any at, key in keys { key == @name and matched[at].label.limits.has(limit) })
+        or any at, field in fields { field == @name and partners[at].label.limits.has(limit) })
   }
 
   var label = @label
-  for at, key in keys {
-    if key == @name { label = label.combined(matched[at].label) }
+  for at, field in fields {
+    if field == @name { label = label.combined(partners[at].label) }
   }
 
-  Column { ..@looked_up(), label }
+  Column { ..self, label }
 }
 
 fn Column.looked_up(self) -> Column {
