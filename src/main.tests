@@ -191,6 +191,7 @@ fn run_plan(members: Str) -> CommandResult {
   write_file("r/codes.csv", "code\nC1\nC2\nC3\n")
   write_file("r/customers.csv", "id,kind\nC1,trade\nC3,trade\n")
   write_file("r/contracts.csv", "id,goods\nC1,lng\nC1,coffee\nC3,coffee\n")
+  write_file("r/products.csv", "id,division\nlng,Energy\ncoffee,Food\n")
   write_file("r/payments.csv", "customer,payer,yen\nC1,C1,500\nC3,C3,20\n")
   write_file(
     "r/invoices.csv",
@@ -362,6 +363,45 @@ test "an open field that's looked up by a restricted key can be approved as a ke
        5  frankfurt (DE)  tokyo (JP)  summary  kind, yen  0        approved under privacy (customers.id)
 
     Cells sent: 2, of which 2 crossed a border.
+
+    """
+  with_tool(() => { expect run_plan(plan) == CommandResult { stdout } })
+}
+
+test "rows that passed a filter on a restricted field are joined at home" with scenarios {
+  plan = """
+    "tables": [
+      \{"name": "invoices", "at": ["frankfurt"], "numbers": ["yen"]},
+      \{"name": "products", "at": ["tokyo"]}
+    ],
+    "restrictions": [\{"name": "privacy", "fields": \{"invoices": ["yen"]}, "countries": ["DE"]}],
+    "steps": [
+      \{"name": "large", "do": "filter", "from": "invoices", "field": "yen", "is": ">",
+        "value": "10"},
+      \{"name": "classified", "do": "join", "from": "large", "lookup": "products",
+        "on": \{"product": "id"}, "bring": ["division"]},
+      \{"name": "summary", "do": "total", "from": ["classified"], "by": ["division"], "sum": ["yen"]}
+    ],
+    "report": \{"from": "summary", "at": "frankfurt"}
+    """
+  stdout = """
+    Report, delivered to frankfurt (DE) at tick 5:
+    division  yen
+    Energy    570
+    Food       20
+
+    Steps that were run:
+    tick  step        node
+       1  large       frankfurt (DE)
+       3  classified  frankfurt (DE)
+       4  summary     frankfurt (DE)
+       5  report      frankfurt (DE)
+
+    Fields that crossed a border:
+    tick  from        to              data      fields        retries  basis
+       2  tokyo (JP)  frankfurt (DE)  products  id, division  0        unrestricted
+
+    Cells sent: 4, of which 4 crossed a border.
 
     """
   with_tool(() => { expect run_plan(plan) == CommandResult { stdout } })

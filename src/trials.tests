@@ -26,7 +26,7 @@ pub fn csv_of(contents: Table) -> Text {
   ([contents.header] + lines).map(cells => cells.join(",")).join("\n")
 }
 
-fn load_tables(model: Model) -> List<Dataset> {
+pub fn load_tables(model: Model) -> List<Dataset> {
   model.file.tables.map(
     entry => tables.load(entry, model.file.restrictions, csv_of(model.tables[entry.name]))
   )

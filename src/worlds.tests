@@ -250,6 +250,32 @@ fn Maker.add_approvals(edit self) {
   }
 }
 
+// Returns two worlds with one plan, whose tables have the same sizes and other values. No step
+// fails in either.
+pub fn made_up_twins(seed: Int) -> (Model, Model) {
+  var rng = random.stream(seed, 6), one = made_up_model(seed)
+  var other = copy one
+  for name, contents in one.tables {
+    for at in 0..contents.rows.size {
+      edit row = other.tables[name].rows[at]
+      for field in contents.header {
+        if not field.starts_with("key_") {
+          row[field] = made_up_cell(edit rng, field)
+        } else if rng.chance(0.3) {
+          row[field] = "{100 + at}"  // No other row has this key.
+        }
+      }
+    }
+  }
+
+  for edit step in one.file.steps {
+    if edit step is :join(join) and other.has_unmatched_row(join) { join.drop_unmatched = true }
+  }
+
+  other.file = one.file
+  (one, other)
+}
+
 // In half of the runs, some of the outages and cuts never end.
 pub fn made_up_faults(seed: Int, model: Model) -> Faults {
   var rng = random.stream(seed, 1)
