@@ -1,9 +1,12 @@
 // Heartbeats and requests have no labels, so these tests run one plan on two sets of rows, and
 // compare all of the messages that aren't chunks. Everyone may know when a transfer finished, so
 // that's made to be the same in both runs.
+import ./downloads { Pace }
 import ./faults { Faults }
 import ./messages { Envelope }
 import ./model { Model }
+import ./nodes { Node }
+import ./plans { ParcelId }
 import ./simulation { Settings }
 import ./trials
 import ./worlds
@@ -58,4 +61,88 @@ test "under any faults, heartbeats and requests are the same whatever the rows h
   }
 
   expect secret_sizes >= 50
+}
+
+fn start_nodes(model: Model, pace: Pace) -> List<Node> {
+  plan = trials.plan_of(model)
+  tables = trials.load_tables(model)
+  plan.node_ids().map(node => {
+    disk = Map.of(plan.tables_at(node), parcel => {
+      (parcel, Frozen.of(plan.narrow(tables[plan.parcels[parcel].step], parcel)))
+    })
+
+    Node.new(Frozen.of(plan), node, pace, disk, 0)
+  })
+}
+
+// Results travel two rows at a time, and nothing is lost at random. Each download's first chunk is
+// lost `losses` times, which lets the rest arrive, so it ends at the same tick whatever its size.
+fn sent_with_slow_downloads(model: Model, faults: Faults, losses: Int) -> List<Envelope> {
+  var nodes = start_nodes(model, Pace { max_delay: 1, chunk_rows: 2 })
+  var tries = List.filled(nodes.size, Map<ParcelId, Int>())
+  var sent = List<Envelope>(), in_flight = List<Envelope>()
+  for now in 0..150 {
+    for envelope in take replace(edit in_flight, []) {
+      if faults.is_down(envelope.to, now) or faults.is_cut(envelope.from, envelope.to, now) {
+        continue
+      }
+
+      to = envelope.to.id
+      if envelope.message is :chunk(shipment, chunk) and chunk.offset == 0 {
+        tries[to].increment(shipment.parcel)
+        if tries[to][shipment.parcel] <= losses { continue }
+      }
+
+      nodes[to].receive(envelope, now)
+    }
+
+    for edit node in nodes {
+      if faults.is_down(node.site, now) {
+        node = node.restarted(now + 1)
+        tries[node.site.id] = Map()
+      } else {
+        node.tick(now)
+        in_flight.append(node.take_outbox())
+      }
+    }
+
+    sent.append(in_flight.filter(envelope => envelope.message is not :chunk(_, _)))
+  }
+
+  sent
+}
+
+test "a download's size shows only in its own requests, to a node that may have its rows" {
+  set_time_limit(120s)
+  var telling_requests = 0
+  for seed in 300..500 {
+    (one, other) = worlds.made_up_twins(seed)
+    plan = trials.plan_of(one)
+    sizes = Map.of(plan.steps[..plan.delivery()], step => {
+      (step.name, (one.rows(step.name).size, other.rows(step.name).size))
+    })
+
+    largest = sizes.values().map(pair => max(pair.0, pair.1)).max() else panic("a plan has a table")
+    faults = worlds.made_up_faults(seed, one)
+    sent = sent_with_slow_downloads(one, faults, losses: largest / 2)
+    other_sent = sent_with_slow_downloads(other, faults, losses: largest / 2)
+    expect sent.size == other_sent.size
+    for at, envelope in sent {
+      twin = other_sent[at]
+      if envelope.message is :request(shipment, offsets)
+          and twin.message is :request(twin_shipment, twin_offsets) {
+        name = plan.name_of(shipment.parcel)
+        expect one.permits(name, plan.parcels[shipment.parcel].shape.fields(), envelope.to.country)
+        if sizes[name].0 != sizes[name].1 and offsets != twin_offsets {
+          expect envelope.from == twin.from and envelope.to == twin.to and shipment == twin_shipment
+          telling_requests += 1
+          continue
+        }
+      }
+
+      expect_identical(envelope, twin)
+    }
+  }
+
+  expect telling_requests >= 100
 }
