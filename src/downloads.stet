@@ -24,10 +24,18 @@ pub spec fn Download.permits(self, country: Country) -> Bool {
   @assembly is not some(assembly) or assembly.permits(country)
 }
 
+pub spec fn Download.is_asking(self, supplier: NodeId, offsets: [Size]) -> Bool {
+  @request is some(last) and last.supplier == supplier and last.offsets == offsets
+}
+
 pub fn Download.new() -> Download { Download {} }
 
 // Returns the offsets to ask for, or none while the last request may still be answered.
 pub fn Download.next_request(edit self, supplier: NodeId, now: Tick, pace: Pace) -> List<Size>? {
+  claim if result is some(asked) {
+    asked == (old self).missing(pace) and @is_asking(supplier, asked)
+  }
+
   offsets = @missing(pace)
   if @request is some(last) and last.supplier == supplier and now < last.deadline {
     if last.offsets.any(offset => offsets.has(offset)) { return none }

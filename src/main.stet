@@ -5,11 +5,16 @@ import system
 import ./chunks { ChunkRows }
 import ./datasets { Dataset }
 import ./faults { Faults }
+import ./messages
+import ./nodes
 import ./plan_file { BadInput, PlanFile, bad_input }
 import ./planning
 import ./printout
 import ./simulation { Ending, Patience, Settings }
 import ./tables
+
+// Every message has to meet the rule on Node.send.
+claim never uses messages.Envelope.seal except [nodes.Node.send]
 
 // Builds a report on simulated nodes, keeping restricted fields within their permitted countries.
 data Options {

@@ -5,7 +5,7 @@ import ./chunks { Chunk }
 import ./datasets { BadRows, Dataset }
 import ./downloads { Download, Pace }
 import ./messages { Envelope, Heartbeat, Message, Tick }
-import ./placement { Placement }
+import ./placement { Fetch, Placement }
 import ./plans { ParcelId, Plan, Shipment, StepId }
 import ./sites { NodeId, Site }
 import ./views { Status, View, Wait }
@@ -90,13 +90,36 @@ fn Node.source_of(self, parcel: ParcelId) -> Frozen<Dataset>? {
   @stored(parcel) else @stored(@plan.whole(parcel))
 }
 
+// Only a chunk has labels to check, so any other message has to be just what's described here.
+spec fn Node.may_say(self, to: NodeId, message: Message) -> Bool {
+  match message {
+    :gossip(heartbeats) => identical(heartbeats.value, @heartbeats)
+    :request(shipment, offsets) => {
+      download = @downloads.get(shipment.parcel) else return false
+      download.is_asking(to, offsets)
+        and @placement.fetches.has(Fetch { shipment, from: to, to: @site.id })
+    }
+    :chunk(_, _) => true
+  }
+}
+
 fn Node.send(edit self, to: NodeId, take message: Message) {
+  proved require @may_say(to, message)
+
   // A node that asks for rows that it may not have gets no answer.
   if Envelope.seal(@site, @plan.sites[to], message) is some(envelope) { @outbox.push(envelope) }
 }
 
 pub fn Node.receive(edit self, take envelope: Envelope, now: Tick) {
   require envelope.to == @site
+
+  // A node adds nothing to the heartbeats that it passes on.
+  claim every node, heard in @heartbeats {
+    identical(heard, (old @heartbeats)[node])
+      or ((old envelope).message is :gossip(gossip)
+        and node < gossip.value.size
+        and identical(heard, gossip.value[node]))
+  }
 
   @strikes[envelope.from.id] = 0
   match envelope.message {
@@ -108,6 +131,11 @@ pub fn Node.receive(edit self, take envelope: Envelope, now: Tick) {
 
 fn Node.hear(edit self, sender: NodeId, heartbeats: [Heartbeat?], now: Tick) {
   for node, heard in heartbeats {
+    invariant @heartbeats.size == old @heartbeats.size
+    invariant every at, kept in @heartbeats {
+      identical(kept, (old @heartbeats)[at]) or (at < node and identical(kept, heartbeats[at]))
+    }
+
     heartbeat = heard else continue
     if @heartbeats[node] is not some(known) or known.tick < heartbeat.tick {
       @heartbeats[node] = heartbeat
@@ -153,6 +181,13 @@ fn Node.collect(edit self, parcel: ParcelId, take chunk: Chunk, now: Tick) {
 }
 
 pub fn Node.tick(edit self, now: Tick) {
+  // The only heartbeat that a node makes is the one that `heartbeat_ignores_rows` is about.
+  claim if (old self).heartbeat(now) returns own {
+    every node, heard in @heartbeats {
+      identical(heard, (old @heartbeats)[node]) or identical(heard, some(own))
+    }
+  }
+
   @beat(now)
   @update_placement(now)
   @run_a_step(now)
@@ -161,18 +196,39 @@ pub fn Node.tick(edit self, now: Tick) {
 
 // Each node passes on what it has heard, so that nodes with no working link still share a view.
 fn Node.beat(edit self, now: Tick) {
-  status = Status { holds: Set.of(@disk.keys() + @memory.keys()), doubts: @doubts() }
+  claim if (old self).heartbeat(now) returns own {
+    every node, heard in @heartbeats {
+      identical(heard, (old @heartbeats)[node]) or identical(heard, some(own))
+    }
+  }
+
+  heartbeat = @heartbeat(now)
   if @heartbeats[@site.id] is some(last)
-      and last.status.value == status
+      and last.status == heartbeat.status
       and now < last.tick + @pace.max_delay {
     return
   }
 
-  @heartbeats[@site.id] = Heartbeat { tick: now, status: Frozen.of(status) }
+  @heartbeats[@site.id] = heartbeat
   @heard_at[@site.id] = now
   gossip = Frozen.of(copy @heartbeats)
   for node in @plan.node_ids() {
     if node != @site.id { @send(node, :gossip(gossip)) }
+  }
+}
+
+fn Node.heartbeat(self, now: Tick) -> Heartbeat {
+  status = Status { holds: Set.of(@disk.keys() + @memory.keys()), doubts: @doubts() }
+  Heartbeat { tick: now, status: Frozen.of(status) }
+}
+
+// A heartbeat depends on which results a node has, and not on what's in them or in its downloads.
+pub proof fn heartbeat_ignores_rows(one: Node, other: Node, now: Tick) {
+  require one.disk.keys() == other.disk.keys(), one.memory.keys() == other.memory.keys()
+  require identical(one.plan, other.plan), identical(one.placement, other.placement)
+  require one.strikes == other.strikes
+  claim if one.heartbeat(now) returns first and other.heartbeat(now) returns second {
+    identical(first, second)
   }
 }
 

@@ -46,6 +46,10 @@ spec fn have_fit_makers(plan: Plan, view: View, parcel: ParcelId, routes: [Route
   }
 }
 
+spec fn are_from_holders(plan: Plan, view: View, fetches: [Fetch]) -> Bool {
+  every fetch in fetches { view.is_holder(plan, fetch.from, fetch.shipment.parcel) }
+}
+
 // Goes through the steps in order, since the routes of a result depend on those of its inputs.
 fn Estimator.new(plan: Plan, view: View) -> Estimator {
   var estimator = Estimator { plan, view }
@@ -116,6 +120,8 @@ fn Estimator.sending_cost(self, parcel: ParcelId, from: NodeId, to: NodeId) -> C
 // A result that only one live node has is copied to the cheapest other node that may hold it. If
 // there's none, it goes without.
 fn Estimator.checkpoint_of(self, parcel: ParcelId) -> Fetch? {
+  claim if result is some(fetch) { @view.is_holder(@plan, fetch.from, fetch.shipment.parcel) }
+
   [holder] = @view.holders(@plan, parcel) else return none
   others = @view.keepers(@plan, parcel).filter(node => node != holder)
   keeper = try others.min_by(node => @sending_cost(parcel, holder, node).rank())
@@ -126,6 +132,7 @@ fn Estimator.checkpoint_of(self, parcel: ParcelId) -> Fetch? {
 // node where the route begins, if that node has yet to make the parcel.
 fn Estimator.supply(self, parcel: ParcelId, host: NodeId, edit fetches: List<Fetch>) -> NodeId? {
   claim if result is some(maker) { @view.is_fit_host(@plan, maker, @plan.parcels[parcel].step) }
+  claim if are_from_holders(@plan, @view, old fetches) { are_from_holders(@plan, @view, fetches) }
 
   var to = host
   loop {
@@ -155,6 +162,9 @@ pub fn place(plan: Plan, view: View) -> Placement {
   // A step is only ever given to a node that's thought to be alive, and may see all of its inputs.
   claim every run in result.runs { view.is_fit_host(plan, run.host, run.step) }
 
+  // A request shows a parcel's size, so it's only sent to a node that says that it has the parcel.
+  claim are_from_holders(plan, view, result.fetches)
+
   // No step that the report needs is left with no host and no word of why.
   claim view.is_explained_by(plan, result.waits)
 
@@ -163,6 +173,7 @@ pub fn place(plan: Plan, view: View) -> Placement {
   var wanted_anywhere = Set.of([plan.delivery()])
   for id, step in reverse plan.steps {
     invariant every each in runs { view.is_fit_host(plan, each.host, each.step) }
+    invariant are_from_holders(plan, view, fetches)
 
     if wanted_anywhere.has(id) and not runs.any(run => run.step == id) {
       if estimator.best_host(id) is some(host) {

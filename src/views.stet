@@ -16,7 +16,18 @@ pub data View { statuses: List<Frozen<Status>?> }
 pub fn View.is_live(self, node: NodeId) -> Bool { @statuses[node] is not none }
 
 // Whether the node is alive and could send this parcel.
+pub spec fn View.is_holder(self, plan: Plan, node: NodeId, parcel: ParcelId) -> Bool {
+  node < @statuses.size
+    and @statuses[node] is some(status)
+    and (status.holds.has(parcel)
+      or (parcel < plan.parcels.size
+        and plan.parcels[parcel].step < plan.steps.size
+        and status.holds.has(plan.steps[plan.parcels[parcel].step].output)))
+}
+
 pub fn View.holds(self, plan: Plan, node: NodeId, parcel: ParcelId) -> Bool {
+  claim result == @is_holder(plan, node, parcel)
+
   status = @statuses[node] else return false
   status.holds.has(parcel) or status.holds.has(plan.whole(parcel))
 }
