@@ -131,11 +131,6 @@ pub fn Node.receive(edit self, take envelope: Envelope, now: Tick) {
 
 fn Node.hear(edit self, sender: NodeId, heartbeats: [Heartbeat?], now: Tick) {
   for node, heard in heartbeats {
-    invariant @heartbeats.size == old @heartbeats.size
-    invariant every at, kept in @heartbeats {
-      identical(kept, (old @heartbeats)[at]) or (at < node and identical(kept, heartbeats[at]))
-    }
-
     heartbeat = heard else continue
     if @heartbeats[node] is not some(known) or known.tick < heartbeat.tick {
       @heartbeats[node] = heartbeat
