@@ -1,6 +1,7 @@
 // Heartbeats and requests have no labels, so these tests run one plan on two sets of rows, and
 // compare all of the messages that aren't chunks. Everyone may know when a transfer finished, so
 // that's made to be the same in both runs.
+import random
 import ./downloads { Pace }
 import ./faults { Faults }
 import ./messages { Envelope }
@@ -43,12 +44,12 @@ fn expect_same_messages(one: Model, other: Model, faults: Faults) {
   for at, envelope in sent { expect_identical(envelope, other_sent[at]) }
 }
 
-// Whether the two differ in the size of a result that some node may not even count.
-fn differ_in_secret(one: Model, other: Model) -> Bool {
-  one.file.steps.map(model.name_of).any(name => {
-    one.rows(name).size != other.rows(name).size
-      and one.file.nodes.any((_, country) => not one.permits(name, [], country))
-  })
+fn steps_of_different_sizes(one: Model, other: Model) -> List<Text> {
+  one.file.steps.map(model.name_of).filter(name => one.rows(name).size != other.rows(name).size)
+}
+
+fn has_secret_size(model: Model, name: Str) -> Bool {
+  model.file.nodes.any((_, country) => not model.permits(name, [], country))
 }
 
 test "under any faults, heartbeats and requests are the same whatever the rows hold" {
@@ -57,7 +58,9 @@ test "under any faults, heartbeats and requests are the same whatever the rows h
   for seed in 0..300 {
     (one, other) = worlds.made_up_twins(seed)
     expect_same_messages(one, other, worlds.made_up_faults(seed, one))
-    if differ_in_secret(one, other) { secret_sizes += 1 }
+    if steps_of_different_sizes(one, other).any(name => has_secret_size(one, name)) {
+      secret_sizes += 1
+    }
   }
 
   expect secret_sizes >= 50
@@ -75,10 +78,12 @@ fn start_nodes(model: Model, pace: Pace) -> List<Node> {
   })
 }
 
-// Results travel two rows at a time, and nothing is lost at random. Each download's first chunk is
-// lost `losses` times, which lets the rest arrive, so it ends at the same tick whatever its size.
+// Results travel two rows at a time, and only heartbeats are lost at random. Each download's first
+// chunk is lost `losses` times, which lets the rest arrive, so it ends at the same tick whatever
+// its size.
 fn sent_with_slow_downloads(model: Model, faults: Faults, losses: Int) -> List<Envelope> {
   var nodes = start_nodes(model, Pace { max_delay: 1, chunk_rows: 2 })
+  var rng = random.new(faults.seed)
   var tries = List.filled(nodes.size, Map<ParcelId, Int>())
   var sent = List<Envelope>(), in_flight = List<Envelope>()
   for now in 0..150 {
@@ -86,6 +91,8 @@ fn sent_with_slow_downloads(model: Model, faults: Faults, losses: Int) -> List<E
       if faults.is_down(envelope.to, now) or faults.is_cut(envelope.from, envelope.to, now) {
         continue
       }
+
+      if envelope.message is :gossip(_) and rng.below(100) < faults.loss_percent { continue }
 
       to = envelope.to.id
       if envelope.message is :chunk(shipment, chunk) and chunk.offset == 0 {
@@ -112,36 +119,59 @@ fn sent_with_slow_downloads(model: Model, faults: Faults, losses: Int) -> List<E
   sent
 }
 
+// Only a request for a result whose size differs may differ, and it has to go to a node that may
+// have that result. Returns how many did.
+fn compare_slow_downloads(one: Model, other: Model, faults: Faults) -> Int {
+  plan = trials.plan_of(one)
+  resized = steps_of_different_sizes(one, other)
+  sizes = plan.steps[..plan.delivery()].map(
+    step => max(one.rows(step.name).size, other.rows(step.name).size)
+  )
+  losses = (sizes.max() else panic("a plan has a table")) / 2
+  sent = sent_with_slow_downloads(one, faults, losses)
+  other_sent = sent_with_slow_downloads(other, faults, losses)
+  expect sent.size == other_sent.size
+
+  var telling_requests = 0
+  for at, envelope in sent {
+    twin = other_sent[at]
+    if envelope.message is :request(shipment, offsets)
+        and twin.message is :request(twin_shipment, twin_offsets) {
+      name = plan.name_of(shipment.parcel)
+      expect one.permits(name, plan.parcels[shipment.parcel].shape.fields(), envelope.to.country)
+      if resized.has(name) and offsets != twin_offsets {
+        expect envelope.from == twin.from and envelope.to == twin.to and shipment == twin_shipment
+        telling_requests += 1
+        continue
+      }
+    }
+
+    expect_identical(envelope, twin)
+  }
+
+  telling_requests
+}
+
 test "a download's size shows only in its own requests, to a node that may have its rows" {
   set_time_limit(120s)
   var telling_requests = 0
   for seed in 300..500 {
     (one, other) = worlds.made_up_twins(seed)
-    plan = trials.plan_of(one)
-    sizes = Map.of(plan.steps[..plan.delivery()], step => {
-      (step.name, (one.rows(step.name).size, other.rows(step.name).size))
-    })
+    faults = Faults { ..worlds.made_up_faults(seed, one), loss_percent: 0 }
+    telling_requests += compare_slow_downloads(one, other, faults)
+  }
 
-    largest = sizes.values().map(pair => max(pair.0, pair.1)).max() else panic("a plan has a table")
-    faults = worlds.made_up_faults(seed, one)
-    sent = sent_with_slow_downloads(one, faults, losses: largest / 2)
-    other_sent = sent_with_slow_downloads(other, faults, losses: largest / 2)
-    expect sent.size == other_sent.size
-    for at, envelope in sent {
-      twin = other_sent[at]
-      if envelope.message is :request(shipment, offsets)
-          and twin.message is :request(twin_shipment, twin_offsets) {
-        name = plan.name_of(shipment.parcel)
-        expect one.permits(name, plan.parcels[shipment.parcel].shape.fields(), envelope.to.country)
-        if sizes[name].0 != sizes[name].1 and offsets != twin_offsets {
-          expect envelope.from == twin.from and envelope.to == twin.to and shipment == twin_shipment
-          telling_requests += 1
-          continue
-        }
-      }
+  expect telling_requests >= 100
+}
 
-      expect_identical(envelope, twin)
-    }
+test "on links that lose most heartbeats, doubts don't show a size that's secret" {
+  set_time_limit(120s)
+  var telling_requests = 0
+  for seed in 500..1500 {
+    (one, other) = worlds.made_up_twins(seed)
+    resized = steps_of_different_sizes(one, other)
+    if resized.is_empty() or not resized.all(name => has_secret_size(one, name)) { continue }
+    telling_requests += compare_slow_downloads(one, other, Faults { seed, loss_percent: 70 })
   }
 
   expect telling_requests >= 100
