@@ -46,7 +46,9 @@
 - Placement first avoids failing links, then reduces the cells that cross borders, and then all
   cells. It goes by guesses from the tables' sizes, never by a result's real size.
 - A link is failing once eight heartbeats in a row from its other end have come only by way of other
-  nodes, and until any message gets through. A transfer that's lost at random is just asked for again.
+  nodes, and until a message gets through. If some node may not know a result's size, its chunks after
+  the first don't count for that, and nor do requests for just those. A transfer that's lost at random
+  is just asked for again.
 - Data may be relayed around a failing link, but only through nodes that may hold it.
 - A node that goes down forgets all but its tables and checkpoints. A checkpoint isn't waited for,
   so an outage can come before the copy is made.

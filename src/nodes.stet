@@ -34,7 +34,7 @@ pub type Node {
   downloads: Map<ParcelId, Download> = Map(),
   heartbeats: List<Heartbeat?>,  // The latest from each node, including this one.
   heard_at: List<Tick>,  // When each of those arrived.
-  strikes: List<Int>,  // How many new ones have come since a message came straight from that node.
+  strikes: List<Int>,  // How many new ones have come since its link was last seen to work.
   view: View? = none,
   pub readonly placement: Placement = Placement {},
   pub readonly last_progress: Tick,
@@ -121,11 +121,23 @@ pub fn Node.receive(edit self, take envelope: Envelope, now: Tick) {
         and identical(heard, gossip.value[node]))
   }
 
-  @strikes[envelope.from.id] = 0
+  // Every country is told when a doubt ends.
+  if not @shows_secret_size(envelope.message) { @strikes[envelope.from.id] = 0 }
+
   match envelope.message {
     :gossip(heartbeats) => @hear(envelope.from.id, heartbeats.value, now)
     :request(shipment, offsets) => @serve(envelope.from.id, shipment, offsets)
     :chunk(shipment, chunk) => @collect(shipment.parcel, chunk, now)
+  }
+}
+
+// Whether the message is sent only because a result has more than one chunk, which some node may
+// not know. Even an empty result has a first chunk.
+fn Node.shows_secret_size(self, message: Message) -> Bool {
+  match message {
+    :gossip(_) => false
+    :request(shipment, offsets) => not offsets.has(0) and @plan.has_secret_size(shipment.parcel)
+    :chunk(shipment, chunk) => chunk.offset > 0 and @plan.has_secret_size(shipment.parcel)
   }
 }
 

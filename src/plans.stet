@@ -54,6 +54,11 @@ pub fn Plan.whole(self, parcel: ParcelId) -> ParcelId { @steps[@parcels[parcel].
 
 pub fn Plan.name_of(self, parcel: ParcelId) -> Str { @steps[@parcels[parcel].step].name }
 
+// Whether some node may not know how many rows the parcel has.
+pub fn Plan.has_secret_size(self, parcel: ParcelId) -> Bool {
+  @sites.any(site => not @parcels[parcel].shape.row_label.permits(site.country))
+}
+
 // Drops the fields of a step's result that aren't part of this parcel of it.
 pub fn Plan.narrow(self, dataset: Dataset, parcel: ParcelId) -> Dataset {
   claim every country: Country {
