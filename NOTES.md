@@ -1,25 +1,9 @@
 # Notes
 
 ## Open questions about the spec
-- **Does an approval cover the fields that a total is grouped by?** I took it that it doesn't, since
-  a group's key is the restricted field itself. Such an approval is refused.
-- **May an approved total have a group of one row?** It may, though that shows the row's amount.
-  Whoever approves the total has to judge that.
-- **What counts as a derivative?** Any value worked out from a restricted field, and also which rows
-  (and how many) passed a filter or a join on one. A source table's size and its field names are
-  known everywhere, and so is whether and when a step finished, though timing can hint at a size.
-- **Is a stand-in for a restricted field restricted?** Only by derivation. If an open field, such as
-  a customer's name, is looked up by a restricted id, a total that's grouped by it can be approved.
-  So can one that's grouped by the rows' own open id, after it was matched with a restricted one.
-  Restrict the name or that id too, to rule that out. A lookup's key that a join brings is a copy of
-  the field that it was matched with, and has that field's restrictions.
-- **Is a blank line a row?** It's skipped. In a table of one column it could have been an empty
-  value, and then a count misses it. Write `""` for such a row.
-- **Should a field in `bring` or `sum` be dropped if no later step uses it?** It isn't. So it travels,
-  where that's permitted, and its restriction can make the step wait.
-- **Who reads the output?** The person who has all of the tables. The trail and the log are the
-  simulator's record, and belong to no country. They show no values, but the counts of cells and
-  retries do depend on restricted rows.
+- **May a very lossy run change, to keep rule 8?** I took it that it may. A later chunk of a result
+  with a secret size can't show that a link works, since every country would hear of that. So such a
+  link is avoided until another message gets through, which can change a run's ticks and routes.
 
 ## Rules that must always hold
 1. A restricted field never leaves its permitted countries, even in a checkpoint or a retry.
@@ -30,8 +14,25 @@
 4. A finished total includes each source row exactly once, whatever was lost, repeated or moved.
 5. The trail leaves out no field that was sent over a border.
 6. If permitted nodes stay up and can reach each other, the report is finished.
+7. No approval lets a field that a join matched with a restricted one leave that restriction's
+   countries as a group's key, whichever side of the join it came from.
+8. Heartbeats and requests tell a country nothing about rows that it may not have, beyond whether and
+   when a step or a transfer finished.
 
 ## Other rules
+- A derivative is any value that's worked out from a restricted field, and also which rows (and how
+  many) passed a filter or a join on one.
+- An approval never covers a restricted field that the total is grouped by. One that would take such
+  a field to a barred country is refused.
+- An approved total may have a group of one row.
+- A stand-in that no join matched with a restricted field, such as an open field that's looked up or a
+  copy that was made before the join, is restricted only if the plan restricts it.
+- Tables' sizes and field names are known everywhere, and so is whether and when a step or a transfer
+  finished.
+- The output's reader has all of the tables. The trail and the log belong to no country, and their
+  counts of cells and retries depend on restricted rows.
+- A blank line is skipped, even in a table of one column. Write `""` for a row with an empty value.
+- A field in `bring` or `sum` that no later step uses still travels, and can make its step wait.
 - A table can't be at a node where any of its fields is restricted. Copies of it are identical.
 - A column whose header is blank is named by its place, as in `column 3`.
 - A plan whose restrictions leave a step or the report no host at all isn't refused. It waits.
@@ -53,8 +54,9 @@
 - A node that goes down forgets all but its tables and checkpoints. A checkpoint isn't waited for,
   so an outage can come before the copy is made.
 - A chunk that was lost still counts as having crossed the border.
-- A run is given up after `--patience` heartbeats with no progress, counted from the end of the last
-  outage or cut that has an end. Every tick up to then is simulated, so leave out `until` for "never".
-  If nearly all messages are lost, a run may be given up that more patience would finish.
+- A run is given up after `--patience` heartbeats (500 by default) with no progress, counted from the
+  end of the last outage or cut that has an end. Every tick up to then is simulated, so leave out
+  `until` for "never". If nearly all messages are lost, a run may be given up that more patience would
+  finish.
 - A run that's given up is described as the report's node sees it, or the first live node if that
   one is down. So "no answer" means down or cut off, or that six heartbeats in a row were lost.

@@ -51,6 +51,15 @@ The folder has `plan.json`, and `NAME.csv` with a header row for each table. See
 | `join` | Matches each row of `from` with one row of `lookup`, `on` pairs of fields, and adds the fields in `bring`. A row with no match is an error, unless `drop_unmatched` is true. |
 | `total` | Takes the rows of every input in the list `from`, groups them `by` some fields, and works out the `sum` of others. `count` names a field for the number of rows. |
 
+An approval never covers a restricted field that the total is grouped by, and one that would take it to
+a barred country is refused. From a join on, a key of the lookup and all the fields that were matched
+with it have each other's restrictions. The other pairs in `on` gain nothing from that.
+
+**The program doesn't guess at other stand-ins.** An open field that's looked up by a restricted id,
+such as a name, or a copy of a field that was made before the join, is restricted only if the plan
+restricts it. So an approved total can give details away by being grouped by one, or by a group of
+one row.
+
 A faults file, such as [storm.json](examples/trading-house/storm.json), may have a `seed`,
 `loss_percent`, `repeat_percent`, `max_delay` (1 to 100 ticks), `outages` of a `node`, and `cuts`
 `between` two nodes. An outage or a cut lasts `from` a tick (or the start) `until` another (or
@@ -74,15 +83,24 @@ Each of these is about calls that succeed. That a good plan isn't refused is onl
 - A table's field is labeled with just the countries that all of its restrictions permit, and no two
   of its fields have one name. The checked plan gives each node the country that the plan file does.
 - The labels of a filter's, a join's or a total's result cover the fields that it tested, matched,
-  grouped by and summed, in every input. A key that a join brings is as restricted as the field that
-  it was matched with.
+  grouped by and summed, in every input. In a join's result, a matched field or a brought key has the
+  restrictions of that key and of every field that was matched with it, and no field gains any others.
 - A total gets just the approvals that name it. It may enter a country only if each restriction that
   bars the country has its own approval for it, and no approval lifts the label of a group's key.
-  An approved total can still give details away, by a group of one row or by an open key that stands
-  in for a restricted one (NOTES.md).
 - The sender, receiver and fields of every chunk that's given to the network are put on the trail and
   stay there, and the network delivers no other chunk. The trail's step names and counts are only
   tested.
+
+**Heartbeats and requests**
+- The heartbeat that a node makes depends only on the time, the plan, which results it has, its
+  placement and its counts of missed heartbeats. With those the same, no row or count of rows changes
+  it. The node passes on other heartbeats unchanged.
+- A request has just the offsets that its own download asked for, and goes to the supplier that the
+  placement chose. Placement chooses only a node that says that it has those rows.
+- A node sends nothing else but chunks.
+
+These don't cover when a message is sent, or whether rows have affected the plan, the placement, the
+counts of missed heartbeats or what a download asks for. That's only tested.
 
 **Each row once**
 - A filter keeps just the rows that pass its comparison. A join keeps each row once, with the fields
@@ -126,8 +144,13 @@ These are tested in fixed cases:
 - Size: 61 nodes take about half a second, and a million rows about a second and 700 MB. Time grows
   steeply with nodes, and by hand 201 took 9 s, and 61 that were linked only in a chain took 14 s.
 
-Heartbeats and requests cross any border. Their types have no room for rows, but nothing checks
-what their numbers are worked out from.
+Heartbeats and requests cross any border. That they tell nothing about restricted rows is tested by
+running made-up plans on two sets of rows, and comparing every message that isn't a chunk, in full and
+in order. Only a request to a node that may have the rows may differ. One test has every kind of fault,
+with each result in one chunk. The others have many chunks, on a simpler network that ends a transfer
+at the same tick whatever its size. The tables are small, so a leak that needs many rows is
+caught only if it breaks a proof. When a step or a transfer finished is known everywhere, and can hint
+at a size.
 
 It's checked at run time that a lookup has no key twice, that a sum fits, that a node starts only
 with tables that its country permits, that it opens only envelopes that are addressed to it, and that
