@@ -1,9 +1,11 @@
 # Notes
 
 ## Open questions about the spec
-- **May a very lossy run change, to keep rule 8?** I took it that it may. A later chunk of a result
-  with a secret size can't show that a link works, since every country would hear of that. So such a
-  link is avoided until another message gets through, which can change a run's ticks and routes.
+- **Should a copy that's calculated before a join share what the join gives its source?** I took it
+  that it shouldn't, like any other stand-in. So if an open `code` is copied by `code * 1` and then
+  matched with restricted ids, an approved total can be grouped by the copy, and shows which matched.
+- **May a formula cancel the field that makes it summable?** I took it that it may, since the rules for
+  summing go by how it's written. So `rate * yen / yen` can be summed, although it equals `rate`.
 
 ## Rules that must always hold
 1. A restricted field never leaves its permitted countries, even in a checkpoint or a retry.
@@ -18,6 +20,10 @@
    countries as a group's key, whichever side of the join it came from.
 8. Heartbeats and requests tell a country nothing about rows that it may not have, beyond whether and
    when a step or a transfer finished.
+9. A renamed or calculated field never reaches a country that a field it came from may not, except in
+   an approved total's figures.
+10. Each calculated number is its formula's exact value, rounded once.
+11. Calculating never adds, loses or reorders rows, or lets a looked-up number be summed on its own.
 
 ## Other rules
 - A derivative is any value that's worked out from a restricted field, and also which rows (and how
@@ -32,7 +38,8 @@
 - The output's reader has all of the tables. The trail and the log belong to no country, and their
   counts of cells and retries depend on restricted rows.
 - A blank line is skipped, even in a table of one column. Write `""` for a row with an empty value.
-- A field in `bring` or `sum` that no later step uses still travels, and can make its step wait.
+- A field in `bring`, `sum`, `rename` or a formula that no later step uses still travels, and can make
+  its step wait. A formula that no later step uses is still worked out, and can end the run.
 - A table can't be at a node where any of its fields is restricted. Copies of it are identical.
 - A column whose header is blank is named by its place, as in `column 3`.
 - A plan whose restrictions leave a step or the report no host at all isn't refused. It waits.
@@ -42,14 +49,21 @@
   nothing matches are ignored.
 - Every table and step has to be used by the report, and `report` can't be the name of one.
 - Numbers are exact, with up to 4 places and 14 whole digits or a little more. A blank isn't a number.
+- A formula's numbers have those limits too, and no exponent. `.5` and `5.` are numbers. There's no
+  limit on a formula's length or nesting, or on the size of a value along the way.
+- A name in square brackets is taken as it is, spaces and all, up to the first `]`. A field with `]` in
+  its name has to be renamed before a formula can use it.
+- A new field's name is blank if it's empty or only white space. A fixed `text` may be blank, a field
+  may be renamed to its own name, and an added field may take a name that a rename has freed.
 - Text is compared byte by byte. A total's rows are sorted by their keys, and with no `by` it has
   one row even if it has no input rows.
 - Placement first avoids failing links, then reduces the cells that cross borders, and then all
-  cells. It goes by guesses from the tables' sizes, never by a result's real size.
+  cells. It goes by guesses from the tables' sizes, never by a result's real size. A calculation is
+  guessed to have as many rows as its input.
 - A link is failing once eight heartbeats in a row from its other end have come only by way of other
   nodes, and until a message gets through. If some node may not know a result's size, its chunks after
-  the first don't count for that, and nor do requests for just those. A transfer that's lost at random
-  is just asked for again.
+  the first don't count for that, and nor do requests for just those, even if that changes a very
+  lossy run's ticks and routes. A transfer that's lost at random is just asked for again.
 - Data may be relayed around a failing link, but only through nodes that may hold it.
 - A node that goes down forgets all but its tables and checkpoints. A checkpoint isn't waited for,
   so an outage can come before the copy is made.
