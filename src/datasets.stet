@@ -1,7 +1,7 @@
 // Rows together with their shape. Only this module can put the two together, so rows can't be
 // parted from their labels by mistake.
 import ./policy { Country }
-import ./shapes { Filter, Join, Shape, Total }
+import ./shapes { Calculation, Filter, Join, Shape, Total }
 import ./totals
 import ./values { Row, Value, cells_at, cells_of, with_key }
 
@@ -269,6 +269,11 @@ pub fn total_of(inputs: [Dataset], total: Total) -> Dataset {
   proof shapes.stack_permits_total(details.shape, part_shapes, total)
   proof shapes.same_tables(part_shapes, inputs, input => input.shape.tables)
   details.total(total)
+}
+
+pub fn Dataset.calculate(self, calculation: Calculation) -> Dataset {
+  added = calculation.additions.map(addition => Value.text(addition.text))
+  Dataset { shape: @shape.calculated(calculation), rows: @rows.map(row => row + added) }
 }
 
 pub fn Dataset.slice(self, from: Size, to: Size) -> Dataset {

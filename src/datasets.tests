@@ -120,3 +120,29 @@ test "a total that could count a row twice is refused" {
   joined = sales().join(products, join_on("product", ["cost"]))
   expect joined.total(Total { by: [], sum: ["cost"], count: none }) fails :not_summable("cost")
 }
+
+fn renaming(renames: [(Text, Text)]) -> Calculation {
+  Calculation { renames: Map.of_pairs(renames), additions: [] }
+}
+
+test "names may swap, and each field keeps its place, its restrictions and its kind" {
+  swapped = sales().calculate(renaming([("customer", "amount"), ("amount", "customer")]))
+  expect swapped.shape.fields() == ["amount", "product", "customer"]
+  expect lines_of(swapped) == lines_of(sales())
+  expect not swapped.select(["amount"]).shape.permits("JP")
+
+  total = swapped.total(Total { by: [], sum: ["customer"], count: none })
+  expect lines_of(total) == ["8.5"] and total.shape.permits("JP")
+}
+
+test "a renamed field is still a restricted key, or still looked up" {
+  renamed = sales().calculate(renaming([("customer", "buyer")]))
+  expect renamed.total(amount_by(["buyer"], [to_japan()])) fails :restricted_key("buyer", "eu")
+
+  products = table_of("products", "id cost#", ["rice 3", "tea 1"])
+  disguised = sales()
+    .join(products, join_on("product", ["cost"]))
+    .calculate(renaming([("amount", "sold"), ("cost", "amount")]))
+  expect disguised.total(amount_by([])) fails :not_summable("amount")
+  expect disguised.select(["sold"]).stack(sales().select(["amount"])) fails :counted_twice("sales")
+}

@@ -17,6 +17,7 @@ fn inputs_of(model: Model, name: Str) -> List<Text> {
     :filter(filter) => [filter.from]
     :join(join) => [join.from, join.lookup]
     :total(total) => total.from
+    :calculate(calculate) => [calculate.from]
   }
 }
 
@@ -38,6 +39,12 @@ pub fn parts_read(model: Model, name: Str) -> List<Part> {
       ]
     }
     :total(total) => total.from.map(input => part_of(input, total.by + total.sum))
+    :calculate(calculate) => {
+      used = fields_wanted(model, name)
+        + calculate.rename.values()
+        + calculate.add.map(added => added.name)
+      [part_of(calculate.from, used.flat_map(field => model.sources(calculate, field)))]
+    }
   }
 }
 

@@ -1,7 +1,8 @@
 // A slow and plain reading of a plan, on one machine, to compare the nodes with. It shares only the
 // plan file's types with the real code, and does its own arithmetic.
 import ./plan_file {
-  ApprovalEntry, FilterEntry, JoinEntry, PlanFile, RestrictionEntry, StepEntry, TotalEntry,
+  ApprovalEntry, CalculateEntry, FilterEntry, JoinEntry, PlanFile, RestrictionEntry, StepEntry,
+  TotalEntry,
 }
 import ./policy { Country }
 
@@ -17,6 +18,7 @@ pub fn name_of(step: StepEntry) -> Text {
     :filter(filter) => filter.name
     :join(join) => join.name
     :total(total) => total.name
+    :calculate(calculate) => calculate.name
   }
 }
 
@@ -45,7 +47,18 @@ pub fn Model.fields(self, name: Str) -> List<Text> {
       if total.count is some(field) { fields.push(field) }
       fields
     }
+    :calculate(calculate) => @fields(calculate.from).map(field => new_name(calculate, field))
+      + calculate.add.map(added => added.name)
   }
+}
+
+fn new_name(calculate: CalculateEntry, field: Text) -> Text {
+  calculate.rename.get(field) else field
+}
+
+// The fields of a calculation's input that a field of its result comes from.
+pub fn Model.sources(self, calculate: CalculateEntry, field: Text) -> List<Text> {
+  @fields(calculate.from).filter(source => new_name(calculate, source) == field)
 }
 
 pub fn Model.is_number(self, name: Str, field: Text) -> Bool {
@@ -55,6 +68,8 @@ pub fn Model.is_number(self, name: Str, field: Text) -> Bool {
     :filter(filter) => @is_number(filter.from, field)
     :join(join) => @is_number(if join.bring.has(field) { join.lookup } else { join.from }, field)
     :total(total) => not total.by.has(field) or @is_number(total.from[0], field)
+    :calculate(calculate) =>
+      @sources(calculate, field).any(source => @is_number(calculate.from, source))
   }
 }
 
@@ -64,6 +79,8 @@ pub fn Model.is_summable(self, name: Str, field: Text) -> Bool {
     :filter(filter) => @is_summable(filter.from, field)
     :join(join) => not join.bring.has(field) and @is_summable(join.from, field)
     :total(total) => not total.by.has(field)
+    :calculate(calculate) =>
+      @sources(calculate, field).any(source => @is_summable(calculate.from, source))
   }
 }
 
@@ -72,7 +89,14 @@ pub fn Model.rows(self, name: Str) -> List<Record> {
     :filter(filter) => @rows(filter.from).filter(row => @passes(row, filter))
     :join(join) => @joined(join)
     :total(total) => @totaled(total)
+    :calculate(calculate) => @rows(calculate.from).map(row => calculated(row, calculate))
   }
+}
+
+fn calculated(row: Record, calculate: CalculateEntry) -> Record {
+  var cells = Map.of(row.keys(), field => (new_name(calculate, field), row[field]))
+  for added in calculate.add { cells[added.name] = added.text }
+  cells
 }
 
 fn Model.rank(self, name: Str, field: Text, cell: Text) -> (Int, Text) {
@@ -205,6 +229,10 @@ fn Model.traced(
       read = total.by + fields.filter(field => total.sum.has(field))
       total.from.flat_map(input => @traced(input, read, restriction, destination))
     }
+    :calculate(calculate) => {
+      read = fields.flat_map(field => @sources(calculate, field))
+      @traced(calculate.from, read, restriction, destination)
+    }
   }
 }
 
@@ -228,6 +256,8 @@ fn Model.carries(self, name: Str, field: Text, restriction: Str, country: Countr
       (total.by.has(field) or is_kept_in)
         and total.from.any(input => @carries(input, field, restriction, country))
     }
+    :calculate(calculate) => @sources(calculate, field)
+      .any(source => @carries(calculate.from, source, restriction, country))
   }
 }
 
@@ -247,6 +277,7 @@ fn Model.counted_tables(self, name: Str) -> List<Text> {
     :filter(filter) => @counted_tables(filter.from)
     :join(join) => @counted_tables(join.from)
     :total(total) => total.from.flat_map(input => @counted_tables(input))
+    :calculate(calculate) => @counted_tables(calculate.from)
   }
 }
 

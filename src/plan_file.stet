@@ -26,7 +26,12 @@ pub data TableEntry { name: Text, at: Names, numbers: List<Text> = [] }
 // `fields` has the restricted fields of each table.
 pub data RestrictionEntry { name: Text, fields: Map<Text, Names>, countries: List<Country> }
 
-pub type StepEntry = filter(FilterEntry) | join(JoinEntry) | total(TotalEntry)
+pub type StepEntry =
+  | filter(FilterEntry)
+  | join(JoinEntry)
+  | total(TotalEntry)
+  | calculate(CalculateEntry)
+
 pub StepEntry is Json { tag = :member("do") }
 
 pub data FilterEntry {
@@ -58,6 +63,16 @@ pub data TotalEntry {
   count: Text?,
   checkpoint: Bool = false,
 }
+
+pub data CalculateEntry {
+  name: Text,
+  from: Text,
+  rename: Map<Text, Text> = Map(),
+  add: List<AdditionEntry> = [],
+  checkpoint: Bool = false,
+}
+
+pub data AdditionEntry { name: Text, text: Text }
 
 pub data ApprovalEntry { total: Text, restriction: Text, to: List<Country> }
 pub data ReportEntry { from: Text, at: Text }

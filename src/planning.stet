@@ -1,9 +1,10 @@
 // Checks a plan file against its tables, and turns it into a Plan.
+import unicode
 import ./datasets { Dataset }
-import ./plan_file { ApprovalEntry, PlanFile, StepEntry, TableEntry, bad_input }
+import ./plan_file { ApprovalEntry, CalculateEntry, PlanFile, StepEntry, TableEntry, bad_input }
 import ./plans { Action, Parcel, ParcelId, Plan, Step, StepId }
 import ./policy { Approval }
-import ./shapes { Filter, Join, Mistake, Total }
+import ./shapes { Addition, Calculation, Filter, Join, Mistake, Total }
 import ./sites { NodeId, Site }
 
 // A step that has been checked, before it's known which of its fields later steps need.
@@ -109,8 +110,31 @@ fn Planner.add_entry(edit self, entry: StepEntry) {
       total = Total { by: step.by, sum: step.sum, count: step.count, approvals }
       @add_step(step.name, :total(total), step.from, step.checkpoint)
     }
+    :calculate(step) =>
+      @add_step(step.name, :calculate(calculation_of(step)), [step.from], step.checkpoint)
   }
 }
+
+fn calculation_of(step: CalculateEntry) -> Calculation {
+  if step.rename.is_empty() and step.add.is_empty() {
+    fail bad_input("step {step.name}: it has to rename or add a field")
+  }
+
+  for field, name in step.rename {
+    if is_blank(name) {
+      fail bad_input("step {step.name}: the new name of {field} is blank")
+    }
+  }
+
+  if step.add.find_where(entry => is_blank(entry.name)) is some(at) {
+    fail bad_input("step {step.name}: the name of added field {at + 1} is blank")
+  }
+
+  additions = step.add.map(entry => Addition { name: entry.name, text: entry.text })
+  Calculation { renames: step.rename, additions }
+}
+
+fn is_blank(name: Str) -> Bool { unicode.trim(name).is_empty() }
 
 // Checks a step by running it on no rows, so its labels come from the code that nodes will run.
 fn Planner.add_step(

@@ -52,3 +52,50 @@ test "a plan that breaks a rule is refused" {
   expect problem_after(`"name": "paid"`, `"name": "sales"`)
     .starts_with("the name sales is used twice")
 }
+
+// Puts a calculation with these members between the sales and their filter.
+fn with_calculation(members: Str) -> Text {
+  step = `{"name": "worked", "do": "calculate", "from": "sales", ` + members + "},"
+  small.edited(
+    `"steps": [`,
+    `"steps": [` + step,
+    small.edited(`"from": "sales"`, `"from": "worked"`),
+  )
+}
+
+test "a calculation is given the fields that it names, and those that it passes on" {
+  plan = small.plan(
+    with_calculation(
+      `"rename": {"customer": "buyer", "product": "code"}, "add": [{"name": "product", "text": "tea"}]`
+    )
+  )
+  expect inputs_of(plan, plan.steps[2]) == ["sales: amount customer product"]
+  expect inputs_of(plan, plan.steps[3]) == ["worked: amount product"]
+
+  // It's guessed to keep all 20 rows.
+  expect plan.parcels[plan.steps[2].output].estimated_cells == 2 * 20
+}
+
+fn problem_with(members: Str) -> Text {
+  _ = small.plan(with_calculation(members)) catch BadInput { message } { return message }
+  "none"
+}
+
+test "a calculation with a wrong name is refused" {
+  expect problem_with(`"rename": {}`) == "step worked: it has to rename or add a field"
+  expect problem_with(`"rename": {"price": "yen"}`) == "step worked: its input has no field price"
+  expect problem_with(`"rename": {"customer": "` + each("", " ", "\u{3000}") + `"}`)
+    == "step worked: the new name of customer is blank"
+  expect problem_with(`"add": [{"name": "a", "text": ""}, {"name": "", "text": "b"}]`)
+    == "step worked: the name of added field 2 is blank"
+}
+
+test "a calculation can't give two fields one name, even if no later step uses them" {
+  members = each(
+    `"rename": {"product": "customer"}`,
+    `"rename": {"product": "customer", "customer": "customer"}`,
+    `"add": [{"name": "customer", "text": "a"}]`,
+    `"rename": {"customer": "buyer"}, "add": [{"name": "customer", "text": "a"}, {"name": "customer", "text": "a"}]`,
+  )
+  expect problem_with(members) == "step worked: it would have two fields named customer"
+}

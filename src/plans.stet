@@ -2,7 +2,7 @@
 // that each one needs, where those may be, and a guess at their size.
 import ./datasets { Dataset }
 import ./policy { Country, Label, Limit }
-import ./shapes { Filter, Join, Shape, Total }
+import ./shapes { Calculation, Filter, Join, Shape, Total }
 import ./sites { NodeId, Site }
 
 // These are positions in a Plan's lists.
@@ -14,6 +14,7 @@ pub type Action =
   | filter(Filter)
   | join(Join)
   | total(Total)
+  | calculate(Calculation)
   | deliver(to: NodeId)  // Hands over the finished report.
 
 pub data Step {
@@ -109,6 +110,7 @@ pub fn Action.run(self, take inputs: List<Dataset>) -> Dataset {
       :filter(filter) => result == (old inputs)[0].filter(filter)
       :join(join) => result == (old inputs)[0].join((old inputs)[1], join)
       :total(total) => result == datasets.total_of(old inputs, total)
+      :calculate(calculation) => result == (old inputs)[0].calculate(calculation)
       :deliver(_) => result == (old inputs)[0]
     }
   }
@@ -125,6 +127,7 @@ pub fn Action.run(self, take inputs: List<Dataset>) -> Dataset {
     :filter(filter) => inputs[0].filter(filter)
     :join(join) => inputs[0].join(inputs[1], join)
     :total(total) => datasets.total_of(inputs, total)
+    :calculate(calculation) => inputs[0].calculate(calculation)
     :deliver(_) => inputs.remove(0)
   }
 }
@@ -137,6 +140,8 @@ pub fn Action.fields_needed(self, at: Size, wanted: [Text]) -> List<Text> {
     :join(join) if at == 0 => wanted.filter(field => not join.bring.has(field)) + join.on
     :join(join) => join.keys + join.bring
     :total(total) => total.by + total.sum
+    :calculate(calculation) =>
+      wanted.filter_map(field => calculation.source_of(field)) + calculation.renames.keys()
   }
 
   Set.of(fields).keys()
@@ -148,7 +153,7 @@ pub fn Action.estimated_rows(self, input_rows: [Int]) -> Int {
   match self {
     :source(_) => panic("a table's size is known")
     :filter(_) => input_rows[0].ceil_div(2)
-    :join(_) | :deliver(_) => input_rows[0]
+    :join(_) | :calculate(_) | :deliver(_) => input_rows[0]
     :total(total) => if total.by.is_empty() { 1 } else { input_rows.sum().isqrt() }
   }
 }

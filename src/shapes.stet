@@ -581,3 +581,38 @@ fn Shape.approved(self, approval: Approval, key_count: Size) -> Shape {
 
   Shape { columns, row_label: @row_label.approved(approval), tables: copy @tables }
 }
+
+// Renames fields, all at once, and then adds others in order. `renames` has the new name for each
+// old one.
+pub data Calculation { renames: Map<Text, Text>, additions: List<Addition> }
+
+pub data Addition { name: Text, text: Text }
+
+pub fn Shape.calculated(self, calculation: Calculation) -> Shape {
+  var shape = @renamed(calculation.renames)
+  for addition in calculation.additions {
+    shape.columns.push(Column { name: addition.name, kind: :text, label: Label {} })
+  }
+
+  check_distinct(shape.columns)
+  shape
+}
+
+fn Shape.renamed(self, renames: Map<Text, Text>) -> Shape {
+  _ = @positions(renames.keys())
+  columns = @columns.map(column => {
+    Column { ..column, name: renames.get(column.name) else column.name }
+  })
+
+  Shape { ..self, columns }
+}
+
+// Returns the input's name for a field of the result, or none if the field is added.
+pub fn Calculation.source_of(self, field: Text) -> Text? {
+  if @additions.any(addition => addition.name == field) { return none }
+  for old_name, new_name in @renames {
+    if new_name == field { return old_name }
+  }
+
+  field
+}

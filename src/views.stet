@@ -80,7 +80,7 @@ fn is_candidate(plan: Plan, node: NodeId, step: StepId) -> Bool {
   match plan.steps[step].action {
     :source(at) => at.has(node)
     :deliver(to) => node == to
-    :filter(_) | :join(_) | :total(_) => true
+    :filter(_) | :join(_) | :total(_) | :calculate(_) => true
   }
 }
 

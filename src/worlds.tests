@@ -1,11 +1,11 @@
 // Makes up nodes, tables, plans and faults from a seed. Up to four tables of sales are filtered,
-// joined and totaled in any order, and what's left of them is totaled together.
+// joined, calculated on and totaled in any order, and what's left of them is totaled together.
 import random { Rng }
 import ./faults { Cut, Faults, Outage }
 import ./model { Model, Record, Table, name_of, number_text }
 import ./plan_file {
-  ApprovalEntry, FilterEntry, JoinEntry, PlanFile, ReportEntry, RestrictionEntry, StepEntry,
-  TableEntry, TotalEntry,
+  AdditionEntry, ApprovalEntry, CalculateEntry, FilterEntry, JoinEntry, PlanFile, ReportEntry,
+  RestrictionEntry, StepEntry, TableEntry, TotalEntry,
 }
 import ./policy { Country }
 import ./values { Comparison }
@@ -16,7 +16,8 @@ const countries: List<Country> = ["JP", "DE", "FR", "IN"]
 // There are few of each, so that rows often tie. As text, 10 comes before 9.
 const words: List<Text> = ["ann", "Bo", "10", "9"]
 const numbers: List<Text> = ["0", "1.5", "-1.5", "9", "10", "0.0001", "-0.25", "1234567.8912"]
-const number_fields: List<Text> = ["amount", "quantity", "rate"]
+const number_fields: List<Text> = ["amount", "quantity", "rate", "yen", "net yen"]
+const text_fields: List<Text> = ["customer", "product", "segment", "company"]
 
 fn one_of<T: Copy>(edit rng: Rng, choices: [T]) -> T { choices[rng.below(choices.size)] }
 
@@ -69,6 +70,8 @@ fn Maker.add_steps(edit self) -> Text {
         1 => @add_join(end)
         else => @add_total([end])
       }
+
+      if @rng.chance(0.3) { end = @add_calculation(end) }
     }
 
     ends.push(end)
@@ -185,6 +188,35 @@ fn Maker.add_lookup(edit self, from: Text, matched: [Text]) -> (Text, Map<Text, 
   number_keys = matched.filter(field => @model.is_number(from, field)).map(field => on[field])
   @model.file.tables[@model.tables.size - 1].numbers += number_keys
   (if @rng.chance(0.3) { @add_filter(name) } else { name }, on)
+}
+
+// Names are often swapped or reused. Each keeps to text or to numbers, so that the results can
+// still be matched and totaled together.
+fn Maker.add_calculation(edit self, from: Text) -> Text {
+  var step = CalculateEntry { name: @next_name(), from, checkpoint: @rng.chance(0.4) }
+  renamed = @some_of(@model.fields(from), 3)
+  var taken = @model.fields(from).filter(field => not renamed.has(field))
+  for field in renamed {
+    names = if @model.is_number(from, field) { number_fields } else { text_fields }
+    step.rename[field] = @unused_name(names, edit taken)
+  }
+
+  for _ in 0..@rng.between(if renamed.is_empty() { 1 } else { 0 }, 2) {
+    name = @unused_name(text_fields, edit taken)
+    step.add.push(AdditionEntry { name, text: one_of(edit @rng, words) })
+  }
+
+  @add(:calculate(step))
+}
+
+fn Maker.unused_name(edit self, names: [Text], edit taken: List<Text>) -> Text {
+  var name = one_of(edit @rng, names)
+  while taken.has(name) {
+    name = if @rng.chance(0.2) { name + "_2" } else { one_of(edit @rng, names) }
+  }
+
+  taken.push(name)
+  name
 }
 
 fn Maker.add_total(edit self, from: [Text]) -> Text {
