@@ -14,7 +14,12 @@ pub fn Fraction.negated(self) -> Fraction {
   Fraction { numerator: @numerator.neg(), denominator: @denominator }
 }
 
-pub type Operator = add | subtract | multiply | divide
+pub table Operator | symbol: Str {
+  add              | "+"
+  subtract         | "-"
+  multiply         | "*"
+  divide           | "/"
+}
 
 // Returns none for a division by zero.
 pub fn Operator.apply(self, left: Fraction, right: Fraction) -> Fraction? {

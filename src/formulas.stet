@@ -1,0 +1,154 @@
+// A calculated field's formula: how it's read, what it comes to, and whether that can be summed.
+import scan { Scanner }
+import ./fractions { Fraction, Operator, Rounding }
+import ./values { Amount }
+
+pub type Term = field(Size) | number(Amount) | negate | apply(Operator)
+
+// Each operator comes after its operands, so `a * (b + 1)` has the terms a, b, 1, + and *. Then
+// nothing recurses, and a formula can be as long and as deeply nested as anyone likes. A term names
+// a field by its position in `fields`.
+pub type Formula { pub readonly fields: List<Text> = [], pub readonly terms: List<Term> = [] }
+
+pub table NoValue | message: Str {
+  divides_by_zero | "divides by zero"
+  too_large       | "is too large to hold"
+}
+
+// `operands` has the value of each of its fields.
+pub fn Formula.value(self, operands: [Amount], rounding: Rounding) -> Amount {
+  var stack = List<Fraction>()
+  for term in @terms {
+    value = match term {
+      :field(at) => Fraction.of(operands[at])
+      :number(amount) => Fraction.of(amount)
+      :negate => pop(edit stack).negated()
+      :apply(operator) => {
+        right = pop(edit stack)
+        operator.apply(pop(edit stack), right) else fail NoValue.divides_by_zero
+      }
+    }
+
+    stack.push(value)
+  }
+
+  pop(edit stack).rounded(rounding) else fail NoValue.too_large
+}
+
+// `operands` says whether each of its fields can be summed.
+pub fn Formula.is_summable(self, operands: [Bool]) -> Bool {
+  var stack = List<Bool>()
+  for term in @terms {
+    is_summable = match term {
+      :field(at) => operands[at]
+      :number(_) => false
+      :negate => pop(edit stack)
+      :apply(operator) => {
+        right = pop(edit stack)
+        can_sum(pop(edit stack), operator, right)
+      }
+    }
+
+    stack.push(is_summable)
+  }
+
+  pop(edit stack)
+}
+
+fn can_sum(left: Bool, operator: Operator, right: Bool) -> Bool {
+  match operator {
+    :multiply => left or right
+    :divide => left
+    :add | :subtract => left and right
+  }
+}
+
+fn pop<T>(edit stack: List<T>) -> T { stack.pop() else panic("a parsed formula lacks no operand") }
+
+const number_characters = ascii_set("0123456789.")
+const name_characters = ascii_set_where(c => c is 'a'..='z' | 'A'..='Z' | '0'..='9' | '_')
+
+type Parser {
+  input: Scanner,
+  formula: Formula = Formula {},
+  waiting: List<Term> = [],  // The operators whose last operand is still being read.
+  opened: List<Size> = [],  // How many of those were waiting at each parenthesis that's still open.
+}
+
+pub fn parse(text: Str) -> Formula {
+  var parser = Parser { input: scan.new(text) }
+  loop {
+    parser.read_openings()
+    parser.read_operand()
+    parser.read_closings()
+    operator = parser.read_operator() else break
+    parser.release(precedence(:apply(operator)))
+    parser.waiting.push(:apply(operator))
+  }
+
+  if not parser.opened.is_empty() { fail parser.input.error("expected an operator or )") }
+  if parser.input.skip_to_token() is not none { fail parser.input.error("expected an operator") }
+  parser.release(0)
+  parser.formula
+}
+
+fn Parser.read_openings(edit self) {
+  loop {
+    if @input.eat_token("(") {
+      @opened.push(@waiting.size)
+    } else if @input.eat_token("-") {
+      @waiting.push(:negate)
+    } else {
+      return
+    }
+  }
+}
+
+fn Parser.read_operand(edit self) {
+  next = @input.skip_to_token()
+  if next is some(byte) and number_characters.has(byte) {
+    start = @input.offset()
+    amount = Amount.read(@input.eat_while(number_characters))
+      else fail @input.error_at(start, "expected a number of up to 14 digits and 4 places")
+    @formula.terms.push(:number(amount))
+    return
+  }
+
+  is_bracketed = @input.eat("[")
+  name = Text(if is_bracketed { @input.eat_until(']') } else { @input.eat_while(name_characters) })
+  if name.is_empty() { fail @input.error("expected a field or a number") }
+  if is_bracketed and not @input.eat("]") { fail @input.error("expected ]") }
+  @formula.terms.push(:field(@formula.fields.size))
+  @formula.fields.push(name)
+}
+
+fn Parser.read_closings(edit self) {
+  while not @opened.is_empty() and @input.eat_token(")") {
+    @release(0)
+    _ = @opened.pop()
+  }
+}
+
+fn Parser.read_operator(edit self) -> Operator? {
+  for operator in Operator.all {
+    if @input.eat_token(operator.symbol) { return operator }
+  }
+
+  none
+}
+
+// Ends the operators inside the innermost parenthesis that bind at least this tightly.
+fn Parser.release(edit self, lowest: Int) {
+  outside = @opened.last() else 0
+  while @waiting.size > outside and precedence(@waiting[@waiting.size - 1]) >= lowest {
+    @formula.terms.push(pop(edit @waiting))
+  }
+}
+
+fn precedence(term: Term) -> Int {
+  match term {
+    :apply(:add | :subtract) => 1
+    :apply(:multiply | :divide) => 2
+    :negate | :field(_) | :number(_) => 3
+  }
+}

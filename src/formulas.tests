@@ -1,0 +1,62 @@
+import scan { ParseError }
+
+const sample_fields =
+  Map<Text, Amount>.of_pairs([("a", 6), ("_b2", -2), ("Preis netto", 0.5), ("1円", 9)])
+
+fn value_of(text: Str) -> Amount {
+  formula = parse(text)
+  formula.value(formula.fields.map(field => sample_fields[field]), Rounding {})
+}
+
+test "operators have the usual precedence, and go from left to right" {
+  expect value_of("2 + 3 * 4") == 14 and value_of("(2 + 3) * 4") == 20
+  expect value_of("10 - 3 - 2") == 5 and value_of("10 - 3 + 2") == 9
+  expect value_of("24 / 4 / 2") == 3 and value_of("24 / 4 * 2") == 12
+  expect value_of("-2 + 3") == 1 and value_of("-(2 + 3)") == -5 and value_of("2 * -3 - --1") == -7
+}
+
+test "a name is plain or in brackets, and spaces don't matter outside those" {
+  expect value_of(" a*_b2\n+ [Preis netto]*[a] - [1円] ") == -18
+  expect value_of("0.19 + .5 + 5. + 007.50000") == 13.19
+}
+
+test "a value along the way can be of any size, but never divided by zero" {
+  huge = " 900000000000000 "
+  expect value_of("a" + "*{huge}".repeat(9) + "/{huge}".repeat(9)) == 6
+  expect value_of("a *{huge}") fails :too_large
+  expect value_of(each("1 / 0", "0 / (a - 6)", "0 * (1 / 0)", "1 / (1 / 0)")) fails :divides_by_zero
+}
+
+test "a formula can be very long and very deep" {
+  expect value_of("-(".repeat(100_000) + "a" + ")".repeat(100_000)) == 6
+  expect value_of("a + ".repeat(1000) + "a") == 6006
+}
+
+fn problem_in(text: Str) -> Text {
+  _ = parse(text) catch ParseError { message, column, .. } { return "{column}: {message}" }
+  "none"
+}
+
+test "a malformed formula is refused, with where it goes wrong" {
+  expect problem_in(each("", "+a", "* a", ")", "ü")) == "1: expected a field or a number"
+  expect problem_in(each("a +", "a *)", "a **b", "(-()")) == "4: expected a field or a number"
+  expect problem_in("[]") == "2: expected a field or a number"
+  expect problem_in("[円") == "3: expected ]"
+  expect problem_in(each("a b", "12a", "10e3", "a (b)", "a )", "ab.c", "10,5", "a % 2"))
+    == "3: expected an operator"
+  expect problem_in(each("((a)", "(ab c)")) == "5: expected an operator or )"
+  expect problem_in("a * " + each("0.00001", "1000000000000000", "1.2.3", "."))
+    == "5: expected a number of up to 14 digits and 4 places"
+}
+
+fn can_be_summed(text: Str) -> Bool {
+  formula = parse(text)
+  formula.is_summable(formula.fields.map(field => field == "yen"))
+}
+
+test "a looked-up or written number can scale what's summed, but can't be summed itself" {
+  expect can_be_summed(
+    each("yen", "-yen", "yen * rate", "2 * yen", "yen / rate", "yen - yen * rate")
+  )
+  expect not can_be_summed(each("1", "-rate", "rate * 1", "rate / yen", "yen + fee", "1 - yen"))
+}
