@@ -1,7 +1,8 @@
 // Rows together with their shape. Only this module can put the two together, so rows can't be
 // parted from their labels by mistake.
+import ./formulas { NoValue }
 import ./policy { Country }
-import ./shapes { Calculation, Filter, Join, Shape, Total }
+import ./shapes { Addition, Calculation, Filter, Join, Shape, Total }
 import ./totals
 import ./values { Row, Value, cells_at, cells_of, with_key }
 
@@ -9,10 +10,15 @@ pub type Dataset { pub readonly shape: Shape, pub readonly rows: List<Row> }
   claim every row in @rows { row.size == @shape.columns.size }
 
 // Something wrong with a step's rows. It holds no value, since that might be a restricted one.
-pub table BadRows | message: Str {
-  repeated_key    | "the lookup has two rows with one key, so a row would be counted twice"
-  unmatched       | "a row has no match in the lookup, so it would be left out"
-  overflow        | "a sum is too large to hold"
+pub type BadRows = repeated_key | unmatched | overflow | no_value(field: Text, reason: NoValue)
+
+pub fn BadRows.message(self) -> Text {
+  match self {
+    :repeated_key => "the lookup has two rows with one key, so a row would be counted twice"
+    :unmatched => "a row has no match in the lookup, so it would be left out"
+    :overflow => "a sum is too large to hold"
+    :no_value(field, reason) => "{field} {reason.message}"
+  }
 }
 
 // This is the only way in for rows that don't come from another Dataset.
@@ -272,8 +278,33 @@ pub fn total_of(inputs: [Dataset], total: Total) -> Dataset {
 }
 
 pub fn Dataset.calculate(self, calculation: Calculation) -> Dataset {
-  added = calculation.additions.map(addition => Value.text(addition.text))
-  Dataset { shape: @shape.calculated(calculation), rows: @rows.map(row => row + added) }
+  shape = @shape.calculated(calculation)
+  additions = calculation.additions
+  operands = additions.map(addition => shape.positions(addition.operands()))
+  Dataset { shape, rows: @rows.map(row => extended(row, additions, operands)) }
+}
+
+// `operands` has the positions of each addition's operands.
+fn extended(row: Row, additions: [Addition], operands: [List<Size>]) -> Row {
+  var cells = row
+  for at, addition in additions {
+    cells.push(added_cell(addition, cells_at(cells, operands[at])))
+  }
+
+  cells
+}
+
+fn added_cell(addition: Addition, operands: [Value]) -> Value {
+  match addition.content {
+    :text(text) => :text(text)
+    :number(formula, rounding) => {
+      amount = formula.value(operands.map(operand => operand.amount()), rounding) catch reason {
+        fail BadRows.no_value(addition.name, reason)
+      }
+
+      :number(amount)
+    }
+  }
 }
 
 pub fn Dataset.slice(self, from: Size, to: Size) -> Dataset {

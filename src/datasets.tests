@@ -1,3 +1,5 @@
+import ./formulas
+import ./fractions { Rounding }
 import ./policy { Approval }
 import ./samples { lines_of, sales, table_of }
 
@@ -145,4 +147,55 @@ test "a renamed field is still a restricted key, or still looked up" {
     .calculate(renaming([("amount", "sold"), ("cost", "amount")]))
   expect disguised.total(amount_by([])) fails :not_summable("amount")
   expect disguised.select(["sold"]).stack(sales().select(["amount"])) fails :counted_twice("sales")
+}
+
+fn adding(fields: [(Text, Text)]) -> Calculation {
+  additions = fields.map(((name, text)) => {
+    Addition { name, content: :number(formulas.parse(text), Rounding {}) }
+  })
+
+  Calculation { renames: Map(), additions }
+}
+
+test "a calculated field has the restrictions of its formula's fields, and nothing else gains any" {
+  books = table_of("books", "units# price#!", ["2 5"])
+  worked =
+    books.calculate(adding([("zero", "price * 0"), ("later", "zero + 1"), ("open", "-units")]))
+  expect lines_of(worked) == ["2 5 0 1 -2"]
+  expect not worked.select([each("zero", "later")]).shape.permits("JP")
+  expect worked.select(["units", "open"]).shape.permits("JP")
+}
+
+test "a figure from approved totals may go just where all of them may" {
+  sold =
+    table_of("sold", "amount#!", ["8"]).total(amount_by([], [Approval.new("eu", ["JP", "SG"])]))
+  spent = table_of("spent", "cost#!", ["2"]).total(Total {
+    by: [],
+    sum: ["cost"],
+    count: none,
+    approvals: [Approval.new("eu", ["JP", "US"])],
+  })
+
+  ratio = sold.join(spent, Join { on: [], keys: [], bring: ["cost"], drops_unmatched: false })
+    .calculate(adding([("ratio", "amount / cost")]))
+    .select(["ratio"])
+  expect ratio.shape.permits("JP") and not ratio.shape.permits(each("SG", "US"))
+}
+
+test "the first bad field of the first bad row is named" {
+  calculation = adding([("share", "1 / a"), ("square", "b * b"), ("other", "1 / (a - 1)")])
+  expect table_of("t", "a# b#", ["2 2", "1 99999999", "0 1"])
+    .calculate(calculation) fails :no_value("square", :too_large)
+  expect table_of("t", "a# b#", ["0 99999999"]).calculate(calculation) fails :no_value(
+    "share",
+    :divides_by_zero,
+  )
+}
+
+test "a field can't be summed if its formula can't be in any one input" {
+  fees = table_of("fees", "fee#", ["1"]).calculate(adding([("amount", "fee + 1")]))
+  expect total_of(
+    if each(true, false) { [fees, sales()] } else { [sales(), fees] },
+    amount_by([]),
+  ) fails :not_summable_formula("amount")
 }

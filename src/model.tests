@@ -95,7 +95,10 @@ pub fn Model.rows(self, name: Str) -> List<Record> {
 
 fn calculated(row: Record, calculate: CalculateEntry) -> Record {
   var cells = Map.of(row.keys(), field => (new_name(calculate, field), row[field]))
-  for added in calculate.add { cells[added.name] = added.text }
+  for added in calculate.add {
+    cells[added.name] = added.text else panic("no formula is made up")
+  }
+
   cells
 }
 

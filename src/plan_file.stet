@@ -72,7 +72,14 @@ pub data CalculateEntry {
   checkpoint: Bool = false,
 }
 
-pub data AdditionEntry { name: Text, text: Text }
+// The planner checks these, so that its message can name the step and the field.
+pub data AdditionEntry {
+  name: Text,
+  formula: Text? = none,
+  places: Int? = none,
+  round: Text? = none,
+  text: Text? = none,
+}
 
 pub data ApprovalEntry { total: Text, restriction: Text, to: List<Country> }
 pub data ReportEntry { from: Text, at: Text }

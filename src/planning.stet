@@ -1,10 +1,14 @@
 // Checks a plan file against its tables, and turns it into a Plan.
 import unicode
 import ./datasets { Dataset }
-import ./plan_file { ApprovalEntry, CalculateEntry, PlanFile, StepEntry, TableEntry, bad_input }
+import ./formulas
+import ./fractions { Direction, Places, Rounding }
+import ./plan_file {
+  AdditionEntry, ApprovalEntry, CalculateEntry, PlanFile, StepEntry, TableEntry, bad_input,
+}
 import ./plans { Action, Parcel, ParcelId, Plan, Step, StepId }
 import ./policy { Approval }
-import ./shapes { Addition, Calculation, Filter, Join, Mistake, Total }
+import ./shapes { Addition, Calculation, Content, Filter, Join, Mistake, Total }
 import ./sites { NodeId, Site }
 
 // A step that has been checked, before it's known which of its fields later steps need.
@@ -130,8 +134,46 @@ fn calculation_of(step: CalculateEntry) -> Calculation {
     fail bad_input("step {step.name}: the name of added field {at + 1} is blank")
   }
 
-  additions = step.add.map(entry => Addition { name: entry.name, text: entry.text })
+  additions = step.add.map(entry => {
+    Addition { name: entry.name, content: content_of(entry, "step {step.name}: {entry.name}") }
+  })
+
   Calculation { renames: step.rename, additions }
+}
+
+// `context` says where the entry is, for the message if it's wrong.
+fn content_of(entry: AdditionEntry, context: Str) -> Content {
+  match (entry.formula, entry.text) {
+    (some(text), none) => {
+      formula = formulas.parse(text) catch e {
+        fail bad_input("{context}: its formula is malformed: {e}")
+      }
+
+      :number(formula, rounding_of(entry, context))
+    }
+    (none, some(text)) => {
+      if entry.places is not none or entry.round is not none {
+        fail bad_input("{context}: text can't have places or round")
+      }
+
+      :text(text)
+    }
+    else => fail bad_input("{context}: it needs either a formula or a text")
+  }
+}
+
+fn rounding_of(entry: AdditionEntry, context: Str) -> Rounding {
+  var rounding = Rounding {}
+  if entry.places is some(places) {
+    rounding.places = Places.of(places) else fail bad_input("{context}: places must be 0 to 4")
+  }
+
+  if entry.round is some(name) {
+    rounding.direction =
+      Direction.from_name(name) else fail bad_input("{context}: round must be nearest or down")
+  }
+
+  rounding
 }
 
 fn is_blank(name: Str) -> Bool { unicode.trim(name).is_empty() }

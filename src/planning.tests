@@ -99,3 +99,32 @@ test "a calculation can't give two fields one name, even if no later step uses t
   )
   expect problem_with(members) == "step worked: it would have two fields named customer"
 }
+
+fn problem_with_yen(members: Str) -> Text {
+  problem_with(
+    `"rename": {"amount": "euros"}, "add": [{"name": "yen", `
+      + members
+      + `}, {"name": "tax", "formula": "1"}]`
+  )
+}
+
+test "a formula can use only the numbers before it, by their new names" {
+  field = each("price", "amount", "yen", "tax")
+  expect problem_with_yen("\"formula\": \"euros * {field}\"")
+    == "step worked: the formula of yen uses {field}, but no field before it has that name"
+  expect problem_with_yen(`"formula": "0 * product"`)
+    == "step worked: the formula of yen uses product, which holds text"
+}
+
+test "an added field has either a formula with good rounding, or just a text" {
+  expect problem_with_yen(each(`"places": 2`, `"formula": "1", "text": ""`))
+    == "step worked: yen: it needs either a formula or a text"
+  expect problem_with_yen(`"text": "a", ` + each(`"places": 4`, `"round": "nearest"`))
+    == "step worked: yen: text can't have places or round"
+  expect problem_with_yen(`"formula": "1", "places": ` + each("-1", "5"))
+    == "step worked: yen: places must be 0 to 4"
+  expect problem_with_yen(`"formula": "1", "round": "up"`)
+    == "step worked: yen: round must be nearest or down"
+  expect problem_with_yen(`"formula": "1", "places": ` + each("1.5", `"2"`))
+    .contains("steps[0].add[0].places")
+}

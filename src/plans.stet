@@ -140,8 +140,12 @@ pub fn Action.fields_needed(self, at: Size, wanted: [Text]) -> List<Text> {
     :join(join) if at == 0 => wanted.filter(field => not join.bring.has(field)) + join.on
     :join(join) => join.keys + join.bring
     :total(total) => total.by + total.sum
-    :calculate(calculation) =>
-      wanted.filter_map(field => calculation.source_of(field)) + calculation.renames.keys()
+    :calculate(calculation) => {
+      operands = calculation.additions.flat_map(addition => addition.operands())
+      (wanted + calculation.renames.values() + operands).filter_map(
+        field => calculation.source_of(field)
+      )
+    }
   }
 
   Set.of(fields).keys()

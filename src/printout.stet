@@ -43,7 +43,7 @@ fn ending(plan: Plan, outcome: Outcome) -> Text {
         + report_table(report)
     }
     :failed(failure) => line(
-      "No report: step {plan.steps[failure.step].name} failed on {plan.sites[failure.host].name}: {failure.problem.message}."
+      "No report: step {plan.steps[failure.step].name} failed on {plan.sites[failure.host].name}: {failure.problem.message()}."
     )
     :stalled(placement) => {
       reasons = if placement is some(last) {

@@ -2,12 +2,15 @@
 // kind of step has a function here that checks it and works out the shape of its result.
 part proofs/shapes
 
+import ./formulas { Formula }
+import ./fractions { Rounding }
 import ./policy { Approval, Country, Label, Limit }
 import ./values { Amount, Comparison, Value }
 
 // An `amount` is a number that can be added up. A `reference` is a number that doesn't stand for
-// its own row, such as one that a join looked up, so adding it up would miscount.
-pub type Kind = text | amount | reference
+// its own row, such as one that a join looked up, so adding it up would miscount. So would adding
+// up a `factor`, which is any calculated number that isn't an amount.
+pub type Kind = text | amount | reference | factor
 
 pub data Column { name: Text, kind: Kind, label: Label }
 
@@ -30,7 +33,10 @@ pub type Mistake =
   | different_kinds(Text, Text)
   | counted_twice(table_name: Text)
   | not_summable(Text)
+  | not_summable_formula(Text)
   | restricted_key(field: Text, restriction: Text)
+  | unknown_operand(field: Text, operand: Text)
+  | text_operand(field: Text, operand: Text)
 
 pub fn Mistake.message(self) -> Text {
   match self {
@@ -42,8 +48,12 @@ pub fn Mistake.message(self) -> Text {
       "two of its inputs have rows of {table_name}, which could be counted twice"
     :not_summable(field) =>
       "{field} can't be summed, since it's text, a group's key or looked up by a join"
+    :not_summable_formula(field) => "{field} can't be summed, since its formula would add up a key, or a looked-up or written number"
     :restricted_key(field, restriction) =>
       "it's grouped by {field}, so approving it would export a field that {restriction} restricts"
+    :unknown_operand(field, operand) =>
+      "the formula of {field} uses {operand}, but no field before it has that name"
+    :text_operand(field, operand) => "the formula of {field} uses {operand}, which holds text"
   }
 }
 
@@ -362,7 +372,7 @@ fn Column.stacked(self, other: Column) -> Column {
 
   claim result.name == @name and result.label.is_union_of([@label, other.label])
 
-  kind = if other.kind is :reference { other.kind } else { @kind }
+  kind = if other.kind is :amount { @kind } else { other.kind }
   Column { name: @name, kind, label: @label.combined(other.label) }
 }
 
@@ -403,6 +413,7 @@ pub fn Shape.totaled(self, total: Total) -> Shape {
   keys = @selected(total.by)
   sums = @selected(total.sum).columns
   if sums.first_where(column => column.kind is not :amount) is some(column) {
+    if column.kind is :factor { fail Mistake.not_summable_formula(column.name) }
     fail Mistake.not_summable(column.name)
   }
 
@@ -586,13 +597,18 @@ fn Shape.approved(self, approval: Approval, key_count: Size) -> Shape {
 // old one.
 pub data Calculation { renames: Map<Text, Text>, additions: List<Addition> }
 
-pub data Addition { name: Text, text: Text }
+pub data Addition { name: Text, content: Content }
+pub type Content = text(Text) | number(Formula, Rounding)
+
+// The fields that it's worked out from, by their new names.
+pub fn Addition.operands(self) -> List<Text> {
+  :number(formula, _) = @content else return []
+  formula.fields
+}
 
 pub fn Shape.calculated(self, calculation: Calculation) -> Shape {
   var shape = @renamed(calculation.renames)
-  for addition in calculation.additions {
-    shape.columns.push(Column { name: addition.name, kind: :text, label: Label {} })
-  }
+  for addition in calculation.additions { shape.columns.push(shape.added(addition)) }
 
   check_distinct(shape.columns)
   shape
@@ -605,6 +621,24 @@ fn Shape.renamed(self, renames: Map<Text, Text>) -> Shape {
   })
 
   Shape { ..self, columns }
+}
+
+// The field that an addition puts after these.
+fn Shape.added(self, addition: Addition) -> Column {
+  name = addition.name
+  :number(formula, _) = addition.content else return Column { name, kind: :text, label: Label {} }
+  operands = formula.fields.map(field => {
+    @column(field) catch _ { fail Mistake.unknown_operand(name, field) }
+  })
+
+  var label = Label {}
+  for operand in operands {
+    if operand.kind is :text { fail Mistake.text_operand(name, operand.name) }
+    label = label.combined(operand.label)
+  }
+
+  is_summable = formula.is_summable(operands.map(operand => operand.kind is :amount))
+  Column { name, kind: if is_summable { :amount } else { :factor }, label }
 }
 
 // Returns the input's name for a field of the result, or none if the field is added.

@@ -97,14 +97,9 @@ fn entry_of(detail: Row, keys: [Size], summed: [Size], has_count: Bool) -> Entry
   claim is_entry_of(result, detail, keys, summed)
   claim result.amounts.size == summed.size + if has_count { 1 } else { 0 }
 
-  var amounts = summed.map(position => amount_in(detail[position]))
+  var amounts = summed.map(position => detail[position].amount())
   if has_count { amounts.push(1) }
   Entry { key: cells_at(detail, keys), amounts }
-}
-
-fn amount_in(value: Value) -> Amount {
-  :number(amount) = value else panic("a field that can be summed holds only numbers")
-  amount
 }
 
 // What holds of a group and its entries holds of the row and the details that they stand for.

@@ -13,6 +13,11 @@ pub fn Value.sort_key(self) -> (Amount, Str) {
   }
 }
 
+pub fn Value.amount(self) -> Amount {
+  :number(amount) = self else panic("only fields of numbers are summed or used in formulas")
+  amount
+}
+
 pub type Row = List<Value>
 
 pub spec fn cells_of(row: Row, positions: [Size]) -> [Value] {
