@@ -1,4 +1,7 @@
+import random { Rng }
 import scan { ParseError }
+import ./arithmetic { Answer }
+import ./fractions { Direction }
 
 const sample_fields =
   Map<Text, Amount>.of_pairs([("a", 6), ("_b2", -2), ("Preis netto", 0.5), ("1円", 9)])
@@ -59,4 +62,79 @@ test "a looked-up or written number can scale what's summed, but can't be summed
     each("yen", "-yen", "yen * rate", "2 * yen", "yen / rate", "yen - yen * rate")
   )
   expect not can_be_summed(each("1", "-rate", "rate * 1", "rate / yen", "yen + fee", "1 - yen"))
+}
+
+const made_up_numbers: List<Text> = [
+  "0", "1", "2", "3", "0.5", "0.19", "0.0001", "100", "1234567.8912", "922337203685477.5807",
+]
+
+fn made_up_formula(edit rng: Rng, depth: Int) -> Text {
+  if depth == 0 {
+    return rng.sample(made_up_numbers + ["a", "a", "[a]", "b", "b", "[c d]"], 1)[0]
+  }
+
+  inner = made_up_formula(edit rng, depth - 1)
+  match rng.below(6) {
+    0 => "-{inner}"
+    1 | 2 => "({inner})"
+    else => {
+      other = made_up_formula(edit rng, rng.below(depth))
+      operator = rng.sample(["+", "-", "*", "/", " + ", " - ", " * ", " / "], 1)[0]
+      if rng.chance(0.5) { inner + operator + other } else { other + operator + inner }
+    }
+  }
+}
+
+fn answer_of(formula: Formula, row: Map<Text, Text>, rounding: Rounding) -> Answer {
+  operands = formula.fields.map(field => Amount.read(row[field]) else panic("not a number"))
+  value = formula.value(operands, rounding) catch reason { return :bad(reason.message) }
+  :units(value.units)
+}
+
+test "made-up formulas have the model's fields, values and summability" {
+  var rng = random.new(0), answers = List<Answer>()
+  for _ in 0..20_000 {
+    text = made_up_formula(edit rng, rng.below(9))
+    formula = parse(text)
+    tree = arithmetic.tree_of(text)
+    expect formula.fields == tree.names()
+    expect formula.is_summable(formula.fields.map(field => field == "a")) == tree.is_summable(["a"])
+
+    row = Map<Text, Text>.of(["a", "b", "c d"], field => {
+      (field, rng.sample(["", "-"], 1)[0] + rng.sample(made_up_numbers, 1)[0])
+    })
+
+    rounding = Rounding { places: rng.below(5), direction: rng.sample(Direction.all, 1)[0] }
+    answer = answer_of(formula, row, rounding)
+    expect answer == tree.answer(row, rounding.places, rounding.direction.name)
+    answers.push(answer)
+  }
+
+  expect answers.count(answer => answer is :units(units) and units != 0) >= 10_000
+  expect answers.count(answer => answer == :bad("divides by zero")) >= 500
+  expect answers.count(answer => answer == :bad("is too large to hold")) >= 500
+}
+
+// Well-formed text is just what can be boiled down to one operand.
+fn is_well_formed(text: Str) -> Bool {
+  var rest = text.replace("[a]", "a")
+  for _ in 0..text.size {
+    rest = rest
+      .replace("(a)", "a")
+      .replace("a*a", "a")
+      .replace("a-a", "a")
+      .replace("(-a", "(a")
+      .replace("*-a", "*a")
+      .replace("--a", "-a")
+  }
+
+  rest == "a" or rest == "-a"
+}
+
+test "every short string of tokens is read just if it's well formed" {
+  var texts: List<Text> = [""]
+  for _ in 0..7 {
+    texts = texts.flat_map(text => ["[a]", "(", ")", "-", "*"].map(token => text + token))
+    for text in texts { expect (problem_in(text) == "none") == is_well_formed(text) }
+  }
 }
