@@ -1,5 +1,6 @@
 // A slow and plain reading of a plan, on one machine, to compare the nodes with. It shares only the
 // plan file's types with the real code, and does its own arithmetic.
+import ./arithmetic { Tree, tree_of }
 import ./plan_file {
   ApprovalEntry, CalculateEntry, FilterEntry, JoinEntry, PlanFile, RestrictionEntry, StepEntry,
   TotalEntry,
@@ -56,8 +57,18 @@ fn new_name(calculate: CalculateEntry, field: Text) -> Text {
   calculate.rename.get(field) else field
 }
 
+// Returns none for a field that's text, or that the calculation doesn't add.
+fn formula_of(calculate: CalculateEntry, field: Text) -> Tree? {
+  added = try calculate.add.first_where(added => added.name == field)
+  tree_of(try added.formula)
+}
+
 // The fields of a calculation's input that a field of its result comes from.
 pub fn Model.sources(self, calculate: CalculateEntry, field: Text) -> List<Text> {
+  if formula_of(calculate, field) is some(tree) {
+    return tree.names().flat_map(operand => @sources(calculate, operand))
+  }
+
   @fields(calculate.from).filter(source => new_name(calculate, source) == field)
 }
 
@@ -68,8 +79,8 @@ pub fn Model.is_number(self, name: Str, field: Text) -> Bool {
     :filter(filter) => @is_number(filter.from, field)
     :join(join) => @is_number(if join.bring.has(field) { join.lookup } else { join.from }, field)
     :total(total) => not total.by.has(field) or @is_number(total.from[0], field)
-    :calculate(calculate) =>
-      @sources(calculate, field).any(source => @is_number(calculate.from, source))
+    :calculate(calculate) => formula_of(calculate, field) is not none
+      or @sources(calculate, field).any(source => @is_number(calculate.from, source))
   }
 }
 
@@ -79,8 +90,11 @@ pub fn Model.is_summable(self, name: Str, field: Text) -> Bool {
     :filter(filter) => @is_summable(filter.from, field)
     :join(join) => not join.bring.has(field) and @is_summable(join.from, field)
     :total(total) => not total.by.has(field)
-    :calculate(calculate) =>
-      @sources(calculate, field).any(source => @is_summable(calculate.from, source))
+    :calculate(calculate) => {
+      tree = formula_of(calculate, field)
+        else return @sources(calculate, field).any(source => @is_summable(calculate.from, source))
+      tree.is_summable(tree.names().filter(operand => @is_summable(name, operand)))
+    }
   }
 }
 
@@ -89,17 +103,34 @@ pub fn Model.rows(self, name: Str) -> List<Record> {
     :filter(filter) => @rows(filter.from).filter(row => @passes(row, filter))
     :join(join) => @joined(join)
     :total(total) => @totaled(total)
-    :calculate(calculate) => @rows(calculate.from).map(row => calculated(row, calculate))
+    :calculate(calculate) => @calculated(calculate).0
   }
 }
 
-fn calculated(row: Record, calculate: CalculateEntry) -> Record {
-  var cells = Map.of(row.keys(), field => (new_name(calculate, field), row[field]))
-  for added in calculate.add {
-    cells[added.name] = added.text else panic("no formula is made up")
+// Also returns why each bad cell is bad, in order. Those are left as 0.
+fn Model.calculated(self, calculate: CalculateEntry) -> (List<Record>, List<Text>) {
+  trees = calculate.add.map(added => formula_of(calculate, added.name))
+  var rows = List<Record>(), problems = List<Text>()
+  for row in @rows(calculate.from) {
+    var cells = Map.of(row.keys(), field => (new_name(calculate, field), row[field]))
+    for at, added in calculate.add {
+      cells[added.name] = added.text else "0"
+      tree = trees[at] else continue
+      match tree.answer(cells, added.places else 4, added.round else "nearest") {
+        :units(units) => cells[added.name] = number_text(units)
+        :bad(reason) => problems.push("{added.name} {reason}")
+      }
+    }
+
+    rows.push(cells)
   }
 
-  cells
+  (rows, problems)
+}
+
+pub fn Model.first_bad_cell(self, name: Str) -> Text? {
+  some(:calculate(calculate)) = @step(name) else return none
+  copy @calculated(calculate).1.first()
 }
 
 fn Model.rank(self, name: Str, field: Text, cell: Text) -> (Int, Text) {
@@ -128,9 +159,9 @@ pub fn Model.has_unmatched_row(self, join: JoinEntry) -> Bool {
   @rows(join.from).any(left => not lookup.any(right => is_match(join, left, right)))
 }
 
-// Whether a step can't be carried out without repeating or losing a row.
+// Whether a step can't be carried out without repeating or losing a row, or has a bad cell.
 pub fn Model.has_bad_rows(self, name: Str) -> Bool {
-  some(:join(join)) = @step(name) else return false
+  some(:join(join)) = @step(name) else return @first_bad_cell(name) is not none
   keys = @rows(join.lookup).map(row => join.on.values().map(key => row[key]))
   Set.of(keys).size < keys.size or (not join.drop_unmatched and @has_unmatched_row(join))
 }

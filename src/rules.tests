@@ -5,7 +5,7 @@ import ./hosting { Part, can_finish, permitted_hosts }
 import ./model { Flaw }
 import ./placement { Placement }
 import ./plan_file { BadInput }
-import ./plans { ParcelId }
+import ./plans { ParcelId, StepId }
 import ./samples { lines_of }
 import ./trials { Trial }
 import ./worlds
@@ -63,7 +63,11 @@ fn check_ending(trial: Trial) {
         == model.rows(model.file.report.from).map(row => fields.map(field => row[field]).join(" "))
       expect hosting.step_names(model).all(name => not permitted_hosts(model, name).is_empty())
     }
-    :failed(failure) => expect model.has_bad_rows(trial.plan.steps[failure.step].name)
+    :failed(failure) => {
+      name = trial.plan.steps[failure.step].name
+      expect model.has_bad_rows(name)
+      if model.first_bad_cell(name) is some(reason) { expect failure.problem.message() == reason }
+    }
     :stalled(placement) => {
       expect not can_finish(model, trial.faults)
       expect (placement is none) == hosting.lasting_nodes(model, trial.faults).is_empty()
@@ -154,6 +158,10 @@ test "a report that the lasting links can carry is finished with little patience
   expect relayed_reports >= 20
 }
 
+fn is_calculation(trial: Trial, step: StepId) -> Bool {
+  trial.plan.steps[step].action is :calculate(_)
+}
+
 test "the made-up runs reach the cases that matter" {
   set_time_limit(120s)
   checked = List.filled_by(600, seed => checked_trial(seed))
@@ -167,6 +175,16 @@ test "the made-up runs reach the cases that matter" {
   expect crossings.count(each => each.shipment.purpose is :checkpoint) >= 20
   expect crossings.count(each => each.shipment.purpose is :relay) >= 20
 
+  // A calculation's own result crosses a border, or has to wait for a host.
+  expect checked.count(trial => trial.outcome.trail.transfers.any(each => {
+    each.crosses_border() and is_calculation(trial, trial.plan.parcels[each.shipment.parcel].step)
+  })) >= 50
+
+  expect checked.count(trial => {
+    trial.outcome.ending is :stalled(some(placement))
+      and placement.waits.any(wait => is_calculation(trial, wait.step))
+  }) >= 10
+
   // A step waits because its permitted nodes are down, and a report is made despite a lasting
   // fault.
   expect outcomes.count(outcome => {
@@ -179,7 +197,7 @@ test "the made-up runs reach the cases that matter" {
   expect finished.count(trial => trial.faults.cuts.any(cut => cut.until is none)) >= 10
 }
 
-test "a plan is refused just when it's unsafe, and a join with bad rows is never finished" {
+test "a plan is refused just when it's unsafe, and a step with bad rows is never finished" {
   set_time_limit(120s)
   slip_chance = 0.1
   var refusals = List<Flaw>(), problems = List<BadRows>()
@@ -196,6 +214,8 @@ test "a plan is refused just when it's unsafe, and a join with bad rows is never
 
   for flaw in Flaw.all { expect refusals.count(each => each == flaw) >= 10 }
   expect problems.has(:repeated_key) and problems.has(:unmatched)
+  expect problems.any(problem => problem is :no_value(_, :divides_by_zero))
+  expect problems.any(problem => problem is :no_value(_, :too_large))
 }
 
 // The harm itself, with no labels involved: change every restricted value, and a country outside

@@ -32,7 +32,7 @@ pub fn made_up_cell(edit rng: Rng, field: Text) -> Text {
 
 type Maker { rng: Rng, model: Model, slip_chance: F64 }
 
-// Whether to risk a mistake here, which may make the plan unsafe or give a join bad rows.
+// Whether to risk a mistake here, which may make the plan unsafe or give a step bad rows.
 fn Maker.slips(edit self) -> Bool { @rng.chance(@slip_chance) }
 
 pub fn made_up_model(seed: Int, slip_chance: F64 = 0.0) -> Model {
@@ -196,17 +196,53 @@ fn Maker.add_calculation(edit self, from: Text) -> Text {
   var step = CalculateEntry { name: @next_name(), from, checkpoint: @rng.chance(0.4) }
   renamed = @some_of(@model.fields(from), 3)
   var taken = @model.fields(from).filter(field => not renamed.has(field))
+  var operands = taken.filter(field => @model.is_number(from, field))
   for field in renamed {
     names = if @model.is_number(from, field) { number_fields } else { text_fields }
     step.rename[field] = @unused_name(names, edit taken)
+    if @model.is_number(from, field) { operands.push(step.rename[field]) }
   }
 
-  for _ in 0..@rng.between(if renamed.is_empty() { 1 } else { 0 }, 2) {
-    name = @unused_name(text_fields, edit taken)
-    step.add.push(AdditionEntry { name, text: one_of(edit @rng, words) })
+  for _ in 0..@rng.between(if renamed.is_empty() { 1 } else { 0 }, 3) {
+    if @rng.chance(0.25) {
+      name = @unused_name(text_fields, edit taken)
+      step.add.push(AdditionEntry { name, text: one_of(edit @rng, words) })
+    } else {
+      name = @unused_name(number_fields, edit taken)
+      step.add.push(@made_up_number(name, operands))
+      operands.push(name)
+    }
   }
 
   @add(:calculate(step))
+}
+
+// A and B stand for fields. Whatever the rows hold, a safe formula has a value, which is at most
+// twice as large as they are. formulas.tests has wilder ones.
+const safe_formulas: List<Text> = [
+  "-A",
+  "A + B",
+  "A - B * 0.19",
+  "A * 0",
+  "A / 3",
+  "2 / (A * A + 1)",
+  "A * B / (B * B + 1)",
+  "7",
+]
+
+const risky_formulas: List<Text> = ["A / B", "1 / (A - B)", "A * 90000000000000 * 1000000"]
+
+fn Maker.made_up_number(edit self, name: Text, operands: [Text]) -> AdditionEntry {
+  var formula = one_of(edit @rng, if @slips() { risky_formulas } else { safe_formulas })
+  for letter in ["A", "B"] {
+    formula =
+      formula.replace(letter, if @rng.choice(operands) is some(field) { "[{field}]" } else { "5" })
+  }
+
+  var added = AdditionEntry { name, formula }
+  if @rng.chance(0.5) { added.places = @rng.below(5) }
+  if @rng.chance(0.5) { added.round = one_of<Text>(edit @rng, ["nearest", "down"]) }
+  added
 }
 
 fn Maker.unused_name(edit self, names: [Text], edit taken: List<Text>) -> Text {
