@@ -1,6 +1,6 @@
 // A calculated field's formula: how it's read, what it comes to, and whether that can be summed.
 import scan { Scanner }
-import ./fractions { Fraction, Operator, Rounding }
+import ./fractions { Fraction, Operator, Ratio, Rounding, ratio_of }
 import ./values { Amount }
 
 pub type Term = field(Size) | number(Amount) | negate | apply(Operator)
@@ -15,16 +15,59 @@ pub table NoValue | message: Str {
   too_large       | "is too large to hold"
 }
 
+// The exact values that these terms leave for later ones, or none if they divide by zero.
+pub spec fn values_after(terms: [Term], operands: [Amount]) -> List<Ratio>? {
+  term = terms.last() else return some([])
+  values = try values_after(terms[..terms.size - 1], operands)
+  match term {
+    :field(at) => values + [ratio_of(try operands.get(at))]
+    :number(amount) => values + [ratio_of(amount)]
+    :negate => {
+      last = try values.last()
+      values[..values.size - 1] + [Ratio { top: -last.top, bottom: last.bottom }]
+    }
+    :apply(operator) => {
+      value = try operator.exact(try values.get(values.size - 2), try values.last())
+      values[..values.size - 2] + [value]
+    }
+  }
+}
+
+// Nothing makes up for a division by zero.
+proof fn none_lasts(terms: [Term], count: Int, operands: [Amount]) {
+  require 0 <= count <= terms.size
+  claim if values_after(terms[..count], operands) is none { values_after(terms, operands) is none }
+
+  if count < terms.size { none_lasts(terms[..terms.size - 1], count, operands) }
+}
+
+pub spec fn Formula.exact(self, operands: [Amount]) -> Ratio? {
+  (try values_after(@terms, operands)).last()
+}
+
 // `operands` has the value of each of its fields.
 pub fn Formula.value(self, operands: [Amount], rounding: Rounding) -> Amount {
+  // It's the exact value, rounded once, unless there's none or that doesn't fit.
+  claim if succeeds {
+    @exact(operands) is some(exact) and result.units == exact.rounded_units(rounding)
+  }
+
+  claim if fails :divides_by_zero { @exact(operands) is none }
+  claim if fails :too_large {
+    @exact(operands) is some(exact) and not fractions.fits(exact.rounded_units(rounding))
+  }
+
   var stack = List<Fraction>()
-  for term in @terms {
+  for done, term in @terms {
+    invariant values_after(@terms[..done], operands) == some(stack.map(each => each.ratio()))
+
     value = match term {
       :field(at) => Fraction.of(operands[at])
       :number(amount) => Fraction.of(amount)
       :negate => pop(edit stack).negated()
       :apply(operator) => {
         right = pop(edit stack)
+        proof none_lasts(@terms, done + 1, operands)
         operator.apply(pop(edit stack), right) else fail NoValue.divides_by_zero
       }
     }
@@ -35,10 +78,30 @@ pub fn Formula.value(self, operands: [Amount], rounding: Rounding) -> Amount {
   pop(edit stack).rounded(rounding) else fail NoValue.too_large
 }
 
+pub spec fn are_zero_where(chosen: [Bool], amounts: [Amount]) -> Bool {
+  amounts.size == chosen.size
+    and every at, amount in amounts { not chosen[at] or amount.units == 0 }
+}
+
 // `operands` says whether each of its fields can be summed.
 pub fn Formula.is_summable(self, operands: [Bool]) -> Bool {
+  // Looked-up and written numbers add nothing to a sum on their own: where the fields that can be
+  // summed are 0, so is the formula.
+  claim every amounts: List<Amount> {
+    if result and are_zero_where(operands, amounts) and @exact(amounts) is some(exact) {
+      exact.top == 0
+    }
+  }
+
   var stack = List<Bool>()
-  for term in @terms {
+  for done, term in @terms {
+    invariant every amounts: List<Amount> {
+      if are_zero_where(operands, amounts)
+          and values_after(@terms[..done], amounts) is some(values) {
+        values.size == stack.size and every at, value in values { not stack[at] or value.top == 0 }
+      }
+    }
+
     is_summable = match term {
       :field(at) => operands[at]
       :number(_) => false
