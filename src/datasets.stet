@@ -277,7 +277,37 @@ pub fn total_of(inputs: [Dataset], total: Total) -> Dataset {
   details.total(total)
 }
 
+// Whether the cell is the addition's text, or else its formula's exact value, rounded once.
+pub spec fn is_cell_of(cell: Value, addition: Addition, operands: [Value]) -> Bool {
+  match addition.content {
+    :text(text) => cell == :text(text)
+    :number(formula, rounding) => cell is :number(amount)
+      and (every operand in operands { operand is :number(_) })
+      and formula.exact(operands.map(operand => if operand is :number(held) { held } else { 0 }))
+        is some(exact)
+      and amount.units == exact.rounded_units(rounding)
+  }
+}
+
 pub fn Dataset.calculate(self, calculation: Calculation) -> Dataset {
+  claim if succeeds { result.shape == @shape.calculated(calculation) }
+
+  // Each row is there once, in its place, and unchanged but for the fields that it gains.
+  claim if succeeds { result.rows.size == @rows.size }
+  claim if succeeds {
+    every number, row in result.rows { row[..@shape.columns.size] == @rows[number] }
+  }
+
+  // Each of those comes from the fields that it names, in that same row.
+  claim if succeeds {
+    every row in result.rows {
+      every at, addition in calculation.additions {
+        operands = cells_of(row, result.shape.positions(addition.operands()))
+        is_cell_of(row[@shape.columns.size + at], addition, operands)
+      }
+    }
+  }
+
   shape = @shape.calculated(calculation)
   additions = calculation.additions
   operands = additions.map(addition => shape.positions(addition.operands()))
@@ -286,8 +316,27 @@ pub fn Dataset.calculate(self, calculation: Calculation) -> Dataset {
 
 // `operands` has the positions of each addition's operands.
 fn extended(row: Row, additions: [Addition], operands: [List<Size>]) -> Row {
+  claim if succeeds {
+    result.size == row.size + additions.size and result[..row.size] == row
+  }
+
+  claim if succeeds {
+    every at, addition in additions {
+      is_cell_of(result[row.size + at], addition, cells_of(result, operands[at]))
+    }
+  }
+
   var cells = row
   for at, addition in additions {
+    invariant cells.size == row.size + at and cells[..row.size] == row
+    invariant every done in 0..at {
+      every position in operands[done] { position < cells.size }
+    }
+
+    invariant every done in 0..at {
+      is_cell_of(cells[row.size + done], additions[done], cells_of(cells, operands[done]))
+    }
+
     cells.push(added_cell(addition, cells_at(cells, operands[at])))
   }
 
@@ -295,6 +344,8 @@ fn extended(row: Row, additions: [Addition], operands: [List<Size>]) -> Row {
 }
 
 fn added_cell(addition: Addition, operands: [Value]) -> Value {
+  claim if succeeds { is_cell_of(result, addition, operands) }
+
   match addition.content {
     :text(text) => :text(text)
     :number(formula, rounding) => {

@@ -83,15 +83,17 @@ pub spec fn are_zero_where(chosen: [Bool], amounts: [Amount]) -> Bool {
     and every at, amount in amounts { not chosen[at] or amount.units == 0 }
 }
 
+// Whether the formula can only be 0 wherever the chosen fields are.
+pub spec fn Formula.is_zero_without(self, chosen: [Bool]) -> Bool {
+  every amounts: List<Amount> {
+    if are_zero_where(chosen, amounts) and @exact(amounts) is some(exact) { exact.top == 0 }
+  }
+}
+
 // `operands` says whether each of its fields can be summed.
 pub fn Formula.is_summable(self, operands: [Bool]) -> Bool {
-  // Looked-up and written numbers add nothing to a sum on their own: where the fields that can be
-  // summed are 0, so is the formula.
-  claim every amounts: List<Amount> {
-    if result and are_zero_where(operands, amounts) and @exact(amounts) is some(exact) {
-      exact.top == 0
-    }
-  }
+  // Looked-up and written numbers add nothing to a sum on their own.
+  claim if result { @is_zero_without(operands) }
 
   var stack = List<Bool>()
   for done, term in @terms {

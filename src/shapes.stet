@@ -606,9 +606,70 @@ pub fn Addition.operands(self) -> List<Text> {
   formula.fields
 }
 
+// Whether this is the field that the addition gives, where `operands` are the fields that it names.
+pub spec fn Column.is_made_by(self, addition: Addition, operands: [Column]) -> Bool {
+  @name == addition.name
+    and @label.is_union_of(operands.map(operand => operand.label))
+    and (@kind is :text) == (addition.content is :text(_))
+    and (every operand in operands { operand.kind is not :text })
+    and (@kind is not :amount
+      or (addition.content is :number(formula, _)
+        and formula.is_zero_without(operands.map(operand => operand.kind is :amount))))
+}
+
+pub spec fn Column.is_added_after(self, earlier: [Column], addition: Addition) -> Bool {
+  any operands: List<Column> {
+    operands.map(operand => operand.name) == addition.operands()
+      and (every operand in operands { earlier.has(operand) })
+      and @is_made_by(addition, operands)
+  }
+}
+
+pub spec fn is_added_at(columns: [Column], place: Int, addition: Addition) -> Bool {
+  0 <= place < columns.size and columns[place].is_added_after(columns[..place], addition)
+}
+
 pub fn Shape.calculated(self, calculation: Calculation) -> Shape {
+  // The rows gain no restriction, and stand for the same tables.
+  claim if succeeds { result.row_label == @row_label and result.tables == @tables }
+  claim if succeeds {
+    result.columns.size == @columns.size + calculation.additions.size
+  }
+
+  claim if succeeds { are_distinct(result.fields()) }
+
+  // Nothing but its name changes in a field that was there.
+  claim if succeeds {
+    every at, column in @columns {
+      result.columns[at]
+        == Column { ..column, name: calculation.renames.get(column.name) else column.name }
+    }
+  }
+
+  // An added field has just the restrictions of its operands, which come before it.
+  claim if succeeds {
+    every at, addition in calculation.additions {
+      is_added_at(result.columns, @columns.size + at, addition)
+    }
+  }
+
+  // The result may be wherever its input may, and nowhere else.
+  claim if succeeds {
+    every country: Country { result.permits(country) == @permits(country) }
+  }
+
   var shape = @renamed(calculation.renames)
-  for addition in calculation.additions { shape.columns.push(shape.added(addition)) }
+  spec kept = shape.columns
+  for done, addition in calculation.additions {
+    invariant shape.columns.size == kept.size + done and shape.columns[..kept.size] == kept
+    invariant every at in 0..done {
+      is_added_at(shape.columns, kept.size + at, calculation.additions[at])
+    }
+
+    invariant every country: Country { shape.permits(country) == @permits(country) }
+
+    shape.columns.push(shape.added(addition))
+  }
 
   check_distinct(shape.columns)
   shape
@@ -625,20 +686,38 @@ fn Shape.renamed(self, renames: Map<Text, Text>) -> Shape {
 
 // The field that an addition puts after these.
 fn Shape.added(self, addition: Addition) -> Column {
+  claim if succeeds { result.is_added_after(@columns, addition) }
+  claim if succeeds {
+    every country: Country {
+      if @permits(country) { result.label.permits(country) }
+    }
+  }
+
   name = addition.name
-  :number(formula, _) = addition.content else return Column { name, kind: :text, label: Label {} }
+  :number(formula, _) = addition.content else {
+    column = Column { name, kind: :text, label: Label {} }
+    prove column.is_made_by(addition, List<Column>())
+    return column
+  }
+
   operands = formula.fields.map(field => {
     @column(field) catch _ { fail Mistake.unknown_operand(name, field) }
   })
 
   var label = Label {}
-  for operand in operands {
+  for at, operand in operands {
+    invariant label.is_union_of(operands[..at].map(done => done.label))
+    invariant every done in operands[..at] { done.kind is not :text }
+
     if operand.kind is :text { fail Mistake.text_operand(name, operand.name) }
     label = label.combined(operand.label)
   }
 
   is_summable = formula.is_summable(operands.map(operand => operand.kind is :amount))
-  Column { name, kind: if is_summable { :amount } else { :factor }, label }
+  column = Column { name, kind: if is_summable { :amount } else { :factor }, label }
+  prove operands.map(operand => operand.name) == addition.operands()
+  prove column.is_made_by(addition, operands)
+  column
 }
 
 // Returns the input's name for a field of the result, or none if the field is added.
