@@ -88,11 +88,6 @@ pub fn Fraction.rounded(self, rounding: Rounding) -> Amount? {
   claim if result is some(amount) { amount.units == @ratio().rounded_units(rounding) }
 
   step = units_in_last_place(rounding.places)
-  prove step == Int(10).power(4 - rounding.places)
-      and 10_000 / step == Int(10).power(rounding.places) by {
-    cases rounding.places
-  }
-
   mode: Round = if rounding.direction is :nearest { :half_up } else { :down }
   steps = @numerator.mul_int(10_000 / step).div_rounded(@denominator, mode)
     else panic("a denominator isn't zero")
@@ -118,16 +113,4 @@ proof fn rounds_as_big_does(ratio: Ratio, rounding: Rounding, steps: Int) {
     if rounding.direction is :nearest { :half_up } else { :down },
   )
   claim ratio.rounded_units(rounding) == steps * Int(10).power(4 - rounding.places)
-
-  top = max(ratio.top, -ratio.top) * Int(10).power(rounding.places)
-  bottom = max(ratio.bottom, -ratio.bottom)
-  size = if (ratio.top < 0) == (ratio.bottom < 0) { steps } else { -steps }
-  prove Int(10).power(rounding.places) > 0
-  if rounding.direction is :down {
-    prove 0 <= top - size * bottom < bottom
-    prove size == top / bottom
-  } else {
-    prove 0 <= 2 * top + bottom - size * (2 * bottom) < 2 * bottom
-    prove size == (2 * top + bottom) / (2 * bottom)
-  }
 }

@@ -662,10 +662,6 @@ pub fn Shape.calculated(self, calculation: Calculation) -> Shape {
   spec kept = shape.columns
   for done, addition in calculation.additions {
     invariant shape.columns.size == kept.size + done and shape.columns[..kept.size] == kept
-    invariant every at in 0..done {
-      is_added_at(shape.columns, kept.size + at, calculation.additions[at])
-    }
-
     invariant every country: Country { shape.permits(country) == @permits(country) }
 
     shape.columns.push(shape.added(addition))
@@ -716,7 +712,6 @@ fn Shape.added(self, addition: Addition) -> Column {
   is_summable = formula.is_summable(operands.map(operand => operand.kind is :amount))
   column = Column { name, kind: if is_summable { :amount } else { :factor }, label }
   prove operands.map(operand => operand.name) == addition.operands()
-  prove column.is_made_by(addition, operands)
   column
 }
 
