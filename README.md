@@ -2,8 +2,9 @@
 
 Builds a group report on simulated subsidiary nodes, and keeps restricted fields, and anything
 derived from them, within their permitted countries. You give it tables, restrictions and a plan of
-filters, joins and totals. The nodes place the steps to reduce traffic, and move them after outages
-and lost transfers. It prints the report, where each step ran, and which fields crossed which border.
+filters, joins, calculations and totals. The nodes place the steps to reduce traffic, and move them
+after outages and lost transfers. It prints the report, where each step ran, and which fields crossed
+which border.
 
 ## Running it
 
@@ -11,6 +12,7 @@ and lost transfers. It prints the report, where each step ran, and which fields 
     tmp/main examples/trading-house
     tmp/main examples/trading-house --faults examples/trading-house/storm.json --log
     tmp/main examples/trading-house --faults examples/trading-house/germany-down.json
+    tmp/main examples/own-books
 
 The first run prints:
 
@@ -27,7 +29,8 @@ The first run prints:
     ...
 
 In the second, Frankfurt goes down and Hamburg carries on from its checkpoint, with the same report.
-In the third, no German node is up, so the German steps wait and name their restrictions.
+In the third, no German node is up, so the German steps wait and name their restrictions. The fourth
+turns books that are kept in euros and rupiah, under their own column names, into yen.
 
 The exit code is 0 for a report, 1 if steps are still waiting, 2 for a mistake in the input, and 3
 if the output was lost. `--help` lists the other options.
@@ -50,6 +53,7 @@ The folder has `plan.json`, and `NAME.csv` with a header row for each table. See
 | `filter` | Keeps the rows of `from` whose `field` `is` `=`, `!=`, `<`, `<=`, `>` or `>=` the `value`, which is always in quotes. |
 | `join` | Matches each row of `from` with one row of `lookup`, `on` pairs of fields, and adds the fields in `bring`. A row with no match is an error, unless `drop_unmatched` is true. |
 | `total` | Takes the rows of every input in the list `from`, groups them `by` some fields, and works out the `sum` of others. `count` names a field for the number of rows. |
+| `calculate` | Gives fields of `from` the new names in `rename`, all at once, and then puts the fields in `add` last, in order. See [Calculating](#calculating). |
 
 An approval never covers a restricted field that the total is grouped by, and one that would take it to
 a barred country is refused. From a join on, a key of the lookup and all the fields that were matched
@@ -64,6 +68,29 @@ A faults file, such as [storm.json](examples/trading-house/storm.json), may have
 `loss_percent`, `repeat_percent`, `max_delay` (1 to 100 ticks), `outages` of a `node`, and `cuts`
 `between` two nodes. An outage or a cut lasts `from` a tick (or the start) `until` another (or
 forever). The same input and seed always give the same run.
+
+### Calculating
+
+    {"name": "de_yen", "do": "calculate", "from": "de_rated",
+     "rename": {"Artikel": "product"},
+     "add": [{"name": "yen", "formula": "Menge * [Preis netto] * eur", "places": 0},
+             {"name": "company", "text": "Germany"}]}
+
+At least one field has to be renamed or added. An added field has a fixed `text` or a `formula`, which
+is made of number fields, numbers, `+ - * /`, negation and parentheses. It uses the new names, and may
+use fields that were added before it, as rounded. A name goes in square brackets unless it's only ASCII
+letters, digits and `_`, with no leading digit.
+
+- **Rounding.** A formula is worked out exactly and rounded once, to `places` (0 to 4, by default 4).
+  `round` is `"nearest"` (the default, with halves away from zero) or `"down"` (toward zero). Dividing
+  by zero, or a rounded value that doesn't fit, ends the run with 2, and names the first bad field of
+  the first bad row.
+- **Borders.** A renamed field keeps its restrictions, and a calculated one has those of every field in
+  its formula, even in `price * 0`. So either may be a restricted key. A fixed text has none. The trail
+  lists fields by their names when sent, but its basis and the waits name the source fields.
+- **Summing.** `a * b` can be summed if either side can, `a / b` and `-a` if `a` can, and `a + b` and
+  `a - b` only if both can. A written number can't. So if `rate` and `fee` were looked up,
+  `euros * rate` can be summed, but `rate * 1` and `yen + fee` can't.
 
 ## How the nodes work
 There's no coordinator. Nodes pass on heartbeats that say who has which result and which links are
@@ -85,6 +112,8 @@ Each of these is about calls that succeed. That a good plan isn't refused is onl
 - The labels of a filter's, a join's or a total's result cover the fields that it tested, matched,
   grouped by and summed, in every input. In a join's result, a matched field or a brought key has the
   restrictions of that key and of every field that was matched with it, and no field gains any others.
+- A renamed field keeps its label. An added field has just the restrictions of the fields that it
+  names, and its value comes from just those cells of its own row. The rows gain no restriction.
 - A total gets just the approvals that name it. It may enter a country only if each restriction that
   bars the country has its own approval for it, and no approval lifts the label of a group's key.
 - The sender, receiver and fields of every chunk that's given to the network are put on the trail and
@@ -112,6 +141,16 @@ counts of missed heartbeats or what a download asks for. That's only tested.
 - A download that's given chunks of one result, in any order and with any repeats, can complete only
   with exactly that result's rows.
 
+**Calculations**
+- A calculation keeps each row once, in its place, with its values unchanged. No two fields of the
+  result have one name, and a renamed field can be summed just if it could be before.
+- Each calculated number is its formula's exact value, rounded once as its `places` and `round` say. A
+  formula gives no value only if it does divide by zero, or if its rounded value doesn't fit. Reading
+  the formula's text, with its precedence, is only tested.
+- A calculated field can be summed only if it's 0 wherever its formula's summable fields are all 0, so
+  a looked-up or written number adds nothing to a sum on its own. That just the formulas described
+  above can be summed is only tested.
+
 **Hosts and waits**
 - A step is given only to a node that's believed to be alive, in a country where all of its inputs
   are permitted.
@@ -126,8 +165,10 @@ address or an approval, and only the command can call those two.
 ## What's only tested
 The proofs stop at single steps, messages and placements. The rest is compared with a separate, plain
 model, on made-up plans and faults. Those have up to seven nodes, overlapping restrictions, decimals,
-every comparison, unsafe plans, and outages and cuts that never end.
-- Reading the files, including a filter's value, and giving each step its own inputs and fields.
+every comparison, swapped names, formulas, unsafe plans, and outages and cuts that never end.
+- Reading the files, including a filter's value and a calculation's formulas, `places` and `round`, and
+  giving each step its own inputs and fields.
+- That a failed calculation names the first bad field of the first bad row.
 - That a node runs each step on the right rows, answers a request with the right chunks, and keeps
   the chunks of different results apart. So a whole report's counting each source row once is tested,
   though each step's is proved.
@@ -142,7 +183,8 @@ every comparison, unsafe plans, and outages and cuts that never end.
 These are tested in fixed cases:
 - That placement reduces traffic.
 - Size: 61 nodes take about half a second, and a million rows about a second and 700 MB. Time grows
-  steeply with nodes, and by hand 201 took 9 s, and 61 that were linked only in a chain took 14 s.
+  steeply with nodes, and by hand 201 took 9 s, and 61 that were linked only in a chain took 14 s. A
+  million rows that are joined, turned into yen and totaled take about 1.5 s and 1.1 GB.
 
 Heartbeats and requests cross any border. That they tell nothing about restricted rows is tested by
 running made-up plans on two sets of rows, and comparing every message that isn't a chunk, in full and
