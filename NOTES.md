@@ -4,6 +4,7 @@
 - **Should a copy that's calculated before a join share what the join gives its source?** I took it
   that it shouldn't, like any other stand-in. So if an open `code` is copied by `code * 1` and then
   matched with restricted ids, an approved total can be grouped by the copy, and shows which matched.
+  The same goes for `code` itself, if it's the copy that's matched.
 - **May a formula cancel the field that makes it summable?** I took it that it may, since the rules for
   summing go by how it's written. So `rate * yen / yen` can be summed, although it equals `rate`.
 
