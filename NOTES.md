@@ -1,12 +1,11 @@
 # Notes
 
 ## Open questions about the spec
-- **Should a copy that's calculated before a join share what the join gives its source?** I took it
-  that it shouldn't, like any other stand-in. So if an open `code` is copied by `code * 1` and then
-  matched with restricted ids, an approved total can be grouped by the copy, and shows which matched.
-  The same goes for `code` itself, if it's the copy that's matched.
-- **May a formula cancel the field that makes it summable?** I took it that it may, since the rules for
-  summing go by how it's written. So `rate * yen / yen` can be summed, although it equals `rate`.
+- **Should an approval cover the lowest or highest value of a restricted field?** The ticket says that
+  any field will do, and that the values travel with the total. But each is a source row's own value,
+  so that would break rules 1 and 9, and get around rule 7. I kept the rules: such a value has all of
+  its field's restrictions, whatever the total's approvals say. The plan isn't refused, since the value
+  can still be used at home. A step or a report that needs it abroad waits, and names the restriction.
 
 ## Rules that must always hold
 1. A restricted field never leaves its permitted countries, even in a checkpoint or a retry.
@@ -25,12 +24,17 @@
    an approved total's figures.
 10. Each calculated number is its formula's exact value, rounded once.
 11. Calculating never adds, loses or reorders rows, or lets a looked-up number be summed on its own.
+12. Some row of the group has each lowest or highest value, and none has one beyond it.
+13. Asking for lowest or highest values changes no group, sum or count.
 
 ## Other rules
 - A derivative is any value that's worked out from a restricted field, and also which rows (and how
   many) passed a filter or a join on one.
 - An approval never covers a restricted field that the total is grouped by. One that would take such
   a field to a barred country is refused.
+- A lowest or highest value isn't one of the figures that an approval covers, even if its field is a
+  sum. It keeps what an earlier total's approval gave that sum. An approval does cover which rows an
+  open field's value was picked from.
 - An approved total may have a group of one row.
 - A stand-in that no join matched with a restricted field, such as an open field that's looked up or a
   copy that was made before the join, is restricted only if the plan restricts it.
@@ -39,13 +43,15 @@
 - The output's reader has all of the tables. The trail and the log belong to no country, and their
   counts of cells and retries depend on restricted rows.
 - A blank line is skipped, even in a table of one column. Write `""` for a row with an empty value.
-- A field in `bring`, `sum`, `rename` or a formula that no later step uses still travels, and can make
-  its step wait. A formula that no later step uses is still worked out, and can end the run.
+- A field in `bring`, `sum`, `lowest`, `highest`, `rename` or a formula that no later step uses still
+  travels to its step, and can make it wait. A formula, or a lowest or highest value, that no later step
+  uses is still worked out, and can end the run.
 - A table can't be at a node where any of its fields is restricted. Copies of it are identical.
 - A column whose header is blank is named by its place, as in `column 3`.
 - A plan whose restrictions leave a step or the report no host at all isn't refused. It waits.
 - A total is refused if two of its inputs come from the same table, even through filters that can't
-  overlap, or if it sums a field that a join brought in or that was a group's key.
+  overlap, or if it sums a field that a join brought in, that was a group's key, or that's a lowest or
+  highest value.
 - A lookup with a key twice, or a sum that doesn't fit, ends the run with 2. A lookup's rows that
   nothing matches are ignored.
 - Every table and step has to be used by the report, and `report` can't be the name of one.
@@ -57,7 +63,7 @@
 - A new field's name is blank if it's empty or only white space. A fixed `text` may be blank, a field
   may be renamed to its own name, and an added field may take a name that a rename has freed.
 - Text is compared byte by byte. A total's rows are sorted by their keys, and with no `by` it has
-  one row even if it has no input rows.
+  one row even if it has no input rows, unless it asks for a lowest or highest value. Then it fails.
 - Placement first avoids failing links, then reduces the cells that cross borders, and then all
   cells. It goes by guesses from the tables' sizes, never by a result's real size. A calculation is
   guessed to have as many rows as its input.

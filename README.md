@@ -62,7 +62,9 @@ with it have each other's restrictions. The other pairs in `on` gain nothing fro
 **The program doesn't guess at other stand-ins.** An open field that's looked up by a restricted id,
 such as a name, or a copy of a field that was made before the join, is restricted only if the plan
 restricts it. So an approved total can give details away by being grouped by one, or by a group of
-one row.
+one row. For example, if an open `code` is copied by `code * 1` and then matched with restricted ids,
+an approved total can be grouped by the copy, and shows which codes matched. The same goes for `code`
+itself, if it's the copy that's matched.
 
 A faults file, such as [storm.json](examples/trading-house/storm.json), may have a `seed`,
 `loss_percent`, `repeat_percent`, `max_delay` (1 to 100 ticks), `outages` of a `node`, and `cuts`
@@ -90,7 +92,8 @@ letters, digits and `_`, with no leading digit.
   lists fields by their names when sent, but its basis and the waits name the source fields.
 - **Summing.** `a * b` can be summed if either side can, `a / b` and `-a` if `a` can, and `a + b` and
   `a - b` only if both can. A written number can't. So if `rate` and `fee` were looked up,
-  `euros * rate` can be summed, but `rate * 1` and `yen + fee` can't.
+  `euros * rate` can be summed, but `rate * 1` and `yen + fee` can't. This goes by how a formula is
+  written, so `rate * yen / yen` can be summed, although it equals `rate`.
 
 ## How the nodes work
 There's no coordinator. Nodes pass on heartbeats that say who has which result and which links are
