@@ -1,5 +1,6 @@
 // Rows together with their shape. Only this module can put the two together, so rows can't be
 // parted from their labels by mistake.
+import ./extremes { Choice }
 import ./formulas { NoValue }
 import ./policy { Country }
 import ./shapes { Addition, Calculation, Filter, Join, Shape, Total }
@@ -10,13 +11,19 @@ pub type Dataset { pub readonly shape: Shape, pub readonly rows: List<Row> }
   claim every row in @rows { row.size == @shape.columns.size }
 
 // Something wrong with a step's rows. It holds no value, since that might be a restricted one.
-pub type BadRows = repeated_key | unmatched | overflow | no_value(field: Text, reason: NoValue)
+pub type BadRows =
+  | repeated_key
+  | unmatched
+  | overflow
+  | no_rows(field: Text)
+  | no_value(field: Text, reason: NoValue)
 
 pub fn BadRows.message(self) -> Text {
   match self {
     :repeated_key => "the lookup has two rows with one key, so a row would be counted twice"
     :unmatched => "a row has no match in the lookup, so it would be left out"
     :overflow => "a sum is too large to hold"
+    :no_rows(field) => "{field} has no rows to choose from"
     :no_value(field, reason) => "{field} {reason.message}"
   }
 }
@@ -219,12 +226,17 @@ fn Dataset.total(self, total: Total) -> Dataset {
     every at in total.by.size..@shape.columns.size { @shape.columns[at].kind is :amount }
   }
 
-  shape = @shape.approved_total(total)
+  shape = @shape.total_with_picks(total)
   proof shapes.fields_in_order(@shape, total)
   keys = @shape.positions(total.by)
   summed = @shape.positions(total.sum)
-  rows = totals.of(@rows, keys, summed, has_count: total.count is not none) catch _ {
+  choices = total.picks.map(pick => Choice { position: @shape.position(pick.field), end: pick.end })
+  figures = totals.of(@rows, keys, summed, has_count: total.count is not none) catch _ {
     fail BadRows.overflow
+  }
+
+  rows = extremes.extend(figures, @rows, keys, choices) catch _ {
+    fail BadRows.no_rows(total.picks[0].name)
   }
 
   Dataset { shape, rows }
@@ -267,7 +279,7 @@ pub fn total_of(inputs: [Dataset], total: Total) -> Dataset {
     }
   }
 
-  fields = total.by + total.sum
+  fields = total.fields()
   selections = inputs.map(input => input.select(fields))
   spec part_shapes = selections.map(part => part.shape)
   details = stack_all(selections)

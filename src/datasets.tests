@@ -1,6 +1,7 @@
 import ./formulas
 import ./fractions { Rounding }
 import ./policy { Approval }
+import ./shapes { Pick }
 import ./samples { lines_of, sales, table_of }
 
 test "a table may travel once its restricted field is dropped" {
@@ -121,6 +122,70 @@ test "a total that could count a row twice is refused" {
   products = table_of("products", "id cost#", ["rice 3", "tea 1"])
   joined = sales().join(products, join_on("product", ["cost"]))
   expect joined.total(Total { by: [], sum: ["cost"], count: none }) fails :not_summable("cost")
+}
+
+fn with_highest(field: Text, total: Total) -> Total {
+  Total { ..total, picks: [Pick { field, end: :highest, name: "top" }] }
+}
+
+test "a total can pick from a key, from a field that it sums, or from any other" {
+  (field, expected) = each(
+    ("product", "rice -1.5 2 rice, tea 10 1 tea"),
+    ("amount", "rice -1.5 2 2.5, tea 10 1 10"),
+    ("customer", "rice -1.5 2 bo, tea 10 1 ann"),
+  )
+  total = total_of([sales()], with_highest(field, amount_by(["product"])))
+  expect total.shape.fields() == ["product", "amount", "orders", "top"]
+  expect lines_of(total).join(", ") == expected
+}
+
+test "with no rows, only a grand total has nothing to pick" {
+  empty = table_of("sales", "product amount#", [])
+  expect lines_of(empty.total(with_highest("amount", amount_by(["product"])))) == []
+  expect empty.total(with_highest("amount", amount_by([]))) fails :no_rows("top")
+}
+
+test "an approval frees a total's figures, and never a restricted value that it picks" {
+  pay = table_of("pay", "unit person! amount#!", ["food ann 5", "food bo 6"])
+  total = pay.total(with_highest(each("person", "amount"), amount_by(["unit"], [to_japan()])))
+  expect total.select(["unit", "amount", "orders"]).shape.permits("JP")
+  expect not total.select(["top"]).shape.permits("JP") and total.shape.permits("DE")
+
+  // Nor does a later total's approval, whether it picks the value again or is grouped by it.
+  expect not total.total(with_highest("top", amount_by([], [to_japan()]))).shape.permits("JP")
+  expect total.total(amount_by(["top"], [to_japan()])) fails :restricted_key("top", "eu")
+}
+
+test "a value that's picked from a matched field or a calculated copy stays home too" {
+  products = table_of("products", "id!", ["rice", "tea"])
+  matched = sales().join(products, join_on("product", []))
+  expect not matched.total(with_highest("product", amount_by([], [to_japan()]))).shape.permits("JP")
+
+  copied = table_of("pay", "amount#!", ["5"]).calculate(adding([("same", "amount * 1")]))
+  expect not copied.total(with_highest("same", amount_by([], [to_japan()]))).shape.permits("JP")
+}
+
+test "an open value that's picked from restricted rows needs an approval" {
+  anns = sales().filter(Filter { field: "customer", comparison: :equal, value: "ann" })
+  expect not anns.total(with_highest("product", amount_by([]))).select(["top"]).shape.permits("JP")
+  expect anns.total(with_highest("product", amount_by([], [to_japan()]))).shape.permits("JP")
+}
+
+test "the highest of some approved sums may go where they may" {
+  pay = table_of("pay", "unit amount#!", ["food 5", "fuel 7", "food 6"])
+  best = pay.total(amount_by(["unit"], [to_japan()])).total(with_highest("amount", amount_by([])))
+  expect lines_of(best) == ["18 2 11"]
+  expect best.shape.permits("JP") and not best.shape.permits("US")
+}
+
+test "a picked number can't be summed, and in a formula it counts as looked up" {
+  worked = sales()
+    .total(with_highest("amount", amount_by(["product"])))
+    .calculate(adding([("same", "top * 1"), ("at_most", "top * orders")]))
+  sum_of_top = Total { by: [], sum: ["top"], count: none }
+  expect worked.total(sum_of_top) fails :not_summable_extreme("top")
+  expect worked.total(Total { ..sum_of_top, sum: ["same"] }) fails :not_summable_formula("same")
+  expect lines_of(worked.total(Total { ..sum_of_top, sum: ["at_most"] })) == ["15"]
 }
 
 fn renaming(renames: [(Text, Text)]) -> Calculation {

@@ -139,7 +139,7 @@ pub fn Action.fields_needed(self, at: Size, wanted: [Text]) -> List<Text> {
     :filter(filter) => wanted + [filter.field]
     :join(join) if at == 0 => wanted.filter(field => not join.bring.has(field)) + join.on
     :join(join) => join.keys + join.bring
-    :total(total) => total.by + total.sum
+    :total(total) => total.fields()
     :calculate(calculation) => {
       operands = calculation.additions.flat_map(addition => addition.operands())
       (wanted + calculation.renames.values() + operands).filter_map(

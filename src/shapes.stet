@@ -2,6 +2,7 @@
 // kind of step has a function here that checks it and works out the shape of its result.
 part proofs/shapes
 
+import ./extremes { End }
 import ./formulas { Formula }
 import ./fractions { Rounding }
 import ./policy { Approval, Country, Label, Limit }
@@ -9,8 +10,9 @@ import ./values { Amount, Comparison, Value }
 
 // An `amount` is a number that can be added up. A `reference` is a number that doesn't stand for
 // its own row, such as one that a join looked up, so adding it up would miscount. So would adding
-// up a `factor`, which is any calculated number that isn't an amount.
-pub type Kind = text | amount | reference | factor
+// up a `factor`, which is any calculated number that isn't an amount, or an `extreme`, which is a
+// group's lowest or highest number.
+pub type Kind = text | amount | reference | factor | extreme
 
 pub data Column { name: Text, kind: Kind, label: Label }
 
@@ -34,6 +36,7 @@ pub type Mistake =
   | counted_twice(table_name: Text)
   | not_summable(Text)
   | not_summable_formula(Text)
+  | not_summable_extreme(Text)
   | restricted_key(field: Text, restriction: Text)
   | unknown_operand(field: Text, operand: Text)
   | text_operand(field: Text, operand: Text)
@@ -49,6 +52,7 @@ pub fn Mistake.message(self) -> Text {
     :not_summable(field) =>
       "{field} can't be summed, since it's text, a group's key or looked up by a join"
     :not_summable_formula(field) => "{field} can't be summed, since its formula would add up a key, or a looked-up or written number"
+    :not_summable_extreme(field) => "{field} can't be summed, since it's a lowest or highest value"
     :restricted_key(field, restriction) =>
       "it's grouped by {field}, so approving it would export a field that {restriction} restricts"
     :unknown_operand(field, operand) =>
@@ -377,10 +381,26 @@ fn Column.stacked(self, other: Column) -> Column {
 }
 
 // Groups rows by the fields `by`, and adds up the fields `sum` in each group. `count` names a new
-// field, for the number of rows.
-pub data Total { by: List<Text>, sum: List<Text>, count: Text?, approvals: List<Approval> = [] }
+// field, for the number of rows. The `picks` go last.
+pub data Total {
+  by: List<Text>,
+  sum: List<Text>,
+  count: Text?,
+  picks: List<Pick> = [],
+  approvals: List<Approval> = [],
+}
 
-// The shape of a total before any approval.
+// A new field, `name`, for each group's lowest or highest value of `field`.
+pub data Pick { field: Text, end: End, name: Text }
+
+// The fields that it reads: its keys, those that it sums, and then any others that it picks from.
+pub fn Total.fields(self) -> List<Text> {
+  var fields = @by + @sum
+  for pick in @picks { fields.push_unique(pick.field) }
+  fields
+}
+
+// The shape of a total's keys and figures, before any approval.
 pub fn Shape.totaled(self, total: Total) -> Shape {
   // The groups may go only where the rows and their keys may.
   claim if succeeds {
@@ -414,6 +434,7 @@ pub fn Shape.totaled(self, total: Total) -> Shape {
   sums = @selected(total.sum).columns
   if sums.first_where(column => column.kind is not :amount) is some(column) {
     if column.kind is :factor { fail Mistake.not_summable_formula(column.name) }
+    if column.kind is :extreme { fail Mistake.not_summable_extreme(column.name) }
     fail Mistake.not_summable(column.name)
   }
 
@@ -428,7 +449,20 @@ fn count_column(total: Total) -> List<Column> {
   [Column { name, kind: :amount, label: Label {} }]
 }
 
-// The shape of a total, once its approvals are applied.
+// The shape of a whole total. A picked value is one detail's own and not a figure, so it's added
+// after the approvals, which mustn't lift its field's restrictions.
+pub fn Shape.total_with_picks(self, total: Total) -> Shape {
+  figures = @approved_total(total)
+  columns = figures.columns + total.picks.map(pick => @column(pick.field).picked_as(pick.name))
+  check_distinct(columns)
+  Shape { ..figures, columns }
+}
+
+fn Column.picked_as(self, name: Text) -> Column {
+  Column { name, kind: if @kind is :text { :text } else { :extreme }, label: @label }
+}
+
+// The shape of a total's keys and figures, once its approvals are applied.
 pub fn Shape.approved_total(self, total: Total) -> Shape {
   // Each approval lifts its own restriction for its own countries, and all the others still hold.
   claim if succeeds {
