@@ -13,6 +13,8 @@ limits src/main.stet
   only src/main may use src/planning.check
   // An approval is applied only by running its step.
   only src/plans may use src/datasets.total_of
-  only src/nodes, src/planning may use src/plans.Action.run
+  only src/plans may use src/datasets.empty_total_of
+  only src/nodes may use src/plans.Action.run
+  only src/planning may use src/plans.Action.dry_run
   // A node signs its envelopes with its own site.
   only src/nodes may use src/messages.Envelope.seal

@@ -289,6 +289,12 @@ pub fn total_of(inputs: [Dataset], total: Total) -> Dataset {
   details.total(total)
 }
 
+// Has the shape that total_of gives, and no rows.
+pub fn empty_total_of(inputs: [Dataset], total: Total) -> Dataset {
+  details = stack_all(inputs.map(input => input.select(total.fields())))
+  Dataset { shape: details.shape.total_with_picks(total), rows: [] }
+}
+
 // Whether the cell is the addition's text, or else its formula's exact value, rounded once.
 pub spec fn is_cell_of(cell: Value, addition: Addition, operands: [Value]) -> Bool {
   match addition.content {

@@ -61,6 +61,8 @@ pub data TotalEntry {
   by: List<Text> = [],
   sum: List<Text> = [],
   count: Text?,
+  lowest: Map<Text, Text> = Map(),
+  highest: Map<Text, Text> = Map(),
   checkpoint: Bool = false,
 }
 

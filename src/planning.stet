@@ -1,14 +1,16 @@
 // Checks a plan file against its tables, and turns it into a Plan.
 import unicode
 import ./datasets { Dataset }
+import ./extremes { End }
 import ./formulas
 import ./fractions { Direction, Places, Rounding }
 import ./plan_file {
-  AdditionEntry, ApprovalEntry, CalculateEntry, PlanFile, StepEntry, TableEntry, bad_input,
+  AdditionEntry, ApprovalEntry, CalculateEntry, PlanFile, StepEntry, TableEntry, TotalEntry,
+  bad_input,
 }
 import ./plans { Action, Parcel, ParcelId, Plan, Step, StepId }
 import ./policy { Approval }
-import ./shapes { Addition, Calculation, Content, Filter, Join, Mistake, Total }
+import ./shapes { Addition, Calculation, Content, Filter, Join, Mistake, Pick, Total }
 import ./sites { NodeId, Site }
 
 // A step that has been checked, before it's known which of its fields later steps need.
@@ -16,7 +18,7 @@ data Draft {
   name: Text,
   action: Action,
   inputs: List<StepId>,
-  dry_run: Dataset,  // Its result if the tables had no rows.
+  dry_run: Dataset,  // The shape of its result, with no rows.
   estimated_rows: Int,
   is_checkpointed: Bool = false,
 }
@@ -111,12 +113,29 @@ fn Planner.add_entry(edit self, entry: StepEntry) {
       approvals = @approvals
         .filter(approval => approval.total == step.name)
         .map(approval => Approval.new(approval.restriction, approval.to))
-      total = Total { by: step.by, sum: step.sum, count: step.count, approvals }
+      total = Total {
+        by: step.by,
+        sum: step.sum,
+        count: step.count,
+        picks: picks_of(step),
+        approvals,
+      }
+
       @add_step(step.name, :total(total), step.from, step.checkpoint)
     }
     :calculate(step) =>
       @add_step(step.name, :calculate(calculation_of(step)), [step.from], step.checkpoint)
   }
+}
+
+fn picks_of(step: TotalEntry) -> List<Pick> {
+  picks = step.lowest.map((field, name) => Pick { field, end: End.lowest, name })
+    + step.highest.map((field, name) => Pick { field, end: End.highest, name })
+  if picks.first_where(pick => is_blank(pick.name)) is some(pick) {
+    fail bad_input("step {step.name}: the name of the {pick.end.name} {pick.field} is blank")
+  }
+
+  picks
 }
 
 fn calculation_of(step: CalculateEntry) -> Calculation {
@@ -189,7 +208,7 @@ fn Planner.add_step(
   proved require has_own_approvals(name, action, @approvals)
 
   inputs = input_names.map(input => @step_named(input, name))
-  dry_run = action.run(inputs.map(input => @drafts[input].dry_run.slice(0, 0))) catch e {
+  dry_run = action.dry_run(inputs.map(input => @drafts[input].dry_run)) catch e {
     match e {
       Mistake(mistake) => fail bad_input("step {name}: {mistake.message()}")
       else => panic("with no rows, there are no bad rows")

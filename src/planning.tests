@@ -128,3 +128,41 @@ test "an added field has either a formula with good rounding, or just a text" {
   expect problem_with_yen(`"formula": "1", "places": ` + each("1.5", `"2"`))
     .contains("steps[0].add[0].places")
 }
+
+// Gives the total these members too.
+fn with_picks(members: Str) -> Text {
+  small.edited(`"count": "orders"`, `"count": "orders", ` + members)
+}
+
+test "a total is given each field that it picks from once, and the lowest come first" {
+  plan = small.plan(
+    with_picks(
+      `"highest": {"product": "d", "amount": "c"}, "lowest": {"unit": "b", "product": "a"}`
+    )
+  )
+  expect inputs_of(plan, plan.steps[4]) == ["sorted: unit amount product"]
+  expect inputs_of(plan, plan.steps[5]) == ["by_unit: unit amount orders b a d c"]
+}
+
+fn problem_with_picks(members: Str) -> Text {
+  _ = small.plan(with_picks(members)) catch BadInput { message } { return message }
+  "none"
+}
+
+test "a lowest or highest value with a wrong name is refused" {
+  end = each("lowest", "highest")
+  expect problem_with_picks("\"{end}\": " + `{"date": "first"}`)
+    == "step by_unit: its input has no field date"
+  expect problem_with_picks("\"{end}\": " + `{"amount": "` + each("", " ", "\u{3000}") + `"}`)
+    == "step by_unit: the name of the {end} amount is blank"
+
+  taken = each("unit", "amount", "orders", "first")
+  expect problem_with_picks("\"{end}\": \{\"product\": \"first\", \"unit\": \"{taken}\"}")
+    == "step by_unit: it would have two fields named {taken}"
+}
+
+test "a total can't pick from the fields that it adds, or name a field twice at one end" {
+  expect problem_with_picks(`"highest": {"orders": "most"}`)
+    == "step by_unit: its input has no field orders"
+  expect problem_with_picks(`"highest": {"unit": "a", "unit": "b"}`).contains("steps[2].highest")
+}

@@ -132,6 +132,13 @@ pub fn Action.run(self, take inputs: List<Dataset>) -> Dataset {
   }
 }
 
+// Checks the step against its inputs, which have no rows, and gives its result with none.
+pub fn Action.dry_run(self, take inputs: List<Dataset>) -> Dataset {
+  // A grand total would have one row, or else nothing to pick.
+  if self is :total(total) { return datasets.empty_total_of(inputs, total) }
+  @run(inputs)
+}
+
 // Returns the fields that input number `at` has to supply, for a result with the fields `wanted`.
 pub fn Action.fields_needed(self, at: Size, wanted: [Text]) -> List<Text> {
   fields: List<Text> = match self {
