@@ -38,7 +38,10 @@ pub fn parts_read(model: Model, name: Str) -> List<Part> {
         part_of(join.lookup, join.on.values() + join.bring),
       ]
     }
-    :total(total) => total.from.map(input => part_of(input, total.by + total.sum))
+    :total(total) => {
+      used = total.by + total.sum + total.lowest.keys() + total.highest.keys()
+      total.from.map(input => part_of(input, used))
+    }
     :calculate(calculate) => {
       used = fields_wanted(model, name)
         + calculate.rename.values()

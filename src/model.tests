@@ -46,11 +46,21 @@ pub fn Model.fields(self, name: Str) -> List<Text> {
     :total(total) => {
       var fields = total.by + total.sum
       if total.count is some(field) { fields.push(field) }
-      fields
+      fields + picked_names(total)
     }
     :calculate(calculate) => @fields(calculate.from).map(field => new_name(calculate, field))
       + calculate.add.map(added => added.name)
   }
+}
+
+pub fn picked_names(total: TotalEntry) -> List<Text> {
+  total.lowest.values() + total.highest.values()
+}
+
+// Returns none for a field that isn't one of the total's lowest or highest values.
+fn picked_from(total: TotalEntry, field: Text) -> Text? {
+  at = try picked_names(total).find(field)
+  (total.lowest.keys() + total.highest.keys())[at]
 }
 
 fn new_name(calculate: CalculateEntry, field: Text) -> Text {
@@ -78,7 +88,10 @@ pub fn Model.is_number(self, name: Str, field: Text) -> Bool {
   match step {
     :filter(filter) => @is_number(filter.from, field)
     :join(join) => @is_number(if join.bring.has(field) { join.lookup } else { join.from }, field)
-    :total(total) => not total.by.has(field) or @is_number(total.from[0], field)
+    :total(total) => {
+      if picked_from(total, field) is some(source) { return @is_number(total.from[0], source) }
+      not total.by.has(field) or @is_number(total.from[0], field)
+    }
     :calculate(calculate) => formula_of(calculate, field) is not none
       or @sources(calculate, field).any(source => @is_number(calculate.from, source))
   }
@@ -89,7 +102,7 @@ pub fn Model.is_summable(self, name: Str, field: Text) -> Bool {
   match @step(name) else return @is_number(name, field) {
     :filter(filter) => @is_summable(filter.from, field)
     :join(join) => not join.bring.has(field) and @is_summable(join.from, field)
-    :total(total) => not total.by.has(field)
+    :total(total) => not total.by.has(field) and not picked_names(total).has(field)
     :calculate(calculate) => {
       tree = formula_of(calculate, field)
         else return @sources(calculate, field).any(source => @is_summable(calculate.from, source))
@@ -129,8 +142,16 @@ fn Model.calculated(self, calculate: CalculateEntry) -> (List<Record>, List<Text
 }
 
 pub fn Model.first_bad_cell(self, name: Str) -> Text? {
+  if @step(name) is some(:total(total)) and @is_empty_grand_total(total.from, total.by) {
+    return "{try picked_names(total).first()} has no rows to choose from"
+  }
+
   some(:calculate(calculate)) = @step(name) else return none
   copy @calculated(calculate).1.first()
+}
+
+pub fn Model.is_empty_grand_total(self, from: [Text], by: [Text]) -> Bool {
+  by.is_empty() and from.all(input => @rows(input).is_empty())
 }
 
 fn Model.rank(self, name: Str, field: Text, cell: Text) -> (Int, Text) {
@@ -181,6 +202,12 @@ fn Model.joined(self, join: JoinEntry) -> List<Record> {
   rows
 }
 
+fn Model.in_order(self, total: TotalEntry, group: [Record], field: Text) -> List<Text> {
+  is_number = @is_number(total.from[0], field)
+  group.map(row => row[field]).sorted_by(cell => (if is_number { units_of(cell) } else { 0 }, cell))
+}
+
+// A value with no rows to pick from is left as 0.
 fn Model.totaled(self, total: TotalEntry) -> List<Record> {
   details = total.from.flat_map(input => @rows(input))
   var keys = Set.of(details.map(row => total.by.map(field => row[field])))
@@ -195,6 +222,8 @@ fn Model.totaled(self, total: TotalEntry) -> List<Record> {
     }
 
     if total.count is some(field) { sums[field] = "{group.size}" }
+    for field, name in total.lowest { sums[name] = @in_order(total, group, field).first() else "0" }
+    for field, name in total.highest { sums[name] = @in_order(total, group, field).last() else "0" }
     sums
   })
 
@@ -236,8 +265,8 @@ fn Model.is_approved(self, total: Str, restriction: Str, country: Country) -> Bo
   })
 }
 
-// Follows fields back to those that are under this restriction, but not through a total that's
-// approved for the destination.
+// Follows fields back to those that are under this restriction. Only a lowest or highest value is
+// followed through a total that's approved for the destination.
 fn Model.traced(
   self,
   name: Str,
@@ -259,8 +288,15 @@ fn Model.traced(
         + @traced(join.lookup, right, restriction, destination)
     }
     :total(total) => {
-      if destination is some(country) and @is_approved(name, restriction, country) { return [] }
-      read = total.by + fields.filter(field => total.sum.has(field))
+      if destination is some(country) and @is_approved(name, restriction, country) {
+        return fields
+          .filter(field => picked_names(total).has(field))
+          .flat_map(field => @carried(name, field, restriction, country))
+      }
+
+      read = total.by
+        + fields.filter(field => total.sum.has(field))
+        + fields.filter_map(field => picked_from(total, field))
       total.from.flat_map(input => @traced(input, read, restriction, destination))
     }
     :calculate(calculate) => {
@@ -270,28 +306,33 @@ fn Model.traced(
   }
 }
 
-// Whether the field is a restricted one, one that a join matched with one, or a sum of one that
-// isn't approved for the country.
-fn Model.carries(self, name: Str, field: Text, restriction: Str, country: Country) -> Bool {
-  match @step(name) else return @is_restricted(name, field, restriction) {
-    :filter(filter) => @carries(filter.from, field, restriction, country)
+// The restricted fields that this one is, was matched with, was calculated or picked from, or is a
+// sum of with no approval for the country.
+fn Model.carried(self, name: Str, field: Text, restriction: Str, country: Country) -> List<Origin> {
+  match @step(name) else return @traced(name, [field], restriction, country) {
+    :filter(filter) => @carried(filter.from, field, restriction, country)
     :join(join) => {
       if not join.bring.has(field) and not join.on.has(field) {
-        return @carries(join.from, field, restriction, country)
+        return @carried(join.from, field, restriction, country)
       }
 
       in_lookup = join.on.get(field) else field
-      @carries(join.lookup, in_lookup, restriction, country) or join.on.any((matched, key) => {
-        key == in_lookup and @carries(join.from, matched, restriction, country)
-      })
+      matched = join.on.keys().filter(each => join.on[each] == in_lookup)
+      @carried(join.lookup, in_lookup, restriction, country)
+        + matched.flat_map(each => @carried(join.from, each, restriction, country))
     }
     :total(total) => {
       is_kept_in = total.sum.has(field) and not @is_approved(name, restriction, country)
-      (total.by.has(field) or is_kept_in)
-        and total.from.any(input => @carries(input, field, restriction, country))
+      source = if total.by.has(field) or is_kept_in {
+        field
+      } else {
+        picked_from(total, field) else return []
+      }
+
+      total.from.flat_map(input => @carried(input, source, restriction, country))
     }
     :calculate(calculate) => @sources(calculate, field)
-      .any(source => @carries(calculate.from, source, restriction, country))
+      .flat_map(source => @carried(calculate.from, source, restriction, country))
   }
 }
 
@@ -301,7 +342,7 @@ pub fn Model.exports_key(self, approval: ApprovalEntry) -> Bool {
   restriction = @restriction(approval.restriction)
   approval.to.any(country => {
     not restriction.countries.has(country)
-      and total.by.any(key => @carries(total.name, key, restriction.name, country))
+      and total.by.any(key => not @carried(total.name, key, restriction.name, country).is_empty())
   })
 }
 

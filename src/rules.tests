@@ -2,9 +2,9 @@
 import random
 import ./datasets { BadRows }
 import ./hosting { Part, can_finish, permitted_hosts }
-import ./model { Flaw }
+import ./model { Flaw, Model, picked_names }
 import ./placement { Placement }
-import ./plan_file { BadInput }
+import ./plan_file { BadInput, RestrictionEntry }
 import ./plans { ParcelId, StepId }
 import ./samples { lines_of }
 import ./trials { Trial }
@@ -162,6 +162,10 @@ fn is_calculation(trial: Trial, step: StepId) -> Bool {
   trial.plan.steps[step].action is :calculate(_)
 }
 
+fn has_pick(model: Model, name: Str, fields: [Text]) -> Bool {
+  model.step(name) is some(:total(total)) and picked_names(total).any(field => fields.has(field))
+}
+
 test "the made-up runs reach the cases that matter" {
   set_time_limit(120s)
   checked = List.filled_by(600, seed => checked_trial(seed))
@@ -184,6 +188,18 @@ test "the made-up runs reach the cases that matter" {
     trial.outcome.ending is :stalled(some(placement))
       and placement.waits.any(wait => is_calculation(trial, wait.step))
   }) >= 10
+
+  // A lowest or highest value crosses a border, or is in the report.
+  expect checked.count(trial => trial.outcome.trail.transfers.any(each => {
+    name = trial.plan.name_of(each.shipment.parcel)
+    each.crosses_border() and has_pick(trial.model, name, each.shape.fields())
+  })) >= 50
+
+  expect checked.count(trial => {
+    trial.outcome.ending is :delivered(report)
+      and report.rows.size > 0
+      and has_pick(trial.model, trial.model.file.report.from, report.shape.fields())
+  }) >= 30
 
   // A step waits because its permitted nodes are down, and a report is made despite a lasting
   // fault.
@@ -214,6 +230,7 @@ test "a plan is refused just when it's unsafe, and a step with bad rows is never
 
   for flaw in Flaw.all { expect refusals.count(each => each == flaw) >= 10 }
   expect problems.has(:repeated_key) and problems.has(:unmatched)
+  expect problems.any(problem => problem is :no_rows(_))
   expect problems.any(problem => problem is :no_value(_, :divides_by_zero))
   expect problems.any(problem => problem is :no_value(_, :too_large))
 }
@@ -245,4 +262,45 @@ test "unless it's approved, what's sent abroad doesn't depend on a restricted fi
     expect other.rows(name).map(row => fields.map(field => row[field]))
       == model.rows(name).map(row => fields.map(field => row[field]))
   }
+}
+
+// Whether an approval would send a marked text where its restriction doesn't permit, if it covered
+// all of its total.
+fn tempts_leak(model: Model, restriction: RestrictionEntry, mark: Str) -> Bool {
+  model.file.approvals.any(approval => {
+    approval.restriction == restriction.name
+      and not approval.to.all(country => restriction.countries.has(country))
+      and model.rows(approval.total).any(row => row.any((_, cell) => cell.starts_with(mark)))
+  })
+}
+
+// The harm again. Text can't be summed, so any that's found abroad is a source row's own.
+test "whatever is approved, a restricted text is never sent or delivered abroad" {
+  set_time_limit(120s)
+  mark = "secret "
+  var tempting_plans = 0
+  for seed in 0..3000 {
+    var model = worlds.made_up_model(seed), rng = random.stream(seed, 7)
+    restriction = copy rng.choice(model.file.restrictions) else continue
+    for table_name, fields in restriction.fields {
+      for field in fields.filter(field => not model.is_number(table_name, field)) {
+        for edit row in model.tables[table_name].rows { row[field] = mark + row[field] }
+      }
+    }
+
+    if not tempts_leak(model, restriction, mark) { continue }
+    tempting_plans += 1
+    trial = trials.run(model, worlds.made_up_faults(seed, model))
+    var received = trial.chunks.map(sent => (sent.to, lines_of(sent.chunk.contents)))
+    if trial.outcome.ending is :delivered(report) {
+      received.push((model.file.report.at, lines_of(report)))
+    }
+
+    for (node, lines) in received {
+      expect restriction.countries.has(trial.country_of(node))
+        or not lines.any(line => line.contains(mark))
+    }
+  }
+
+  expect tempting_plans >= 30
 }

@@ -255,9 +255,12 @@ fn Maker.unused_name(edit self, names: [Text], edit taken: List<Text>) -> Text {
   name
 }
 
+fn Maker.common_fields(self, from: [Text]) -> List<Text> {
+  @model.fields(from[0]).filter(field => from.all(input => @model.fields(input).has(field)))
+}
+
 fn Maker.add_total(edit self, from: [Text]) -> Text {
-  common =
-    @model.fields(from[0]).filter(field => from.all(input => @model.fields(input).has(field)))
+  common = @common_fields(from)
   by = @rng.sample(common, @rng.below(3))
   summable = common.filter(field => {
     is_safe = from.all(input => @model.is_summable(input, field))
@@ -271,14 +274,35 @@ fn Maker.add_total(edit self, from: [Text]) -> Text {
 fn Maker.add_total_of(edit self, from: [Text], by: [Text], sum: [Text]) -> Text {
   count = one_of<Text>(edit @rng, ["rows", "rows", "orders"])
   has_count = @rng.chance(0.8) and not (by + sum).has(count)
-  @add(:total(TotalEntry {
+  var total = TotalEntry {
     name: @next_name(),
     from: copy from,
     by,
     sum,
     count: if has_count { count } else { none },
     checkpoint: @rng.chance(0.4),
-  }))
+  }
+
+  // It's rare to have nothing to pick, so that slip is made likelier than others.
+  pick_chance = if @model.is_empty_grand_total(from, by) { 8.0 * @slip_chance } else { 0.4 }
+  if @rng.chance(pick_chance) {
+    var taken = by + sum
+    total.lowest = @made_up_picks(from, edit taken)
+    total.highest = @made_up_picks(from, edit taken)
+  }
+
+  @add(:total(total))
+}
+
+// As in a calculation, each name keeps to text or to numbers.
+fn Maker.made_up_picks(edit self, from: [Text], edit taken: List<Text>) -> Map<Text, Text> {
+  var picks = Map<Text, Text>()
+  for field in @some_of(@common_fields(from), 2) {
+    names = if @model.is_number(from[0], field) { number_fields } else { text_fields }
+    picks[field] = @unused_name(names, edit taken)
+  }
+
+  picks
 }
 
 // It covers one or two tables, which others may cover too. Its countries include the tables' own.
@@ -341,6 +365,12 @@ pub fn made_up_twins(seed: Int) -> (Model, Model) {
   }
 
   other.file = one.file
+
+  // The other values may leave a grand total nothing to pick.
+  if other.file.steps.any(step => step is :total(total) and other.has_bad_rows(total.name)) {
+    return made_up_twins(seed + 1_000_000)
+  }
+
   (one, other)
 }
 
