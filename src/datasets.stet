@@ -1,6 +1,6 @@
 // Rows together with their shape. Only this module can put the two together, so rows can't be
 // parted from their labels by mistake.
-import ./extremes { Choice }
+import ./extremes { Choice, is_extreme_of }
 import ./formulas { NoValue }
 import ./policy { Country }
 import ./shapes { Addition, Calculation, Filter, Join, Shape, Total }
@@ -186,9 +186,31 @@ fn stack_all(take parts: List<Dataset>) -> Dataset {
   stacked
 }
 
+// A total's rows, without the values that it picks.
+pub spec fn figures_of(rows: [Row], total: Total) -> [Row] {
+  rows.map(row => row[..max(row.size - total.picks.size, 0)])
+}
+
+// Whether the row ends with its group's value for each pick. `fields` names the details' cells.
+pub spec fn has_picks(
+  row: Row,
+  total: Total,
+  details: [Row],
+  fields: [Text],
+  keys: [Size],
+) -> Bool {
+  opaque
+
+  row.size >= keys.size + total.picks.size and every at, pick in total.picks {
+    value = row[row.size - total.picks.size + at]
+    fields.find(pick.field) is some(position)
+      and is_extreme_of(value, with_key(details, keys, row[..keys.size]), position, pick.end)
+  }
+}
+
 fn Dataset.total(self, total: Total) -> Dataset {
   claim if succeeds {
-    result.shape == @shape.approved_total(total) and result.shape.tables == @shape.tables
+    result.shape == @shape.total_with_picks(total) and result.shape.tables == @shape.tables
   }
 
   // In a country that no approval names, a total is as restricted as what it was made from.
@@ -197,19 +219,27 @@ fn Dataset.total(self, total: Total) -> Dataset {
       if not total.approvals.any(approval => approval.to.has(country)) {
         result.shape.permits(country)
           == (@shape.selected(total.by).permits(country)
-            and @shape.selected(total.sum).permits(country))
+            and @shape.selected(total.sum).permits(country)
+            and every pick in total.picks {
+              @shape.columns[@shape.position(pick.field)].label.permits(country)
+            })
       }
     }
   }
 
   claim if succeeds {
-    totals.is_total_of(result.rows, @rows, @shape.positions(total.by), @shape.positions(total.sum))
+    totals.is_total_of(
+      figures_of(result.rows, total),
+      @rows,
+      @shape.positions(total.by),
+      @shape.positions(total.sum),
+    )
   }
 
   // This is how total_of calls it.
   claim if succeeds and @shape.has_just_fields_of(total) {
     totals.is_total_of(
-      result.rows,
+      figures_of(result.rows, total),
       @rows,
       range_list(0, total.by.size),
       range_list(total.by.size, total.by.size + total.sum.size),
@@ -223,7 +253,19 @@ fn Dataset.total(self, total: Total) -> Dataset {
   }
 
   claim if succeeds and @shape.has_just_fields_of(total) {
-    every at in total.by.size..@shape.columns.size { @shape.columns[at].kind is :amount }
+    every at in total.by.size..total.by.size + total.sum.size { @shape.columns[at].kind is :amount }
+  }
+
+  claim if succeeds and @shape.has_just_fields_of(total) {
+    every row in result.rows {
+      has_picks(
+        row,
+        total,
+        @rows,
+        @shape.columns.map(column => column.name),
+        range_list(0, total.by.size),
+      )
+    }
   }
 
   shape = @shape.total_with_picks(total)
@@ -235,20 +277,48 @@ fn Dataset.total(self, total: Total) -> Dataset {
     fail BadRows.overflow
   }
 
+  spec unextended = figures
   rows = extremes.extend(figures, @rows, keys, choices) catch _ {
     fail BadRows.no_rows(total.picks[0].name)
   }
 
+  prove figures_of(rows, total) == unextended
   Dataset { shape, rows }
 }
 
 // Totals the rows of all the inputs together.
 pub fn total_of(inputs: [Dataset], total: Total) -> Dataset {
   // Every row of every input is counted once.
-  claim if succeeds and inputs.map(input => input.select(total.by + total.sum)) returns parts {
+  claim if succeeds and inputs.map(input => input.select(total.fields())) returns parts {
     keys = range_list(0, total.by.size)
     summed = range_list(total.by.size, total.by.size + total.sum.size)
-    totals.is_total_of(result.rows, parts.flat_map(part => part.rows), keys, summed)
+    totals.is_total_of(
+      figures_of(result.rows, total),
+      parts.flat_map(part => part.rows),
+      keys,
+      summed,
+    )
+  }
+
+  // Each picked value is its group's lowest or highest, among the rows of every input.
+  claim if succeeds and inputs.map(input => input.select(total.fields())) returns parts {
+    details = parts.flat_map(part => part.rows)
+    every row in result.rows {
+      has_picks(row, total, details, total.fields(), range_list(0, total.by.size))
+    }
+  }
+
+  // Whatever is approved, it may be only where its field may in every input. It can't be summed.
+  claim if succeeds and inputs.map(input => input.select(total.fields())) returns parts {
+    every at, pick in total.picks {
+      picked = result.shape.columns[result.shape.columns.size - total.picks.size + at]
+      picked.name == pick.name
+        and picked.kind is not :amount
+        and total.fields().find(pick.field) is some(position)
+        and picked.label.is_union_of(
+          parts.map(part => part.shape).map(shape => shape.columns[position].label)
+        )
+    }
   }
 
   // No table's rows come in by two of the inputs, now or in a later total.
@@ -265,14 +335,16 @@ pub fn total_of(inputs: [Dataset], total: Total) -> Dataset {
   }
 
   // What it sums can be summed in every input.
-  claim if succeeds and inputs.map(input => input.select(total.by + total.sum)) returns parts {
+  claim if succeeds and inputs.map(input => input.select(total.fields())) returns parts {
     every part in parts {
-      every at in total.by.size..part.shape.columns.size { part.shape.columns[at].kind is :amount }
+      every at in total.by.size..total.by.size + total.sum.size {
+        part.shape.columns[at].kind is :amount
+      }
     }
   }
 
   // It's permitted only where each restriction on what it reads of any input is met or lifted.
-  claim if succeeds and inputs.map(input => input.select(total.by + total.sum)) returns parts {
+  claim if succeeds and inputs.map(input => input.select(total.fields())) returns parts {
     every country: Country {
       result.shape.permits(country)
         == every part in parts { part.shape.permits_total(total, country) }
@@ -282,15 +354,40 @@ pub fn total_of(inputs: [Dataset], total: Total) -> Dataset {
   fields = total.fields()
   selections = inputs.map(input => input.select(fields))
   spec part_shapes = selections.map(part => part.shape)
+  spec all_rows = selections.flat_map(part => part.rows)
   details = stack_all(selections)
+  prove identical(details.rows, all_rows)
+  prove details.shape.columns.map(column => column.name) == fields
   prove details.shape.has_just_fields_of(total)
   proof shapes.stack_permits_total(details.shape, part_shapes, total)
   proof shapes.same_tables(part_shapes, inputs, input => input.shape.tables)
-  details.total(total)
+  totaled = details.total(total)
+  prove every row in totaled.rows {
+    has_picks(row, total, details.rows, fields, range_list(0, total.by.size))
+  }
+
+  prove every row in totaled.rows {
+    has_picks(row, total, all_rows, fields, range_list(0, total.by.size))
+  }
+
+  prove every at, pick in total.picks {
+    picked = totaled.shape.columns[totaled.shape.columns.size - total.picks.size + at]
+    fields.find(pick.field) is some(position)
+      and picked.is_picked_from(details.shape.columns[position], pick)
+  }
+
+  prove every position, column in details.shape.columns {
+    column.label.is_union_of(part_shapes.map(part => part.columns[position].label))
+  }
+
+  totaled
 }
 
-// Has the shape that total_of gives, and no rows.
+// Checks a total and works out its shape, without totaling anything.
 pub fn empty_total_of(inputs: [Dataset], total: Total) -> Dataset {
+  claim if succeeds { result.rows.is_empty() }
+  claim if succeeds and total_of(inputs, total) returns full { result.shape == full.shape }
+
   details = stack_all(inputs.map(input => input.select(total.fields())))
   Dataset { shape: details.shape.total_with_picks(total), rows: [] }
 }

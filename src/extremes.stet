@@ -18,14 +18,18 @@ spec fn is_below(one: Value, other: Value) -> Bool {
 }
 
 // Whether some row of the group has the value, and none has one beyond it.
-pub spec fn Choice.is_met_by(self, value: Value, group: [Row]) -> Bool {
-  (any detail in group { @position < detail.size and detail[@position] == value })
+pub spec fn is_extreme_of(value: Value, group: [Row], position: Int, end: End) -> Bool {
+  (any detail in group { 0 <= position < detail.size and detail[position] == value })
     and every detail in group {
-      @position < detail.size and match @end {
-        :lowest => not is_below(detail[@position], value)
-        :highest => not is_below(value, detail[@position])
+      0 <= position < detail.size and match end {
+        :lowest => not is_below(detail[position], value)
+        :highest => not is_below(value, detail[position])
       }
     }
+}
+
+pub spec fn Choice.is_met_by(self, value: Value, group: [Row]) -> Bool {
+  is_extreme_of(value, group, @position, @end)
 }
 
 // Whether the row ends with a cell for each choice, from just the details with its key.

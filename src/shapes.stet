@@ -69,6 +69,7 @@ pub fn Shape.fields(self) -> List<Text> { @columns.map(column => column.name) }
 
 pub fn Shape.position(self, field: Str) -> Size {
   claim if succeeds { result < @columns.size and @columns[result].name == field }
+  claim if succeeds { @columns.map(column => column.name).find(field) == result }
 
   @columns.find_where(column => column.name == field) else fail Mistake.no_such_field(field)
 }
@@ -393,8 +394,24 @@ pub data Total {
 // A new field, `name`, for each group's lowest or highest value of `field`.
 pub data Pick { field: Text, end: End, name: Text }
 
-// The fields that it reads: its keys, those that it sums, and then any others that it picks from.
+pub spec fn Total.picks_from(self, field: Text) -> Bool {
+  any pick in @picks { pick.field == field }
+}
+
+// Whether these are its keys, the fields that it sums, and then each other one that it picks from.
+pub spec fn Total.reads_just(self, fields: [Text]) -> Bool {
+  others_start = @by.size + @sum.size
+  fields.size >= others_start
+    and fields[..others_start] == @by + @sum
+    and (every pick in @picks { fields.has(pick.field) })
+    and every at in others_start..fields.size {
+      @picks_from(fields[at]) and every earlier in 0..at { fields[earlier] != fields[at] }
+    }
+}
+
 pub fn Total.fields(self) -> List<Text> {
+  claim @reads_just(result)
+
   var fields = @by + @sum
   for pick in @picks { fields.push_unique(pick.field) }
   fields
@@ -452,10 +469,48 @@ fn count_column(total: Total) -> List<Column> {
 // The shape of a whole total. A picked value is one detail's own and not a figure, so it's added
 // after the approvals, which mustn't lift its field's restrictions.
 pub fn Shape.total_with_picks(self, total: Total) -> Shape {
+  claim if succeeds {
+    are_distinct(total.by + total.sum) and are_distinct(result.fields())
+  }
+
+  // The picks change nothing else, and each has the very label of its field.
+  claim if succeeds {
+    figures = @approved_total(total)
+    result.row_label == figures.row_label
+      and result.tables == figures.tables
+      and result.columns.size == figures.columns.size + total.picks.size
+      and result.columns[..figures.columns.size] == figures.columns
+  }
+
+  claim if succeeds {
+    every at, pick in total.picks {
+      result.columns[result.columns.size - total.picks.size + at].is_picked_from(
+        @column(pick.field),
+        pick,
+      )
+    }
+  }
+
+  claim if succeeds {
+    every country: Country {
+      result.permits(country)
+        == (@approved_total(total).permits(country)
+          and every pick in total.picks { @column(pick.field).label.permits(country) })
+    }
+  }
+
   figures = @approved_total(total)
   columns = figures.columns + total.picks.map(pick => @column(pick.field).picked_as(pick.name))
   check_distinct(columns)
   Shape { ..figures, columns }
+}
+
+pub spec fn Column.is_picked_from(self, source: Column, pick: Pick) -> Bool {
+  source.name == pick.field
+    and @name == pick.name
+    and @label == source.label
+    and @kind is not :amount
+    and (@kind is :text) == (source.kind is :text)
 }
 
 fn Column.picked_as(self, name: Text) -> Column {
@@ -541,15 +596,14 @@ pub fn Shape.approved_total(self, total: Total) -> Shape {
   shape
 }
 
-// Whether the fields are the total's keys, and then those that it sums.
 pub spec fn Shape.has_just_fields_of(self, total: Total) -> Bool {
-  @columns.map(column => column.name) == total.by + total.sum
+  total.reads_just(@columns.map(column => column.name))
 }
 
 // Whether a total of these rows may be in the country, if they have just its fields.
 pub spec fn Shape.permits_total(self, total: Total, country: Country) -> Bool {
   @row_label.permits_with(total.approvals, country) and every at, column in @columns {
-    if at < total.by.size {
+    if at < total.by.size or total.picks_from(column.name) {
       column.label.permits(country)
     } else {
       column.label.permits_with(total.approvals, country)

@@ -14,6 +14,10 @@ proof fn whole_label_with(shape: Shape, approvals: [Approval]) {
 // A total of stacked parts may go just where a total of each part may.
 pub proof fn stack_permits_total(stack: Shape, parts: [Shape], total: Total) {
   require stack.is_stack_of(parts)
+  require every part in parts {
+    every at, column in part.columns { column.name == stack.columns[at].name }
+  }
+
   claim every country: Country {
     stack.permits_total(total, country)
       == every part in parts { part.permits_total(total, country) }
@@ -39,19 +43,19 @@ pub proof fn stack_permits_total(stack: Shape, parts: [Shape], total: Total) {
   }
 }
 
-// Where a total finds its fields, in rows that have just its keys and then its sums.
+// Where a total finds its fields, in rows that have just those.
 pub proof fn fields_in_order(shape: Shape, total: Total) {
   require are_distinct(total.by + total.sum)
   claim if shape.has_just_fields_of(total) {
     (if shape.positions(total.by) returns keys { keys == range_list(0, total.by.size) })
       and (if shape.positions(total.sum) returns summed {
-        summed == range_list(total.by.size, shape.columns.size)
+        summed == range_list(total.by.size, total.by.size + total.sum.size)
       })
       and (if shape.selected(total.by) returns keys {
         keys.columns == shape.columns[..total.by.size]
       })
       and (if shape.selected(total.sum) returns sums {
-        sums.columns == shape.columns[total.by.size..]
+        sums.columns == shape.columns[total.by.size..total.by.size + total.sum.size]
       })
   }
 }
