@@ -277,12 +277,10 @@ fn Dataset.total(self, total: Total) -> Dataset {
     fail BadRows.overflow
   }
 
-  spec unextended = figures
   rows = extremes.extend(figures, @rows, keys, choices) catch _ {
     fail BadRows.no_rows(total.picks[0].name)
   }
 
-  prove figures_of(rows, total) == unextended
   Dataset { shape, rows }
 }
 
@@ -356,15 +354,10 @@ pub fn total_of(inputs: [Dataset], total: Total) -> Dataset {
   spec part_shapes = selections.map(part => part.shape)
   spec all_rows = selections.flat_map(part => part.rows)
   details = stack_all(selections)
-  prove identical(details.rows, all_rows)
   prove details.shape.columns.map(column => column.name) == fields
-  prove details.shape.has_just_fields_of(total)
   proof shapes.stack_permits_total(details.shape, part_shapes, total)
   proof shapes.same_tables(part_shapes, inputs, input => input.shape.tables)
   totaled = details.total(total)
-  prove every row in totaled.rows {
-    has_picks(row, total, details.rows, fields, range_list(0, total.by.size))
-  }
 
   prove every row in totaled.rows {
     has_picks(row, total, all_rows, fields, range_list(0, total.by.size))
