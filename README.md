@@ -13,6 +13,7 @@ which border.
     tmp/main examples/trading-house --faults examples/trading-house/storm.json --log
     tmp/main examples/trading-house --faults examples/trading-house/germany-down.json
     tmp/main examples/own-books
+    tmp/main examples/month-end
 
 The first run prints:
 
@@ -30,7 +31,8 @@ The first run prints:
 
 In the second, Frankfurt goes down and Hamburg carries on from its checkpoint, with the same report.
 In the third, no German node is up, so the German steps wait and name their restrictions. The fourth
-turns books that are kept in euros and rupiah, under their own column names, into yen.
+turns books that are kept in euros and rupiah, under their own column names, into yen. The fifth gives
+each product's first and last dates, and its largest quantity.
 
 The exit code is 0 for a report, 1 if steps are still waiting, 2 for a mistake in the input, and 3
 if the output was lost. `--help` lists the other options.
@@ -52,7 +54,7 @@ The folder has `plan.json`, and `NAME.csv` with a header row for each table. See
 |-|-|
 | `filter` | Keeps the rows of `from` whose `field` `is` `=`, `!=`, `<`, `<=`, `>` or `>=` the `value`, which is always in quotes. |
 | `join` | Matches each row of `from` with one row of `lookup`, `on` pairs of fields, and adds the fields in `bring`. A row with no match is an error, unless `drop_unmatched` is true. |
-| `total` | Takes the rows of every input in the list `from`, groups them `by` some fields, and works out the `sum` of others. `count` names a field for the number of rows. |
+| `total` | Takes the rows of every input in the list `from`, groups them `by` some fields, and works out the `sum` of others. `count` names a field for the number of rows. `lowest` and `highest` pick out values. See [Lowest and highest values](#lowest-and-highest-values). |
 | `calculate` | Gives fields of `from` the new names in `rename`, all at once, and then puts the fields in `add` last, in order. See [Calculating](#calculating). |
 
 An approval never covers a restricted field that the total is grouped by, and one that would take it to
@@ -95,6 +97,26 @@ letters, digits and `_`, with no leading digit.
   `euros * rate` can be summed, but `rate * 1` and `yen + fee` can't. This goes by how a formula is
   written, so `rate * yen / yen` can be summed, although it equals `rate`.
 
+### Lowest and highest values
+
+    {"name": "de_total", "do": "total", "from": ["de"],
+     "by": ["product"], "sum": ["yen"], "count": "orders",
+     "lowest": {"date": "first"}, "highest": {"date": "last", "units": "most"}}
+
+Each pair is a field of the inputs, and its name in the result. Any field will do, even a key or one
+that's summed or looked up, so long as it's text in every input or a number in every input. Values
+compare as in a filter, and blank text is a value. The new fields go last: the lowest, then the highest,
+each in the order written. With no `by` and no rows there's nothing to pick, which ends the run with 2.
+
+- **Borders.** Such a value is one row's own, so **it keeps its field's restrictions, even in an
+  approved total.** The highest of a restricted price can be used at home, and the total's other fields
+  can go abroad without it. But a step or a report that needs it abroad waits, and names the
+  restriction. A value from an open field travels with the total, even if the field is a stand-in.
+- **Summing.** They can't be summed, and in a formula they count as looked-up numbers. So
+  `dearest * orders / orders` can be summed, and approving that later total would give `dearest` away.
+  Otherwise later steps use them freely, so a group total can take the highest of the subsidiaries'
+  highest.
+
 ## How the nodes work
 There's no coordinator. Nodes pass on heartbeats that say who has which result and which links are
 failing, and each one works out the same placement from them (src/placement.stet) and does its own
@@ -113,12 +135,15 @@ Each of these is about calls that succeed. That a good plan isn't refused is onl
 - A table's field is labeled with just the countries that all of its restrictions permit, and no two
   of its fields have one name. The checked plan gives each node the country that the plan file does.
 - The labels of a filter's, a join's or a total's result cover the fields that it tested, matched,
-  grouped by and summed, in every input. In a join's result, a matched field or a brought key has the
-  restrictions of that key and of every field that was matched with it, and no field gains any others.
+  grouped by, summed and picked from, in every input. In a join's result, a matched field or a brought
+  key has the restrictions of that key and of every field that was matched with it, and no field gains
+  any others.
 - A renamed field keeps its label. An added field has just the restrictions of the fields that it
   names, and its value comes from just those cells of its own row. The rows gain no restriction.
 - A total gets just the approvals that name it. It may enter a country only if each restriction that
   bars the country has its own approval for it, and no approval lifts the label of a group's key.
+- A lowest or highest value has just the restrictions that its field has in the total's inputs. The
+  total's approvals lift none of them.
 - The sender, receiver and fields of every chunk that's given to the network are put on the trail and
   stay there, and the network delivers no other chunk. The trail's step names and counts are only
   tested.
@@ -138,9 +163,11 @@ counts of missed heartbeats or what a download asks for. That's only tested.
 - A filter keeps just the rows that pass its comparison. A join keeps each row once, with the fields
   of its one match, and drops an unmatched row only if the plan says that it may.
 - A total has one row for each key, whose sums and count are those of all its inputs' rows with that
-  key.
+  key, whether or not it has lowest or highest values.
+- Some row of the group has each lowest or highest value, and none has one beyond it.
 - Every step passes on which tables its rows stand for, and no two inputs of a total share one. A
-  number that a join looked up, or that was a group's key, can't be summed.
+  number that a join looked up, that was a group's key, or that's a lowest or highest value can't be
+  summed.
 - A download that's given chunks of one result, in any order and with any repeats, can complete only
   with exactly that result's rows.
 
@@ -168,10 +195,13 @@ address or an approval, and only the command can call those two.
 ## What's only tested
 The proofs stop at single steps, messages and placements. The rest is compared with a separate, plain
 model, on made-up plans and faults. Those have up to seven nodes, overlapping restrictions, decimals,
-every comparison, swapped names, formulas, unsafe plans, and outages and cuts that never end.
-- Reading the files, including a filter's value and a calculation's formulas, `places` and `round`, and
-  giving each step its own inputs and fields.
-- That a failed calculation names the first bad field of the first bad row.
+every comparison, swapped names, formulas, lowest and highest values, unsafe plans, and outages and
+cuts that never end.
+- Reading the files, including a filter's value, a total's `lowest` and `highest` and a calculation's
+  formulas, `places` and `round`, and giving each step its own inputs and fields.
+- That a failed calculation names the first bad field of the first bad row, and that a total with
+  nothing to pick names its first lowest or highest value.
+- The order of a total's rows.
 - That a node runs each step on the right rows, answers a request with the right chunks, and keeps
   the chunks of different results apart. So a whole report's counting each source row once is tested,
   though each step's is proved.
@@ -185,9 +215,11 @@ every comparison, swapped names, formulas, unsafe plans, and outages and cuts th
 
 These are tested in fixed cases:
 - That placement reduces traffic.
+- That a total is refused if it picks from a field that's text in one input and a number in another.
 - Size: 61 nodes take about half a second, and a million rows about a second and 700 MB. Time grows
   steeply with nodes, and by hand 201 took 9 s, and 61 that were linked only in a chain took 14 s. A
-  million rows that are joined, turned into yen and totaled take about 1.5 s and 1.1 GB.
+  million rows that are joined, turned into yen and totaled take about 1.5 s and 1.1 GB, and with
+  three lowest and highest values, a total of a million rows takes about a second and 800 MB.
 
 Heartbeats and requests cross any border. That they tell nothing about restricted rows is tested by
 running made-up plans on two sets of rows, and comparing every message that isn't a chunk, in full and
