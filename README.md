@@ -126,7 +126,9 @@ it (src/shapes.stet), and a chunk can't be addressed to a country that its label
 (src/messages.stet).
 
 ## What's proved
-Each of these is about calls that succeed. That a good plan isn't refused is only tested.
+These rules hold whenever a plan is accepted and a step gives a result. That a good plan isn't refused is
+only tested. A *label* lists the restrictions on a field or a set of rows, and a *chunk* is a batch of
+rows in one message.
 
 **Borders**
 - No chunk of rows is addressed to a country that its labels rule out, whether it's an input, a
@@ -134,25 +136,31 @@ Each of these is about calls that succeed. That a good plan isn't refused is onl
   download, so it can't run a step on them.
 - A table's field is labeled with just the countries that all of its restrictions permit, and no two
   of its fields have one name. The checked plan gives each node the country that the plan file does.
-- The labels of a filter's, a join's or a total's result cover the fields that it tested, matched,
-  grouped by, summed and picked from, in every input. In a join's result, a matched field or a brought
-  key has the restrictions of that key and of every field that was matched with it, and no field gains
-  any others.
+- Apart from approvals, the result of a filter, a join or a total has the restrictions of every field
+  that it tested, matched, grouped by, summed or picked from, in every input.
+- In a join's result, a key of the lookup and the fields that this join matched with it have each
+  other's restrictions. No other field gains any, not even a key that an earlier join brought in.
 - A renamed field keeps its label. An added field has just the restrictions of the fields that it
   names, and its value comes from just those cells of its own row. The rows gain no restriction.
 - A total gets just the approvals that name it. It may enter a country only if each restriction that
-  bars the country has its own approval for it, and no approval lifts the label of a group's key.
+  bars the country has its own approval for it. Its approvals lift nothing from the fields that it's
+  grouped by.
 - A lowest or highest value has just the restrictions that its field has in the total's inputs. The
   total's approvals lift none of them.
 - The sender, receiver and fields of every chunk that's given to the network are put on the trail and
-  stay there, and the network delivers no other chunk. The trail's step names and counts are only
-  tested.
+  stay there. No chunk is delivered that the trail doesn't show. The trail's step names and counts are
+  only tested.
+
+Approvals and waits go by the restrictions' names. That a table's field is labeled with every one of its
+restrictions, each under the right name, is only tested. And these rules don't stop an approved total
+from giving details away, by a group of one row, a [stand-in](#the-input) or a
+[formula](#lowest-and-highest-values).
 
 **Heartbeats and requests**
 - The heartbeat that a node makes depends only on the time, the plan, which results it has, its
   placement and its counts of missed heartbeats. With those the same, no row or count of rows changes
   it. The node passes on other heartbeats unchanged.
-- A request has just the offsets that its own download asked for, and goes to the supplier that the
+- A request asks for just the chunks that its own download wants, and goes to the node that the
   placement chose. Placement chooses only a node that says that it has those rows.
 - A node sends nothing else but chunks.
 
@@ -165,9 +173,10 @@ counts of missed heartbeats or what a download asks for. That's only tested.
 - A total has one row for each key, whose sums and count are those of all its inputs' rows with that
   key, whether or not it has lowest or highest values.
 - Some row of the group has each lowest or highest value, and none has one beyond it.
-- Every step passes on which tables its rows stand for, and no two inputs of a total share one. A
-  number that a join looked up, that was a group's key, or that's a lowest or highest value can't be
-  summed.
+- No two inputs of a total have rows of the same table, whatever steps they came through. Tables are
+  told apart by name, so one file under two names is counted twice.
+- A number that a join looked up, that was a group's key, or that's a lowest or highest value can't be
+  summed, except through a formula.
 - A download that's given chunks of one result, in any order and with any repeats, can complete only
   with exactly that result's rows.
 
@@ -177,9 +186,9 @@ counts of missed heartbeats or what a download asks for. That's only tested.
 - Each calculated number is its formula's exact value, rounded once as its `places` and `round` say. A
   formula gives no value only if it does divide by zero, or if its rounded value doesn't fit. Reading
   the formula's text, with its precedence, is only tested.
-- A calculated field can be summed only if it's 0 wherever its formula's summable fields are all 0, so
-  a looked-up or written number adds nothing to a sum on its own. That just the formulas described
-  above can be summed is only tested.
+- A calculated field can't be summed if its formula could give a number other than 0 when its summable
+  fields are all 0. That rules out `rate * 1` and `yen + fee`, but not `rate * yen / yen`, whose sum
+  counts `rate` once for each row. That just the formulas described above can be summed is only tested.
 
 **Hosts and waits**
 - A step is given only to a node that's believed to be alive, in a country where all of its inputs
