@@ -65,3 +65,93 @@ goes to JP.
     (`buyer`, `seller`, `yen`), and Tokyo has 1,000 firms (`id`, `region`). Look up both parties' regions
     and sum by them. With no restriction, 3,000 cells cross the border. With `yen` kept in DE and the
     total approved, the same report takes 2,006.
+
+## 2027-01-07, at 15b1efe: one bug, a slow run
+
+This review looked where the one above didn't: at sizes and faults that meet, and at nodes that keep
+going down and coming back. It found no wrong figure, and no field in a barred country.
+
+### Bug: a year's report for 30 subsidiaries takes minutes, on 36,000 rows and with no faults
+**Input.** Each of 30 subsidiaries has two nodes, and twelve monthly files of 100 rows. Only `customer`
+is restricted. Each file is filtered, joined to Tokyo's rates and turned into yen, and then each
+subsidiary is totaled, and then the group. That's 61 nodes and 1,111 steps. Run this in an empty
+folder, and give that folder to tmp/main:
+
+```python
+import json
+nodes, rules, steps = {"tokyo": "JP"}, [], []
+tables = [{"name": "rates", "at": ["tokyo"], "numbers": ["rate"]}]
+open("rates.csv", "w").write("currency,rate\nEUR,160.5\n")
+rows = "".join(f"c{r},u{r % 20},EUR,{r}\n" for r in range(100))
+for s in range(30):
+    country = nodes[f"a{s}"] = nodes[f"b{s}"] = chr(65 + s // 26) + chr(65 + s % 26)
+    months = [f"t{s}_{m}" for m in range(12)]
+    rules.append({"name": f"r{s}", "fields": {t: ["customer"] for t in months}, "countries": [country]})
+    for t in months:
+        open(t + ".csv", "w").write("customer,unit,currency,amount\n" + rows)
+        tables.append({"name": t, "at": [f"a{s}"], "numbers": ["amount"]})
+        steps += [
+            {"name": "f" + t, "do": "filter", "from": t, "field": "amount", "is": ">", "value": "0"},
+            {"name": "j" + t, "do": "join", "from": "f" + t, "lookup": "rates",
+             "on": {"currency": "currency"}, "bring": ["rate"]},
+            {"name": "c" + t, "do": "calculate", "from": "j" + t,
+             "add": [{"name": "yen", "formula": "amount * rate", "places": 0}]}]
+    steps.append({"name": f"s{s}", "do": "total", "from": ["c" + t for t in months],
+                  "by": ["unit"], "sum": ["yen"], "count": "rows"})
+steps.append({"name": "all", "do": "total", "from": [f"s{s}" for s in range(30)], "sum": ["yen", "rows"]})
+json.dump({"nodes": nodes, "tables": tables, "restrictions": rules, "steps": steps,
+           "report": {"from": "all", "at": "tokyo"}}, open("plan.json", "w"))
+```
+
+**The right answer** is 286,020,000 yen from 35,640 rows, within seconds. The run has only 45 ticks, and
+sends only 1,222 cells. README.md says that 61 nodes take about half a second, and a million rows about
+a second. It warns that time grows with nodes, but says nothing of steps or of open fields.
+
+**The program** gave those figures after 156 to 179 s in three runs, and printed nothing until then.
+With one row in each file, it took about as long.
+
+| Change to that input | Time |
+|-|-|
+| 1, 4 or 6 files for each subsidiary | 4 s, 26 s or 48 s |
+| 10 or 20 subsidiaries | 3 s or 38 s |
+| `amount` is restricted too, and each subsidiary's total is approved | 8 s |
+| The same, for 3 subsidiaries with 365 daily files of 10 rows, on just 7 nodes | 126 s |
+
+Loss can make a short plan as slow. Take the same 61 nodes, no restrictions, and one table of 10,000 rows
+for each subsidiary, which is filtered and then totaled into about as many groups. That took 2 s with no
+faults. With `max_delay` 3, it took 13 s at 30% loss and 138 s at 50%.
+
+### What else was tried
+- **Nodes and links that come and go.** 6,000 runs of the three examples had up to 150 short outages and
+  cuts, delays of up to 100 ticks, up to 40% loss and 100% repeats, and chunks of 1 to 2^32 rows.
+  Half had a checkpoint on every step, and spare nodes. Each gave its usual report, and each crossing on
+  its trail was permitted or approved.
+- **Faults.** Frankfurt lost for good at each tick around its checkpoint, slow links that lose nothing,
+  traffic at up to 70% loss, and one seed twenty times, which always printed the same.
+- **Odd but allowed plans.** A total with no fields, a join with no pairs, a report that's just a table,
+  odd table names, options that belong to another kind of step, and two dozen spellings each of numbers
+  and formulas.
+- **Width.** 2,000 restricted columns with loss, and a formula that adds 365 fields on 20,000 rows. Each
+  took under 2 s.
+
+### For the owner to decide
+Each of these was seen and could hurt a user, but I don't count it as a bug. The numbers go on from above.
+
+13. **Dates without leading zeros give a wrong first or last date,** with exit code 0. Text compares by
+    bytes, as documented. Of `2026/12/1`, `2026/12/9` and `2026/12/31`, the highest is `2026/12/9`, so a
+    whole month looks short. A filter for `<=` `2026/9/30` keeps `2026/10/1` and drops `2026/9/4`.
+    Japanese spreadsheets often write dates this way.
+14. **A German or Indonesian thousands point is read as a decimal point.** `1.000` and `2.500` come to
+    3.5, with exit code 0. `1,000` is refused.
+15. **A blank key matches a blank key.** An order of 50 with no product is counted under the division of
+    a lookup row with no id, and isn't reported as unmatched.
+16. **Two empty rows at the end of a lookup end the run with 2.** Two lines of just `,` are one key
+    twice, even if no row matches them. NOTES.md says both that a key twice ends the run, and that
+    rows that nothing matches are ignored. The message names neither the key nor the line.
+17. **A restriction with `"fields": {}` is accepted, and protects nothing.** An empty list of one table's
+    fields is refused.
+18. **Different groups can print alike.** Keys that differ only by a trailing space, or by a tab in place
+    of a line break, get separate rows that look the same.
+19. **A run that's stopped by cuts doesn't name the restriction that rules out a detour.** In the trading
+    house, cut Tokyo from both German nodes. The message is only "de_total isn't getting through from
+    frankfurt to tokyo", though every node is up and the total just isn't approved for Singapore.
