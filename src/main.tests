@@ -943,3 +943,20 @@ test "that price can be read at home, and the sums can go abroad without it" wit
     expect not abroad.stdout.contains("dearest")
   })
 }
+
+const german_prices = "customer,product,price\nC1,lng,10\nC2,lng,20\nC3,coffee,33\n"
+
+test "a restriction with no fields is refused" with scenarios {
+  plan = """
+    "tables": [\{"name": "de", "at": ["frankfurt"], "numbers": ["price"]}],
+    "restrictions": [\{"name": "de-privacy", "fields": \{}, "countries": ["DE"]}],
+    "steps": [
+      \{"name": "by_customer", "do": "total", "from": ["de"], "by": ["customer"], "sum": ["price"]}
+    ],
+    "report": \{"from": "by_customer", "at": "tokyo"}
+    """
+  with_tool(() => {
+    write_file("r/de.csv", german_prices)
+    expect run_plan(plan) == refusal("restriction de-privacy: it has to cover a field")
+  })
+}
