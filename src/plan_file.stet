@@ -88,6 +88,15 @@ pub data ReportEntry { from: Text, at: Text }
 
 // Reads strictly, because a misspelled or repeated name could otherwise drop a restriction.
 pub fn parse(text: Str) -> PlanFile {
+  // Every restriction names a field of one of the tables. tables.load then has to find that field.
+  claim if succeeds {
+    every restriction in result.restrictions {
+      any entry in result.tables {
+        restriction.fields.get(entry.name) is some(fields) and fields.size > 0
+      }
+    }
+  }
+
   file = json.decode_strict<PlanFile>(text) catch e { fail bad_input("plan.json: {e}") }
   for at, restriction in file.restrictions {
     if file.restrictions[..at].any(earlier => earlier.name == restriction.name) {

@@ -20,8 +20,22 @@ pub spec fn is_shape_of(shape: Shape, entry: TableEntry, restrictions: [Restrict
   }
 }
 
+// Whether the table has every field that a restriction names in it.
+pub spec fn has_restricted_fields(
+  shape: Shape,
+  entry: TableEntry,
+  restrictions: [RestrictionEntry],
+) -> Bool {
+  every restriction in restrictions {
+    if restriction.fields.get(entry.name) is some(fields) {
+      every field in fields { shape.columns.any(column => column.name == field) }
+    }
+  }
+}
+
 pub fn load(entry: TableEntry, restrictions: [RestrictionEntry], text: Str) -> Dataset {
   claim if succeeds { is_shape_of(result.shape, entry, restrictions) }
+  claim if succeeds { has_restricted_fields(result.shape, entry, restrictions) }
 
   // A file with no header is a failed export, and not a table with no rows.
   claim if succeeds { result.shape.columns.size > 0 }
@@ -55,6 +69,7 @@ fn field_names(header: [Text]) -> List<Text> {
 
 fn shape_of(entry: TableEntry, restrictions: [RestrictionEntry], header: [Text]) -> Shape {
   claim if succeeds { is_shape_of(result, entry, restrictions) }
+  claim if succeeds { has_restricted_fields(result, entry, restrictions) }
   claim if succeeds { shapes.are_distinct(result.fields()) }
 
   if entry.numbers.first_where(field => not header.has(field)) is some(field) {
