@@ -103,6 +103,10 @@ pub fn parse(text: Str) -> PlanFile {
       fail bad_input("two restrictions are named {restriction.name}")
     }
 
+    if restriction.fields.is_empty() {
+      fail bad_input("restriction {restriction.name}: it has to cover a field")
+    }
+
     for name, _ in restriction.fields {
       if not file.tables.any(entry => entry.name == name) {
         fail bad_input("restriction {restriction.name}: there's no table {name}")
