@@ -960,3 +960,15 @@ test "a restriction with no fields is refused" with scenarios {
     expect run_plan(plan) == refusal("restriction de-privacy: it has to cover a field")
   })
 }
+
+test "a total with no fields is refused" with scenarios {
+  plan = """
+    "tables": [\{"name": "de", "at": ["frankfurt"], "numbers": ["price"]}], "restrictions": [],
+    "steps": [\{"name": "month_end", "do": "total", "from": ["de"], "by": [], "lowest": \{}}],
+    "report": \{"from": "month_end", "at": "tokyo"}
+    """
+  with_tool(() => {
+    write_file("r/de.csv", german_prices)
+    expect run_plan(plan) == refusal("step month_end: it would have no fields")
+  })
+}
