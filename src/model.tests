@@ -362,6 +362,7 @@ pub table Flaw    | words: Str {
   counted_twice   | "could be counted twice"
   not_summable    | "can't be summed"
   exported_key    | "approving it would export a field"
+  empty_total     | "it would have no fields"
 }
 
 pub fn Model.flaws(self) -> List<Flaw> {
@@ -374,6 +375,7 @@ pub fn Model.flaws(self) -> List<Flaw> {
 
   for step in @file.steps {
     :total(total) = step else continue
+    if @fields(total.name).is_empty() { flaws.push(:empty_total) }
     counted = @counted_tables(total.name)
     if Set.of(counted).size < counted.size { flaws.push(:counted_twice) }
     if not total.sum.all(field => total.from.all(input => @is_summable(input, field))) {

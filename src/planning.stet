@@ -26,6 +26,9 @@ data Draft {
 type Planner { sites: List<Site>, approvals: List<ApprovalEntry>, drafts: List<Draft> = [] }
   claim every draft in @drafts { has_own_approvals(draft.name, draft.action, @approvals) }
 
+  // No kind of step can give a blank result.
+  claim every draft in @drafts { draft.dry_run.shape.columns.size > 0 }
+
 // Whether a step that's a total has all of the approvals that name it, and no others.
 pub spec fn has_own_approvals(name: Text, action: Action, approvals: [ApprovalEntry]) -> Bool {
   :total(total) = action else return true
@@ -38,6 +41,7 @@ pub spec fn has_own_approvals(name: Text, action: Action, approvals: [ApprovalEn
 // `tables` are in the file's order, and become the plan's first steps.
 pub fn check(file: PlanFile, tables: [Dataset]) -> Plan {
   require tables.size == file.tables.size
+  require tables.all(contents => contents.shape.columns.size > 0)
   claim if succeeds { sites.are_sites_of(result.sites, file.nodes) }
   claim if succeeds {
     every step in result.steps { has_own_approvals(step.name, step.action, file.approvals) }
@@ -73,6 +77,8 @@ pub fn node_named(sites: [Site], name: Str, context: Str) -> NodeId {
 }
 
 fn Planner.add_table(edit self, entry: TableEntry, contents: Dataset) {
+  proved require contents.shape.columns.size > 0
+
   holders = entry.at.map(name => node_named(@sites, name, "table {entry.name}"))
   for holder in holders {
     site = @sites[holder]
@@ -226,6 +232,7 @@ fn Planner.step_named(self, name: Str, reader: Str) -> StepId {
 
 fn Planner.add(edit self, take draft: Draft) {
   proved require has_own_approvals(draft.name, draft.action, @approvals)
+  proved require draft.dry_run.shape.columns.size > 0
 
   if @drafts.any(earlier => earlier.name == draft.name) {
     fail bad_input("the name {draft.name} is used twice (the last step is always named report)")

@@ -134,6 +134,10 @@ pub fn Action.run(self, take inputs: List<Dataset>) -> Dataset {
 
 // Checks the step against its inputs, which have no rows, and gives its result with none.
 pub fn Action.dry_run(self, take inputs: List<Dataset>) -> Dataset {
+  claim if succeeds and (old inputs).all(input => input.shape.columns.size > 0) {
+    result.shape.columns.size > 0
+  }
+
   // A grand total would have one row, or else nothing to pick.
   if self is :total(total) { return datasets.empty_total_of(inputs, total) }
   @run(inputs)

@@ -38,8 +38,6 @@ fn check_report(trial: Trial, output: Str) {
   last = trial.model.file.report.from
   fields = trial.model.fields(last)
   expect output.starts_with("Report, delivered to {place_of(trial, trial.model.file.report.at)} at")
-  if fields.is_empty() { return }
-
   expect output.lines()[1].words().list().join(" ") == fields.join(" ")
   printed = cells_under(output, "Report").map(cells => List.filled_by(cells.size, at => {
     if not trial.model.is_number(last, fields[at]) { return cells[at] }

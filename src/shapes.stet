@@ -469,6 +469,7 @@ fn count_column(total: Total) -> List<Column> {
 // The shape of a whole total. A picked value is one detail's own and not a figure, so it's added
 // after the approvals, which mustn't lift its field's restrictions.
 pub fn Shape.total_with_picks(self, total: Total) -> Shape {
+  claim if succeeds { result.columns.size > 0 }
   claim if succeeds {
     are_distinct(total.by + total.sum) and are_distinct(result.fields())
   }

@@ -260,6 +260,10 @@ fn Maker.common_fields(self, from: [Text]) -> List<Text> {
 }
 
 fn Maker.add_total(edit self, from: [Text]) -> Text {
+  if @slip_chance > 0.0 and @rng.chance(0.025) {
+    return @add(:total(TotalEntry { name: @next_name(), from: copy from, count: none }))
+  }
+
   common = @common_fields(from)
   by = @rng.sample(common, @rng.below(3))
   summable = common.filter(field => {
@@ -291,6 +295,7 @@ fn Maker.add_total_of(edit self, from: [Text], by: [Text], sum: [Text]) -> Text 
     total.highest = @made_up_picks(from, edit taken)
   }
 
+  if (by + sum + model.picked_names(total)).is_empty() { total.count = count }
   @add(:total(total))
 }
 
