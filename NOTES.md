@@ -26,7 +26,7 @@
 11. Calculating never adds, loses or reorders rows, or lets a looked-up number be summed on its own.
 12. Some row of the group has each lowest or highest value, and none has one beyond it.
 13. Asking for lowest or highest values changes no group, sum or count.
-14. Every accepted restriction covers a field.
+14. Every accepted restriction covers a field, and every accepted total has one.
 
 ## Other rules
 - A derivative is any value that's worked out from a restricted field, and also which rows (and how

@@ -32,6 +32,7 @@ pub type Mistake =
   | no_such_field(Text)
   | not_a_number(field: Text, value: Text)
   | repeated_field(Text)
+  | no_fields
   | different_kinds(Text, Text)
   | counted_twice(table_name: Text)
   | not_summable(Text)
@@ -46,6 +47,7 @@ pub fn Mistake.message(self) -> Text {
     :no_such_field(field) => "its input has no field {field}"
     :not_a_number(field, value) => "{field} holds numbers, and \"{value}\" isn't one"
     :repeated_field(field) => "it would have two fields named {field}"
+    :no_fields => "it would have no fields"
     :different_kinds(one, other) => "it matches {one} with {other}, but only one of them holds text"
     :counted_twice(table_name) =>
       "two of its inputs have rows of {table_name}, which could be counted twice"
@@ -502,6 +504,7 @@ pub fn Shape.total_with_picks(self, total: Total) -> Shape {
 
   figures = @approved_total(total)
   columns = figures.columns + total.picks.map(pick => @column(pick.field).picked_as(pick.name))
+  if columns.is_empty() { fail Mistake.no_fields }
   check_distinct(columns)
   Shape { ..figures, columns }
 }
