@@ -972,3 +972,112 @@ test "a total with no fields is refused" with scenarios {
     expect run_plan(plan) == refusal("step month_end: it would have no fields")
   })
 }
+
+// Totals Frankfurt's orders by their products' divisions.
+fn run_on_orders(orders: Str, products: Str) -> CommandResult {
+  write_file("r/orders.csv", orders)
+  write_file("r/products.csv", products)
+  write_file(
+    "r/plan.json",
+    """
+      \{
+        "nodes": \{"tokyo": "JP", "frankfurt": "DE"},
+        "tables": [
+          \{"name": "orders", "at": ["frankfurt"], "numbers": ["yen"]},
+          \{"name": "products", "at": ["frankfurt"]}
+        ],
+        "restrictions": [\{"name": "de-pricing", "fields": \{"orders": ["yen"]}, "countries": ["DE"]}],
+        "steps": [
+          \{"name": "sorted", "do": "join", "from": "orders", "lookup": "products",
+            "on": \{"product": "id"}, "bring": ["division"]},
+          \{"name": "by_division", "do": "total", "from": ["sorted"], "by": ["division"],
+            "sum": ["yen"], "count": "orders"}
+        ],
+        "approvals": [\{"total": "by_division", "restriction": "de-pricing", "to": ["JP"]}],
+        "report": \{"from": "by_division", "at": "tokyo"}
+      }
+      """,
+  )
+  run_command("r")
+}
+
+const divisions = "id,division\ncoffee,Food\nlng,Energy\n"
+
+test "empty rows are skipped, in a lookup and among numbers" with scenarios {
+  orders = "product,yen\n,\ncoffee,10\n\"\",\"\"\nlng,200\ncoffee,5\n,\n"
+  stdout = """
+    Report, delivered to tokyo (JP) at tick 6:
+    division  yen  orders
+    Energy    200       1
+    Food       15       2
+
+    Steps that were run:
+    tick  step         node
+       1  sorted       frankfurt (DE)
+       2  by_division  frankfurt (DE)
+       6  report       tokyo (JP)
+
+    Fields that crossed a border:
+    tick  from            to          data         fields                 retries  basis
+       5  frankfurt (DE)  tokyo (JP)  by_division  division, yen, orders  0        approved under de-pricing (orders.yen)
+
+    Cells sent: 6, of which 6 crossed a border.
+
+    """
+  with_tool(() => {
+    expect run_on_orders(orders, divisions + ",\n,\n") == CommandResult { stdout }
+  })
+}
+
+test "an order with no product doesn't match an empty row" with scenarios {
+  stdout = """
+    No report: step sorted failed on frankfurt: a row has no match in the lookup, so it would be left out.
+
+    Steps that were run: none
+
+    Fields that crossed a border: none
+
+    Cells sent: 0, of which 0 crossed a border.
+
+    """
+  with_tool(() => {
+    expect run_on_orders("product,yen\ncoffee,10\n,50\n", "id,division\ncoffee,Food\n,\n")
+      == CommandResult { exit_code: 2, stdout }
+  })
+}
+
+test "a row with just a space is counted, and so is an empty cell on its own" with scenarios {
+  plan = """
+    "tables": [\{"name": "visits", "at": ["tokyo"]}, \{"name": "calls", "at": ["tokyo"]}],
+    "restrictions": [],
+    "steps": [\{"name": "contacts", "do": "total", "from": ["visits", "calls"], "count": "rows"}],
+    "report": \{"from": "contacts", "at": "tokyo"}
+    """
+  stdout = """
+    Report, delivered to tokyo (JP) at tick 2:
+    rows
+       5
+
+    Steps that were run:
+    tick  step      node
+       1  contacts  tokyo (JP)
+       2  report    tokyo (JP)
+
+    Fields that crossed a border: none
+
+    Cells sent: 0, of which 0 crossed a border.
+
+    """
+  with_tool(() => {
+    write_file("r/visits.csv", "product,note\nlng,\n,late\n,\n ,\n")
+    write_file("r/calls.csv", "product\nlng\n\"\"\n")
+    expect run_plan(plan) == CommandResult { stdout }
+  })
+}
+
+test "a message's line number counts the empty rows" with scenarios {
+  with_tool(() => {
+    expect run_on_orders("product,yen\ncoffee,10\n,\n,\nlng,\n", divisions)
+      == refusal("orders.csv: line 5: yen isn't a number of up to 14 digits and 4 places")
+  })
+}
