@@ -1,5 +1,6 @@
 // These tests run the real main on a simulated machine.
 import json
+import random
 import server/scenarios { CommandResult, run_command, start_command, write_file }
 import ./small
 import ./trials
@@ -182,6 +183,29 @@ test "a made-up plan in files gives what its trial does" (seed: u32) with scenar
       exit_code: if trial.outcome.ending is :delivered(_) { 0 } else { 1 },
       stdout: printout.describe(trial.plan, trial.outcome, shows_log: true),
     }
+  })
+}
+
+test "adding empty rows changes nothing that's printed" (seed: u32) with scenarios {
+  set_time_limit(120s)
+  model = worlds.made_up_model(seed)
+  var rng = random.stream(seed, 8)
+  with_tool(() => {
+    write_file("p/plan.json", json.encode(model.file))
+    for name, contents in model.tables { write_file("p/{name}.csv", trials.csv_of(contents)) }
+    plain = run_command("p --log --chunk-rows 2 --patience 10")
+
+    for name, contents in model.tables {
+      var lines = trials.csv_of(contents).lines().map(line => Text(line))
+      for _ in 0..rng.below(30) {
+        cells = contents.header.map(_ => if rng.chance(0.3) { `""` } else { "" })
+        lines.insert(1 + rng.below(lines.size), cells.join(","))
+      }
+
+      write_file("p/{name}.csv", lines.join("\n"))
+    }
+
+    expect run_command("p --log --chunk-rows 2 --patience 10") == plain
   })
 }
 

@@ -60,3 +60,33 @@ test "a damaged table is refused" {
   expect problem_with("name\n") == "table pay: it has no field salary"
   expect problem_with("") == "pay.csv: it has no header row"
 }
+
+// How a cell may be written, and its value.
+table Cell     | written: Str | value: Str {
+  empty        | ""           | ""
+  quoted_empty | `""`         | ""
+  space        | " "          | " "
+  zero         | "0"          | "0"
+  comma        | `","`        | ","
+  quote        | `""""`       | `"`
+  line_break   | "\"\n\""     | "\n"
+}
+
+test "a row is skipped just if it has several cells, and they're all empty" {
+  cells = List.filled_by(each(1, 2, 3), _ => each(Cell.all))
+  line = cells.map(cell => cell.written).join(",")
+  header = ["a", "b", "c"][..cells.size].join(",")
+  text = [header, line, header, line].join(each("\n", "\r\n"))
+  rows = load(TableEntry { name: "notes", at: ["berlin"] }, [], text)
+
+  ordinary = header.replace(",", " ")
+  values = cells.map(cell => cell.value).join(" ")
+  is_kept = cells == [:quoted_empty] or cells.any(cell => cell is not (:empty | :quoted_empty))
+  expected: List<Text> = if is_kept { [values, ordinary, values] } else { [ordinary] }
+  expect lines_of(rows) == expected
+}
+
+test "an empty row with the wrong number of cells is refused, on its own line" {
+  expect problem_with("name,salary\n,\n\n,\n" + each(",,", `""`))
+    == "pay.csv: a row has a different number of cells than the header, on line 5"
+}
