@@ -27,6 +27,8 @@
 12. Some row of the group has each lowest or highest value, and none has one beyond it.
 13. Asking for lowest or highest values changes no group, sum or count.
 14. Every accepted restriction covers a field, and every accepted total has one.
+15. Adding empty rows to a table of two or more columns changes no report or trail, and no row that
+    holds a value is skipped.
 
 ## Other rules
 - A derivative is any value that's worked out from a restricted field, and also which rows (and how
@@ -43,7 +45,7 @@
   finished.
 - The output's reader has all of the tables. The trail and the log belong to no country, and their
   counts of cells and retries depend on restricted rows.
-- A blank line is skipped, even in a table of one column. Write `""` for a row with an empty value.
+- A blank line is skipped, even in a table of one column. There, `""` is a row with an empty value.
 - A field in `bring`, `sum`, `lowest`, `highest`, `rename` or a formula that no later step uses still
   travels to its step, and can make it wait. A formula, or a lowest or highest value, that no later step
   uses is still worked out, and can end the run.

@@ -39,7 +39,9 @@ if the output was lost. `--help` lists the other options.
 
 ## The input
 The folder has `plan.json`, and `NAME.csv` with a header row for each table. See
-[the example](examples/trading-house/plan.json).
+[the example](examples/trading-house/plan.json). In a table of two or more columns, a row after the header
+whose cells are all empty, quoted or not, is skipped, and doesn't add to the table's size. A space isn't
+empty, and any row with the wrong number of cells is refused.
 
 | In plan.json | What it holds |
 |-|-|

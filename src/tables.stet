@@ -49,6 +49,7 @@ pub fn load(entry: TableEntry, restrictions: [RestrictionEntry], text: Str) -> D
     shape = shape_of(entry, restrictions, field_names(reader.names))
     var rows = List<Row>()
     while reader.next() {
+      if is_empty_row(reader.row) { continue }
       rows.push(read_row(shape, reader.row, "{entry.name}.csv", reader.line))
     }
 
@@ -57,6 +58,10 @@ pub fn load(entry: TableEntry, restrictions: [RestrictionEntry], text: Str) -> D
     fail bad_input("{entry.name}.csv: {problem}")
   }
 }
+
+// A spreadsheet writes an empty row as just its commas. In a table of one column that's a blank
+// line, which the reader skips, so a lone `""` is a value.
+fn is_empty_row(cells: [Text]) -> Bool { cells.size > 1 and cells.all(cell => cell.is_empty()) }
 
 // A spreadsheet may leave several cells of the header blank.
 fn field_names(header: [Text]) -> List<Text> {
