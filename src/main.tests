@@ -1105,3 +1105,57 @@ test "a message's line number counts the empty rows" with scenarios {
       == refusal("orders.csv: line 5: yen isn't a number of up to 14 digits and 4 places")
   })
 }
+
+test "a wait lists a field once, though it's both in an approved sum and a highest value"
+    with scenarios {
+  plan = """
+    \{
+      "nodes": \{"tokyo": "JP", "frankfurt": "DE", "jakarta": "ID"},
+      "tables": [
+        \{"name": "de", "at": ["frankfurt"], "numbers": ["price"]},
+        \{"name": "id", "at": ["jakarta"], "numbers": ["price"]}
+      ],
+      "restrictions": [
+        \{"name": "de-pricing", "fields": \{"de": ["price"]}, "countries": ["DE"]},
+        \{"name": "id-onshore", "fields": \{"id": ["price"]}, "countries": ["ID"]}
+      ],
+      "steps": [
+        \{"name": "de_total", "do": "total", "from": ["de"], "by": ["product"], "sum": ["price"],
+          "highest": \{"price": "dearest"}},
+        \{"name": "id_total", "do": "total", "from": ["id"], "by": ["product"], "sum": ["price"],
+          "highest": \{"price": "dearest"}},
+        \{"name": "group", "do": "total", "from": ["de_total", "id_total"], "by": ["product"],
+          "sum": ["price"], "highest": \{"dearest": "dearest"}}
+      ],
+      "approvals": [
+        \{"total": "de_total", "restriction": "de-pricing", "to": ["JP"]},
+        \{"total": "id_total", "restriction": "id-onshore", "to": ["JP"]}
+      ],
+      "report": \{"from": "group", "at": "tokyo"}
+    }
+    """
+  stdout = """
+    No report by tick 501:
+    - group waits: restriction de-pricing permits only DE (de.price); restriction id-onshore permits only ID (id.price)
+    - report waits: restriction de-pricing permits only DE (de.price); restriction id-onshore permits only ID (id.price)
+
+    Steps that were run:
+    tick  step      node
+       1  de_total  frankfurt (DE)
+       1  id_total  jakarta (ID)
+
+    Fields that crossed a border: none
+
+    Cells sent: 0, of which 0 crossed a border.
+
+    """
+  with_tool(() => {
+    write_file("r/plan.json", plan)
+    write_file("r/de.csv", german_prices)
+    write_file("r/id.csv", "customer,product,price\nK1,coffee,7\nK2,nickel,90\n")
+    expect run_command("r") == CommandResult { exit_code: 1, stdout }
+
+    wait = stdout.lines()[1].trim_prefix("- ")
+    expect run_command("r --log").stdout.contains("  {wait}\n")
+  })
+}
