@@ -1,7 +1,9 @@
 // Reads back what's printed for made-up runs, and compares it with what was sent and with the
 // model.
+import random
 import ./hosting
 import ./model { Model, Origin }
+import ./small
 import ./trials { SentChunk, Trial }
 import ./worlds
 
@@ -131,6 +133,9 @@ fn check_wait(world: Model, line: Str) {
     (Origin { restriction, field }, Text(permitted))
   })
 
+  // Two lists of countries for one field would contradict each other.
+  expect Set.of(named.map(pair => pair.0)).size == named.size
+
   countries = hosting.candidates(world, step).map(node => world.file.nodes[node])
   for country in countries {
     barring = named.filter(((_, permitted)) => not permitted.contains(country)).map(pair => pair.0)
@@ -155,4 +160,30 @@ test "the printed report, trail and waits say what happened" {
   }
 
   expect outage_waits >= 50 and approved_crossings >= 20
+}
+
+test "a wait gives each field the countries that all of its limits under a restriction permit" (
+  seed: u32,
+) {
+  var rng = random.new(seed)
+  abroad: List<Country> = ["JP", "SG", "US"]
+  limits = List.filled_by(1 + rng.below(8), _ => Limit {
+    restriction: "rule{rng.below(2)}",
+    origin: "sales.field{rng.below(3)}",
+    countries: ["DE"],
+    approved_for: rng.sample(abroad, rng.below(4)),
+  })
+
+  line = describe_wait(small.plan(), Wait { step: 0, limits, down: [] })
+  listed = cited(line.trim_prefix("sales waits: "))
+  sources = limits.group_by(limit => (limit.restriction, limit.origin))
+  expect listed.size == sources.size
+  for (restriction, origin), alike in sources {
+    opening = "restriction {restriction} permits only "
+    (wording, _) = listed.first_where(pair => pair.0.starts_with(opening) and pair.1 == origin)
+      else panic("{origin} isn't listed")
+    for country in abroad + ["DE"] {
+      expect wording.count(country) == Int(alike.all(limit => limit.permits(country)))
+    }
+  }
 }
