@@ -52,6 +52,8 @@
 - A table can't be at a node where any of its fields is restricted. Copies of it are identical.
 - A column whose header is blank is named by its place, as in `column 3`.
 - A plan whose restrictions leave a step or the report no host at all isn't refused. It waits.
+- A wait lists a source field once under each restriction, in the log too. If the field keeps nodes out
+  in several ways, with different approvals, the wait gives just the countries that all of those permit.
 - A total is refused if two of its inputs come from the same table, even through filters that can't
   overlap, or if it sums a field that a join brought in, that was a group's key, or that's a lowest or
   highest value.

@@ -95,7 +95,7 @@ fn unfinished(plan: Plan, placement: Placement) -> List<Text> {
 }
 
 fn describe_wait(plan: Plan, wait: Wait) -> Text {
-  var reasons = by_origins(wait.limits, limit => {
+  var reasons = by_origins(merged(wait.limits), limit => {
     countries = Set.of(limit.countries + limit.approved_for).keys()
     permitted = if countries.is_empty() { "no country" } else { "only {countries.join(", ")}" }
     "restriction {limit.restriction} permits {permitted}"
@@ -103,6 +103,16 @@ fn describe_wait(plan: Plan, wait: Wait) -> Text {
 
   if not wait.down.is_empty() { reasons.push("no answer from {node_names(plan, wait.down)}") }
   "{plan.steps[wait.step].name} waits: {reasons.join("; ")}"
+}
+
+// A source field may reach a step in several ways, each with its own approvals. This leaves it one
+// limit under each restriction, with just the countries that all of those permit.
+fn merged(limits: [Limit]) -> List<Limit> {
+  limits.group_by(limit => (limit.restriction, limit.origin)).map((_, alike) => {
+    approved_for =
+      alike[0].approved_for.filter(country => alike.all(limit => limit.permits(country)))
+    Limit { ..alike[0], approved_for }
+  })
 }
 
 fn runs(plan: Plan, outcome: Outcome) -> Text {
