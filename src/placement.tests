@@ -1,4 +1,5 @@
 import random
+import ./plain_placement
 import ./small { berlin, munich, paris, tokyo }
 import ./trials
 import ./views { Status }
@@ -76,7 +77,7 @@ test "a total that isn't approved is worked out, but the report waits" {
 }
 
 // Some nodes are down, and the others have their tables and some results that they're permitted.
-fn made_up_view(plan: Plan, seed: Int) -> View {
+fn made_up_view(plan: Plan, seed: Int, doubt_chance: F64 = 0.5) -> View {
   var rng = random.stream(seed, 3)
   statuses = plan.sites.map(site => {
     if rng.chance(0.25) { return none }
@@ -89,7 +90,10 @@ fn made_up_view(plan: Plan, seed: Int) -> View {
       }
     }
 
-    some(Frozen.of(Status { holds, doubts: Set.of(plan.node_ids().filter(_ => rng.chance(0.5))) }))
+    some(Frozen.of(Status {
+      holds,
+      doubts: Set.of(plan.node_ids().filter(_ => rng.chance(doubt_chance))),
+    }))
   })
 
   View { statuses }
@@ -107,10 +111,34 @@ test "a needed step is placed unless it waits, or lacks an input that isn't plac
   for id, step in reverse plan.steps {
     if not needed.has(id) { continue }
     makers = step.inputs
-      .filter(input => view.holders(plan, input).is_empty())
+      .filter(input => plain_placement.holders(plan, view, input).is_empty())
       .map(input => plan.parcels[input].step)
     needed.extend(makers)
     is_waiting = placement.waits.any(wait => wait.step == id)
     expect placed.has(id) == (not is_waiting and makers.all(maker => placed.has(maker)))
   }
+}
+
+test "placement makes the same choices as trying every link" {
+  set_time_limit(120s)
+  var relays = 0
+  for seed in 0..600 {
+    var model = worlds.made_up_model(seed)
+    worlds.add_branches(seed, edit model)
+    var plan = trials.plan_of(model)
+
+    // Costs this large are rounded, which makes more ties.
+    if seed % 5 == 0 {
+      plan.parcels[seed % plan.parcels.size].estimated_cells = 1 << 56
+    }
+
+    for doubt_chance in [0.0, 0.05, 0.3, 0.7] {
+      view = made_up_view(plan, seed, doubt_chance)
+      placement = place(plan, view)
+      expect placement == plain_placement.place(plan, view)
+      relays += placement.fetches.count(fetch => fetch.shipment.purpose is :relay)
+    }
+  }
+
+  expect relays >= 50
 }
