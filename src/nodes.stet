@@ -1,6 +1,7 @@
 // The rules that each node follows. A node knows the plan and its own tables, and learns everything
 // else from messages. On each tick it places the unfinished steps, runs one of its own if that has
 // its inputs, asks for the inputs that it lacks, and tells the others what it has.
+import ./atlases { Atlas }
 import ./chunks { Chunk }
 import ./datasets { BadRows, Dataset }
 import ./downloads { Download, Pace }
@@ -26,6 +27,7 @@ pub type Store = Map<ParcelId, Frozen<Dataset>>
 
 pub type Node {
   plan: Frozen<Plan>,
+  atlas: Frozen<Atlas>,
   pub readonly site: Site,
   pace: Pace,
   started: Tick,
@@ -49,12 +51,17 @@ pub type Node {
   // The trail goes by an envelope's sender.
   claim every envelope in @outbox { envelope.from == @site }
 
-pub fn Node.new(plan: Frozen<Plan>, id: NodeId, pace: Pace, disk: Store, now: Tick) -> Node {
-  require disk.all((_, dataset) => dataset.shape.permits(plan.sites[id].country))
+  // Its steps are placed by its own plan.
+  claim identical(@plan, @atlas.plan)
 
+pub fn Node.new(atlas: Frozen<Atlas>, id: NodeId, pace: Pace, disk: Store, now: Tick) -> Node {
+  require disk.all((_, dataset) => dataset.shape.permits(atlas.plan.sites[id].country))
+
+  plan = atlas.plan
   heartbeats = List<Heartbeat?>.filled(plan.sites.size, none)
   Node {
     plan,
+    atlas,
     site: plan.sites[id],
     pace,
     started: now,
@@ -66,7 +73,7 @@ pub fn Node.new(plan: Frozen<Plan>, id: NodeId, pace: Pace, disk: Store, now: Ti
   }
 }
 
-pub fn Node.restarted(self, now: Tick) -> Node { Node.new(@plan, @site.id, @pace, @disk, now) }
+pub fn Node.restarted(self, now: Tick) -> Node { Node.new(@atlas, @site.id, @pace, @disk, now) }
 
 pub fn Node.take_outbox(edit self) -> List<Envelope> { replace(edit @outbox, []) }
 pub fn Node.take_events(edit self) -> List<Event> { replace(edit @events, []) }
@@ -262,9 +269,10 @@ fn Node.update_placement(edit self, now: Tick) {
   view = @current_view(now) else return
   if @view == view { return }
 
-  previous = replace(edit @placement, placement.place(@plan.value, view))
+  previous = replace(edit @placement, placement.place(@atlas.value, view))
+  had_taken_on = Set.of(previous.runs.filter(run => run.host == @site.id))
   for run in @placement.runs {
-    if run.host == @site.id and not previous.runs.has(run) { @events.push(:takes_on(run.step)) }
+    if run.host == @site.id and not had_taken_on.has(run) { @events.push(:takes_on(run.step)) }
   }
 
   // Every node knows what's waiting, but it's enough that one of them says so.

@@ -8,7 +8,8 @@ fn to_munich(plan: Plan, from: NodeId, message: Message) -> Envelope {
 // whether Munich's heartbeat still doubts the link.
 fn doubts_berlin_after(message: Message) -> Bool {
   plan = small.plan()
-  var node = Node.new(Frozen.of(plan), munich, Pace { max_delay: 1, chunk_rows: 2 }, Map(), 0)
+  var node =
+    Node.new(Frozen.of(Atlas.new(plan)), munich, Pace { max_delay: 1, chunk_rows: 2 }, Map(), 0)
   for now in 0..strikes_to_doubt {
     heartbeats = plan.node_ids().map(id => {
       some(Heartbeat { tick: now, status: Frozen.of(Status { holds: Set.of(plan.tables_at(id)) }) })

@@ -20,13 +20,13 @@ fn view_of(plan: Plan, live: [NodeId], finished: [(NodeId, Str)] = []) -> View {
 }
 
 fn runs_in(plan: Plan, view: View) -> Text {
-  place(plan, view).runs
+  place(Atlas.new(plan), view).runs
     .map(run => "{plan.steps[run.step].name}@{plan.sites[run.host].name}")
     .join(" ")
 }
 
 fn waits_in(plan: Plan, view: View) -> List<Text> {
-  place(plan, view).waits.map(wait => {
+  place(Atlas.new(plan), view).waits.map(wait => {
     "{plan.steps[wait.step].name} {wait.limits.map(limit => limit.restriction).join(" ")} {wait.down}"
   })
 }
@@ -37,7 +37,7 @@ test "steps run beside the large table, and the small one travels" {
   plan = small.plan()
   view = view_of(plan, everyone)
   expect runs_in(plan, view) == "paid@berlin sorted@berlin by_unit@berlin report@tokyo"
-  expect place(plan, view).fetches
+  expect place(Atlas.new(plan), view).fetches
       .map(fetch => (plan.name_of(fetch.shipment.parcel), fetch.from, fetch.to))
     == [("products", tokyo, berlin)]
   expect waits_in(plan, view) == []
@@ -103,7 +103,7 @@ test "a needed step is placed unless it waits, or lacks an input that isn't plac
   set_time_limit(120s)
   plan = trials.plan_of(worlds.made_up_model(seed))
   view = made_up_view(plan, seed)
-  placement = place(plan, view)
+  placement = place(Atlas.new(plan), view)
   placed = placement.runs.map(run => run.step)
   expect placed.has(plan.delivery()) == placement.waits.is_empty()
 
@@ -132,9 +132,10 @@ test "placement makes the same choices as trying every link" {
       plan.parcels[seed % plan.parcels.size].estimated_cells = 1 << 56
     }
 
+    atlas = Atlas.new(plan)
     for doubt_chance in [0.0, 0.05, 0.3, 0.7] {
       view = made_up_view(plan, seed, doubt_chance)
-      placement = place(plan, view)
+      placement = place(atlas, view)
       expect placement == plain_placement.place(plan, view)
       relays += placement.fetches.count(fetch => fetch.shipment.purpose is :relay)
     }

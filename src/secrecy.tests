@@ -2,6 +2,7 @@
 // compare all of the messages that aren't chunks. Everyone may know when a transfer finished, so
 // that's made to be the same in both runs.
 import random
+import ./atlases { Atlas }
 import ./downloads { Pace }
 import ./faults { Faults }
 import ./messages { Envelope }
@@ -69,12 +70,13 @@ test "under any faults, heartbeats and requests are the same whatever the rows h
 fn start_nodes(model: Model, pace: Pace) -> List<Node> {
   plan = trials.plan_of(model)
   tables = trials.load_tables(model)
+  atlas = Frozen.of(Atlas.new(plan))
   plan.node_ids().map(node => {
     disk = Map.of(plan.tables_at(node), parcel => {
       (parcel, Frozen.of(plan.narrow(tables[plan.parcels[parcel].step], parcel)))
     })
 
-    Node.new(Frozen.of(plan), node, pace, disk, 0)
+    Node.new(atlas, node, pace, disk, 0)
   })
 }
 

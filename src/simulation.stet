@@ -1,5 +1,6 @@
 // Runs the nodes on the simulated network, a tick at a time, until the report is delivered or
 // there's no more progress.
+import ./atlases { Atlas }
 import ./chunks { ChunkRows }
 import ./datasets { Dataset }
 import ./downloads { Pace }
@@ -67,10 +68,10 @@ fn start_nodes(plan: Plan, take tables: List<Dataset>, pace: Pace) -> List<Node>
     all_tables[parcel] = Frozen.of(plan.narrow(contents, parcel))
   }
 
-  shared_plan = Frozen.of(plan)
+  atlas = Frozen.of(Atlas.new(plan))
   plan.node_ids().map(node => {
     disk = Map.of(plan.tables_at(node), parcel => (parcel, all_tables[parcel]))
-    Node.new(shared_plan, node, pace, disk, 0)
+    Node.new(atlas, node, pace, disk, 0)
   })
 }
 

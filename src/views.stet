@@ -1,4 +1,5 @@
 // What one node believes about all of them, and where that lets a step run.
+import ./atlases { Atlas, is_candidate, may_host }
 import ./plans { ParcelId, Plan, StepId }
 import ./policy { Limit }
 import ./sites { NodeId }
@@ -32,23 +33,28 @@ pub fn View.holds(self, plan: Plan, node: NodeId, parcel: ParcelId) -> Bool {
   status.holds.has(parcel) or status.holds.has(plan.whole(parcel))
 }
 
-pub fn View.holders(self, plan: Plan, parcel: ParcelId) -> List<NodeId> {
-  plan.node_ids().filter(node => @holds(plan, node, parcel))
+pub spec fn View.are_holders(self, plan: Plan, holders: [List<NodeId>]) -> Bool {
+  every parcel, nodes in holders {
+    every node in nodes { @is_holder(plan, node, parcel) }
+  }
 }
 
-// The live nodes where this parcel is permitted.
-pub fn View.keepers(self, plan: Plan, parcel: ParcelId) -> List<NodeId> {
-  plan.node_ids()
-    .filter(node => @is_live(node) and plan.parcels[parcel].shape.permits(plan.sites[node].country))
-}
+// The live nodes that could send each parcel.
+pub fn View.holders(self, atlas: Atlas) -> List<List<NodeId>> {
+  claim @are_holders(atlas.plan.value, result)
 
-// Whether the link between two nodes keeps losing messages, in either direction.
-pub fn View.is_failing(self, one: NodeId, other: NodeId) -> Bool {
-  @doubts(one, other) or @doubts(other, one)
-}
+  plan = atlas.plan.value
+  var holders = List.filled(plan.parcels.size, List<NodeId>())
+  for node, heard in @statuses {
+    status = heard else continue
+    for held in status.holds {
+      for parcel in atlas.parcels[plan.parcels[held].step] {
+        if held == parcel or held == plan.whole(parcel) { holders[parcel].push_unique(node) }
+      }
+    }
+  }
 
-fn View.doubts(self, receiver: NodeId, sender: NodeId) -> Bool {
-  @statuses[receiver] is some(status) and status.doubts.has(sender)
+  holders
 }
 
 // The node that reports on behalf of all those in this view.
@@ -60,32 +66,7 @@ pub fn View.speaker(self, plan: Plan) -> NodeId {
 // Whether the node is believed to be alive, could run the step, and is in a country where each
 // input is permitted.
 pub spec fn View.is_fit_host(self, plan: Plan, node: Int, step: Int) -> Bool {
-  0 <= node < min(@statuses.size, plan.sites.size)
-    and 0 <= step < plan.steps.size
-    and @statuses[node] is not none
-    and is_candidate(plan, node, step)
-    and every input in plan.steps[step].inputs {
-      input < plan.parcels.size and plan.parcels[input].shape.permits(plan.sites[node].country)
-    }
-}
-
-pub fn View.can_host(self, plan: Plan, node: NodeId, step: StepId) -> Bool {
-  require node < plan.sites.size
-  claim result == @is_fit_host(plan, node, step)
-
-  @is_live(node) and is_candidate(plan, node, step) and is_permitted(plan, node, step)
-}
-
-fn is_candidate(plan: Plan, node: NodeId, step: StepId) -> Bool {
-  match plan.steps[step].action {
-    :source(at) => at.has(node)
-    :deliver(to) => node == to
-    :filter(_) | :join(_) | :total(_) | :calculate(_) => true
-  }
-}
-
-fn is_permitted(plan: Plan, node: NodeId, step: StepId) -> Bool {
-  plan.steps[step].inputs.all(input => plan.parcels[input].shape.permits(plan.sites[node].country))
+  may_host(plan, node, step) and node < @statuses.size and @statuses[node] is not none
 }
 
 // Why a step has no host.
@@ -114,19 +95,13 @@ pub spec fn View.is_hostless(self, plan: Plan, step: Int) -> Bool {
 }
 
 // Returns none if the step has a host.
-pub fn View.wait_for(self, plan: Plan, step: StepId) -> Wait? {
-  claim (result is none) == plan.node_ids().any(node => @can_host(plan, node, step))
+fn View.wait_for(self, atlas: Atlas, step: StepId) -> Wait? {
+  claim (result is not none) == @is_hostless(atlas.plan.value, step)
+  claim if result is some(wait) { wait.step == step and @is_true_wait(atlas.plan.value, wait) }
 
-  claim if result is some(wait) { wait.step == step and @is_true_wait(plan, wait) }
-
-  if plan.node_ids().any(node => @can_host(plan, node, step)) { return none }
-
-  candidates = plan.node_ids().filter(node => is_candidate(plan, node, step))
-  limits = plan.input_label(step).limits.filter(limit => {
-    candidates.any(node => not limit.permits(plan.sites[node].country))
-  })
-
-  Wait { step, limits, down: candidates.filter(node => is_permitted(plan, node, step)) }
+  hosting = atlas.hostings[step]
+  if hosting.hosts.any(node => @is_live(node)) { return none }
+  Wait { step, limits: hosting.limits, down: hosting.hosts }
 }
 
 // Whether the step is the report, or makes an input of a needed step that no live node has.
@@ -168,12 +143,14 @@ pub spec fn View.is_explained_by(self, plan: Plan, waits: [Wait]) -> Bool {
     }
 }
 
-// Works back from the report, and returns the waits in the order of their steps. To save time, it
-// doesn't look for a host for the steps that are `placed`.
-pub fn View.waits(self, plan: Plan, placed: [StepId]) -> List<Wait> {
-  proved require every step in placed { not @is_hostless(plan, step) }
-  claim @is_explained_by(plan, result)
+// Works back from the report, and returns the waits in the order of their steps.
+pub fn View.waits(self, atlas: Atlas) -> List<Wait> {
+  claim @is_explained_by(atlas.plan.value, result)
 
+  // This is the usual case, and saves working out which steps are needed.
+  if atlas.hostings.all(hosting => hosting.hosts.any(node => @is_live(node))) { return [] }
+
+  plan = atlas.plan.value
   held = @all_held(plan)
   var waits = List<Wait>(), needed = Set.of([plan.delivery()])
   for id in reverse 0..plan.steps.size {
@@ -191,7 +168,7 @@ pub fn View.waits(self, plan: Plan, placed: [StepId]) -> List<Wait> {
 
     prove needed.has(id) == @needs(plan, id)
     if not needed.has(id) { continue }
-    if not placed.has(id) and @wait_for(plan, id) is some(wait) { waits.push(wait) }
+    if @wait_for(atlas, id) is some(wait) { waits.push(wait) }
     makers = plan.steps[id].inputs
       .filter(input => not held.has(input) and not held.has(plan.whole(input)))
       .map(input => plan.parcels[input].step)
