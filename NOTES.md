@@ -1,11 +1,7 @@
 # Notes
 
 ## Open questions about the spec
-- **Should an approval cover the lowest or highest value of a restricted field?** The ticket says that
-  any field will do, and that the values travel with the total. But each is a source row's own value,
-  so that would break rules 1 and 9, and get around rule 7. I kept the rules: such a value has all of
-  its field's restrictions, whatever the total's approvals say. The plan isn't refused, since the value
-  can still be used at home. A step or a report that needs it abroad waits, and names the restriction.
+None.
 
 ## Rules that must always hold
 1. A restricted field never leaves its permitted countries, even in a checkpoint or a retry.
@@ -37,7 +33,7 @@
   a field to a barred country is refused.
 - A lowest or highest value isn't one of the figures that an approval covers, even if its field is a
   sum. It keeps what an earlier total's approval gave that sum. An approval does cover which rows an
-  open field's value was picked from.
+  open field's value was picked from. A plan that needs a restricted one abroad isn't refused. It waits.
 - An approved total may have a group of one row.
 - A stand-in that no join matched with a restricted field, such as an open field that's looked up or a
   copy that was made before the join, is restricted only if the plan restricts it.
@@ -57,8 +53,9 @@
 - A total is refused if two of its inputs come from the same table, even through filters that can't
   overlap, or if it sums a field that a join brought in, that was a group's key, or that's a lowest or
   highest value.
-- A lookup with a key twice, or a sum that doesn't fit, ends the run with 2. A lookup's rows that
-  nothing matches are ignored.
+- A key that's twice in a lookup ends the run with 2, even if nothing matches it. Otherwise, a lookup's
+  rows that nothing matches are ignored.
+- A sum that doesn't fit ends the run with 2.
 - Every table and step has to be used by the report, and `report` can't be the name of one.
 - Numbers are exact, with up to 4 places and 14 whole digits or a little more. A blank isn't a number.
 - A formula's numbers have those limits too, and no exponent. `.5` and `5.` are numbers. There's no

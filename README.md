@@ -47,7 +47,7 @@ empty, and any row with the wrong number of cells is refused.
 |-|-|
 | `nodes` | Each node's name and country, in two capital letters. |
 | `tables` | `name`, the nodes that it's `at`, and which fields are `numbers`. The rest are text. |
-| `restrictions` | `name`, the restricted `fields` of each table, and their permitted `countries`. |
+| `restrictions` | `name`, the restricted `fields` of each table, and their permitted `countries`. One with no field is refused. |
 | `steps` | `name`, what to `do`, and `"checkpoint": true` to save the result and copy it to a second permitted node. A step reads tables and earlier steps. |
 | `approvals` | Lifts one `restriction` from one `total`, for the countries in `to`. |
 | `report` | The step that it comes `from`, and the node that it's delivered `at`. |
@@ -56,7 +56,7 @@ empty, and any row with the wrong number of cells is refused.
 |-|-|
 | `filter` | Keeps the rows of `from` whose `field` `is` `=`, `!=`, `<`, `<=`, `>` or `>=` the `value`, which is always in quotes. |
 | `join` | Matches each row of `from` with one row of `lookup`, `on` pairs of fields, and adds the fields in `bring`. A row with no match is an error, unless `drop_unmatched` is true. |
-| `total` | Takes the rows of every input in the list `from`, groups them `by` some fields, and works out the `sum` of others. `count` names a field for the number of rows. `lowest` and `highest` pick out values. See [Lowest and highest values](#lowest-and-highest-values). |
+| `total` | Takes the rows of every input in the list `from`, groups them `by` some fields, and works out the `sum` of others. `count` names a field for the number of rows. `lowest` and `highest` pick out values. One whose result would have no fields is refused. See [Lowest and highest values](#lowest-and-highest-values). |
 | `calculate` | Gives fields of `from` the new names in `rename`, all at once, and then puts the fields in `add` last, in order. See [Calculating](#calculating). |
 
 An approval never covers a restricted field that the total is grouped by, and one that would take it to
@@ -74,6 +74,14 @@ A faults file, such as [storm.json](examples/trading-house/storm.json), may have
 `loss_percent`, `repeat_percent`, `max_delay` (1 to 100 ticks), `outages` of a `node`, and `cuts`
 `between` two nodes. An outage or a cut lasts `from` a tick (or the start) `until` another (or
 forever). The same input and seed always give the same run.
+
+### Limits
+- Dates are text, so they need the year first, and leading zeros. Otherwise `2026/12/9` comes after
+  `2026/12/31`.
+- A point is always a decimal point, so `1.000` is 1.
+- A file that's cut inside its last cell may go unnoticed.
+- A blank key matches a blank key.
+- A key that's twice in a lookup ends the run, even if nothing matches it.
 
 ### Calculating
 
@@ -138,6 +146,8 @@ rows in one message.
   download, so it can't run a step on them.
 - A table's field is labeled with just the countries that all of its restrictions permit, and no two
   of its fields have one name. The checked plan gives each node the country that the plan file does.
+- Every restriction names a field of one of the plan's tables, and a table is loaded only if it has
+  every field that a restriction names in it.
 - Apart from approvals, the result of a filter, a join or a total has the restrictions of every field
   that it tested, matched, grouped by, summed or picked from, in every input.
 - In a join's result, a key of the lookup and the fields that this join matched with it have each
@@ -174,6 +184,7 @@ counts of missed heartbeats or what a download asks for. That's only tested.
   of its one match, and drops an unmatched row only if the plan says that it may.
 - A total has one row for each key, whose sums and count are those of all its inputs' rows with that
   key, whether or not it has lowest or highest values.
+- A total has at least one field.
 - Some row of the group has each lowest or highest value, and none has one beyond it.
 - No two inputs of a total have rows of the same table, whatever steps they came through. Tables are
   told apart by name, so one file under two names is counted twice.
@@ -210,6 +221,7 @@ every comparison, swapped names, formulas, lowest and highest values, unsafe pla
 cuts that never end.
 - Reading the files, including a filter's value, a total's `lowest` and `highest` and a calculation's
   formulas, `places` and `round`, and giving each step its own inputs and fields.
+- That just the empty rows are skipped, and that adding some changes nothing that's printed.
 - That a failed calculation names the first bad field of the first bad row, and that a total with
   nothing to pick names its first lowest or highest value.
 - The order of a total's rows.
@@ -220,17 +232,21 @@ cuts that never end.
 - That a step with a host is placed once its inputs can be had, and that the report is finished if
   the nodes and links that last could finish it. That's also tried on up to 18 nodes, with most links
   cut.
+- That placement, which skips most links, chooses just what it would by trying them all.
 - That the simulation gives every message to the network.
-- The printed report, trail and waits, which are read back. The ticks in them are checked only in
-  fixed cases.
+- The printed report, trail and waits, which are read back, and that a wait lists a field once under
+  each restriction. The ticks in them are checked only in fixed cases.
 
 These are tested in fixed cases:
 - That placement reduces traffic.
 - That a total is refused if it picks from a field that's text in one input and a number in another.
 - Size: 61 nodes take about half a second, and a million rows about a second and 700 MB. Time grows
-  steeply with nodes, and by hand 201 took 9 s, and 61 that were linked only in a chain took 14 s. A
+  steeply with nodes, and by hand 201 took 2 s, and 61 that were linked only in a chain took 6 s. A
   million rows that are joined, turned into yen and totaled take about 1.5 s and 1.1 GB, and with
   three lowest and highest values, a total of a million rows takes about a second and 800 MB.
+- Long plans: 1,111 steps on 61 nodes take 4 to 7 s. So do 3,289 steps on 7 nodes, and a short open plan
+  on 61 nodes at 50% loss. Each node places all the steps on nearly every tick, so time grows with the
+  ticks, times the steps, times the square of the nodes.
 
 Heartbeats and requests cross any border. That they tell nothing about restricted rows is tested by
 running made-up plans on two sets of rows, and comparing every message that isn't a chunk, in full and
