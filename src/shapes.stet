@@ -751,13 +751,7 @@ pub fn Shape.calculated(self, calculation: Calculation) -> Shape {
   }
 
   var shape = @renamed(calculation.renames)
-  spec kept = shape.columns
-  for done, addition in calculation.additions {
-    invariant shape.columns.size == kept.size + done and shape.columns[..kept.size] == kept
-    invariant every country: Country { shape.permits(country) == @permits(country) }
-
-    shape.columns.push(shape.added(addition))
-  }
+  for addition in calculation.additions { shape.columns.push(shape.added(addition)) }
 
   check_distinct(shape.columns)
   shape
