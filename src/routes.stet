@@ -1,5 +1,4 @@
 // Finds the cheapest way to send a parcel to each node, over the links as one node sees them.
-import arrays
 import ./plans { Parcel, Plan }
 import ./sites { NodeId }
 import ./views { View }
@@ -109,7 +108,9 @@ pub fn Links.sending_cost(self, parcel: Parcel, from: NodeId, to: NodeId) -> Cos
 pub fn Links.spread(self, parcel: Parcel, may_keep: [Bool], edit routes: [Route?]) {
   claim has_no_new_maker(routes, old routes)
 
-  prices = arrays.map(Link.all, link => link.cost(parcel))
+  var prices = [Cost {}; 4]
+  for link in Link.all { prices[Int(link)] = link.cost(parcel) }
+
   var dearest: Cost? = none, dearest_in = List<Cost?>.filled(@live_in.size, none)
   var is_due = copy may_keep  // Whether each node has yet to offer its present route.
   var is_settled = false
