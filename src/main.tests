@@ -6,6 +6,39 @@ import ./small
 import ./trials
 import ./worlds
 
+// A table's name, and the text of its CSV file.
+pub type Csv = (Text, Text)
+
+// Plays the scene on a new machine, which has the plan and its tables in the folder p.
+fn with_plan(plan: Str, csvs: [Csv], scene: fn()) {
+  scenarios.run(main, autostart: false, () => {
+    write_file("p/plan.json", plan)
+    for (name, text) in csvs { write_file("p/{name}.csv", text) }
+    scene()
+  })
+}
+
+// Runs the command once. `plan` and `faults` are the whole texts of those files.
+pub fn run_plan(plan: Str, csvs: [Csv], faults: Str? = none, options: Str = "") -> CommandResult {
+  var result = CommandResult {}
+  with_plan(plan, csvs, () => {
+    var arguments = "p {options}"
+    if faults is some(text) {
+      write_file("faults.json", text)
+      arguments += " --faults faults.json"
+    }
+
+    result = run_command(arguments)
+  })
+
+  result
+}
+
+// What the command gives for a mistake in its input.
+pub fn refusal(message: Str) -> CommandResult {
+  CommandResult { exit_code: 2, stderr: "borders: {message}\n" }
+}
+
 // Runs a test's commands on a machine that has the small plan in the folder p.
 fn with_tool(scene: fn()) {
   files = [
@@ -210,225 +243,9 @@ test "adding empty rows changes nothing that's printed" (seed: u32) with scenari
 }
 
 // Runs a plan on some small tables. `members` has all of the plan file but its nodes.
-fn run_plan(members: Str) -> CommandResult {
+fn run_members(members: Str) -> CommandResult {
   write_file("r/plan.json", `{"nodes": {"tokyo": "JP", "frankfurt": "DE"}, ` + members + "}")
-  write_file("r/codes.csv", "code\nC1\nC2\nC3\n")
-  write_file("r/customers.csv", "id,kind\nC1,trade\nC3,trade\n")
-  write_file("r/contracts.csv", "id,goods\nC1,lng\nC1,coffee\nC3,coffee\n")
-  write_file("r/products.csv", "id,division\nlng,Energy\ncoffee,Food\n")
-  write_file("r/payments.csv", "customer,payer,yen\nC1,C1,500\nC3,C3,20\n")
-  write_file(
-    "r/invoices.csv",
-    "customer,product,yen\nC1,lng,500\nC2,lng,70\nC3,coffee,20\nC1,coffee,9\n",
-  )
   run_command("r")
-}
-
-fn refusal_of_key(step: Str, field: Str) -> CommandResult {
-  CommandResult {
-    exit_code: 2,
-    stderr: "borders: step {step}: it's grouped by {field}, so approving it would export a field that privacy restricts\n",
-  }
-}
-
-const known_codes = """
-  "tables": [\{"name": "codes", "at": ["tokyo"]}, \{"name": "customers", "at": ["frankfurt"]}],
-  "restrictions": [\{"name": "privacy", "fields": \{"customers": ["id"]}, "countries": ["DE"]}],
-  "steps": [
-    \{"name": "known", "do": "join", "from": "codes", "lookup": "customers",
-      "on": \{"code": "id"}, "drop_unmatched": true},
-    \{"name": "listed", "do": "total", "from": ["known"], "by": ["code"], "count": "n"}
-  ]
-  """
-
-test "an open field that matched a restricted key can't be approved as a key" with scenarios {
-  plan = """
-    {known_codes},
-    "approvals": [\{"total": "listed", "restriction": "privacy", "to": ["JP"]}],
-    "report": \{"from": "listed", "at": "tokyo"}
-    """
-  with_tool(() => { expect run_plan(plan) == refusal_of_key("listed", "code") })
-}
-
-test "a matched field travels before its join, and its total is delivered at home" with scenarios {
-  plan = known_codes + `, "report": {"from": "listed", "at": "frankfurt"}`
-  stdout = """
-    Report, delivered to frankfurt (DE) at tick 5:
-    code  n
-    C1    1
-    C3    1
-
-    Steps that were run:
-    tick  step    node
-       3  known   frankfurt (DE)
-       4  listed  frankfurt (DE)
-       5  report  frankfurt (DE)
-
-    Fields that crossed a border:
-    tick  from        to              data   fields  retries  basis
-       2  tokyo (JP)  frankfurt (DE)  codes  code    0        unrestricted
-
-    Cells sent: 3, of which 3 crossed a border.
-
-    """
-  with_tool(() => { expect run_plan(plan) == CommandResult { stdout } })
-}
-
-const invoices_and_customers = """
-  "tables": [
-    \{"name": "invoices", "at": ["frankfurt"], "numbers": ["yen"]},
-    \{"name": "customers", "at": ["frankfurt"]}
-  ],
-  "restrictions": [\{"name": "privacy", "fields": \{"customers": ["id"]}, "countries": ["DE"]}]
-  """
-
-const summary_for_tokyo = """
-  "approvals": [\{"total": "summary", "restriction": "privacy", "to": ["JP"]}],
-  "report": \{"from": "summary", "at": "tokyo"}
-  """
-
-test "a matched field stays restricted through later steps" with scenarios {
-  plan = """
-    {invoices_and_customers},
-    "steps": [
-      \{"name": "known", "do": "join", "from": "invoices", "lookup": "customers",
-        "on": \{"customer": "id"}, "drop_unmatched": true},
-      \{"name": "large", "do": "filter", "from": "known", "field": "yen", "is": ">", "value": "10"},
-      \{"name": "detail", "do": "total", "from": ["large"], "by": ["customer", "product"],
-        "sum": ["yen"]},
-      \{"name": "summary", "do": "total", "from": ["detail"], "by": ["customer"], "sum": ["yen"]}
-    ],
-    {summary_for_tokyo}
-    """
-  with_tool(() => {
-    expect run_plan(plan) == refusal_of_key("summary", "customer")
-  })
-}
-
-test "fields that matched one key have each other's restrictions" with scenarios {
-  plan = """
-    "tables": [
-      \{"name": "payments", "at": ["frankfurt"], "numbers": ["yen"]},
-      \{"name": "codes", "at": ["tokyo"]}
-    ],
-    "restrictions": [
-      \{"name": "privacy", "fields": \{"payments": ["customer"]}, "countries": ["DE"]}
-    ],
-    "steps": [
-      \{"name": "known", "do": "join", "from": "payments", "lookup": "codes",
-        "on": \{"customer": "code", "payer": "code"}},
-      \{"name": "summary", "do": "total", "from": ["known"], "by": ["payer"], "sum": ["yen"]}
-    ],
-    {summary_for_tokyo}
-    """
-  with_tool(() => { expect run_plan(plan) == refusal_of_key("summary", "payer") })
-}
-
-test "one pair of a join's fields gains nothing from another" with scenarios {
-  plan = """
-    "tables": [
-      \{"name": "invoices", "at": ["frankfurt"], "numbers": ["yen"]},
-      \{"name": "contracts", "at": ["frankfurt"]}
-    ],
-    "restrictions": [\{"name": "privacy", "fields": \{"contracts": ["id"]}, "countries": ["DE"]}],
-    "steps": [
-      \{"name": "known", "do": "join", "from": "invoices", "lookup": "contracts",
-        "on": \{"customer": "id", "product": "goods"}, "drop_unmatched": true},
-      \{"name": "summary", "do": "total", "from": ["known"], "by": ["product"], "sum": ["yen"],
-        "count": "n"}
-    ],
-    {summary_for_tokyo}
-    """
-  stdout = """
-    Report, delivered to tokyo (JP) at tick 6:
-    product  yen  n
-    coffee    29  2
-    lng      500  1
-
-    Steps that were run:
-    tick  step     node
-       1  known    frankfurt (DE)
-       2  summary  frankfurt (DE)
-       6  report   tokyo (JP)
-
-    Fields that crossed a border:
-    tick  from            to          data     fields           retries  basis
-       5  frankfurt (DE)  tokyo (JP)  summary  product, yen, n  0        approved under privacy (contracts.id)
-
-    Cells sent: 6, of which 6 crossed a border.
-
-    """
-  with_tool(() => { expect run_plan(plan) == CommandResult { stdout } })
-}
-
-test "an open field that's looked up by a restricted key can be approved as a key" with scenarios {
-  plan = """
-    {invoices_and_customers},
-    "steps": [
-      \{"name": "known", "do": "join", "from": "invoices", "lookup": "customers",
-        "on": \{"customer": "id"}, "bring": ["kind"], "drop_unmatched": true},
-      \{"name": "summary", "do": "total", "from": ["known"], "by": ["kind"], "sum": ["yen"]}
-    ],
-    {summary_for_tokyo}
-    """
-  stdout = """
-    Report, delivered to tokyo (JP) at tick 6:
-    kind   yen
-    trade  529
-
-    Steps that were run:
-    tick  step     node
-       1  known    frankfurt (DE)
-       2  summary  frankfurt (DE)
-       6  report   tokyo (JP)
-
-    Fields that crossed a border:
-    tick  from            to          data     fields     retries  basis
-       5  frankfurt (DE)  tokyo (JP)  summary  kind, yen  0        approved under privacy (customers.id)
-
-    Cells sent: 2, of which 2 crossed a border.
-
-    """
-  with_tool(() => { expect run_plan(plan) == CommandResult { stdout } })
-}
-
-test "rows that passed a filter on a restricted field are joined at home" with scenarios {
-  plan = """
-    "tables": [
-      \{"name": "invoices", "at": ["frankfurt"], "numbers": ["yen"]},
-      \{"name": "products", "at": ["tokyo"]}
-    ],
-    "restrictions": [\{"name": "privacy", "fields": \{"invoices": ["yen"]}, "countries": ["DE"]}],
-    "steps": [
-      \{"name": "large", "do": "filter", "from": "invoices", "field": "yen", "is": ">",
-        "value": "10"},
-      \{"name": "classified", "do": "join", "from": "large", "lookup": "products",
-        "on": \{"product": "id"}, "bring": ["division"]},
-      \{"name": "summary", "do": "total", "from": ["classified"], "by": ["division"], "sum": ["yen"]}
-    ],
-    "report": \{"from": "summary", "at": "frankfurt"}
-    """
-  stdout = """
-    Report, delivered to frankfurt (DE) at tick 5:
-    division  yen
-    Energy    570
-    Food       20
-
-    Steps that were run:
-    tick  step        node
-       1  large       frankfurt (DE)
-       3  classified  frankfurt (DE)
-       4  summary     frankfurt (DE)
-       5  report      frankfurt (DE)
-
-    Fields that crossed a border:
-    tick  from        to              data      fields        retries  basis
-       2  tokyo (JP)  frankfurt (DE)  products  id, division  0        unrestricted
-
-    Cells sent: 4, of which 4 crossed a border.
-
-    """
-  with_tool(() => { expect run_plan(plan) == CommandResult { stdout } })
 }
 
 const own_books = embed "../examples/own-books/"
@@ -519,7 +336,7 @@ const priced_sales = "product,Preis\nlng,500\nlng,70\ncoffee,20\ncoffee,9\nlng,3
 // after a comma, and `ending` has the plan file's last members.
 fn run_on_prices(added: Str, rest: Str, ending: Str, sales: Str = priced_sales) -> CommandResult {
   write_file("r/sales.csv", sales)
-  run_plan("""
+  run_members("""
     "tables": [\{"name": "sales", "at": ["frankfurt"], "numbers": ["Preis"]}],
     "restrictions": [\{"name": "pricing", "fields": \{"sales": ["Preis"]}, "countries": ["DE"]}],
     "steps": [
@@ -650,7 +467,7 @@ test "a looked-up fee can't be summed by adding it to an amount" with scenarios 
   with_tool(() => {
     write_file("r/sales.csv", "customer,yen\nC1,500\nC1,70\n")
     write_file("r/fees.csv", "id,fee\nC1,1000\n")
-    expect run_plan(plan) == CommandResult {
+    expect run_members(plan) == CommandResult {
       exit_code: 2,
       stderr: "borders: step summary: billed can't be summed, since its formula would add up a key, or a looked-up or written number\n",
     }
@@ -687,7 +504,7 @@ test "dividing by zero ends the run with 2, and shows no values" with scenarios 
     """
   with_tool(() => {
     write_file("r/books.csv", "product,sales,cost\ncoffee,200,150\nlng,500,400\nlng,-500,-380\n")
-    expect run_plan(plan) == CommandResult { exit_code: 2, stdout }
+    expect run_members(plan) == CommandResult { exit_code: 2, stdout }
   })
 }
 
@@ -878,10 +695,6 @@ test "a grand total with nothing to pick ends the run with 2" with scenarios {
   })
 }
 
-fn refusal(message: Str) -> CommandResult {
-  CommandResult { exit_code: 2, stderr: "borders: {message}\n" }
-}
-
 test "summing a highest value, or giving two values one name, is refused" with scenarios {
   summed = """
     \{"name": "shops", "do": "total", "from": ["sales"], "by": ["shop"],
@@ -920,7 +733,7 @@ test "picking from a field that's text in just one input is refused" with scenar
 // The total `ranges` has each product's highest price, and is approved for Japan.
 fn run_on_dearest(later_steps: Str, report: Str) -> CommandResult {
   write_file("r/sales.csv", priced_sales)
-  run_plan("""
+  run_members("""
     "tables": [\{"name": "sales", "at": ["frankfurt"], "numbers": ["Preis"]}],
     "restrictions": [\{"name": "pricing", "fields": \{"sales": ["Preis"]}, "countries": ["DE"]}],
     "steps": [
@@ -981,7 +794,7 @@ test "a restriction with no fields is refused" with scenarios {
     """
   with_tool(() => {
     write_file("r/de.csv", german_prices)
-    expect run_plan(plan) == refusal("restriction de-privacy: it has to cover a field")
+    expect run_members(plan) == refusal("restriction de-privacy: it has to cover a field")
   })
 }
 
@@ -993,7 +806,7 @@ test "a total with no fields is refused" with scenarios {
     """
   with_tool(() => {
     write_file("r/de.csv", german_prices)
-    expect run_plan(plan) == refusal("step month_end: it would have no fields")
+    expect run_members(plan) == refusal("step month_end: it would have no fields")
   })
 }
 
@@ -1095,7 +908,7 @@ test "a row with just a space is counted, and so is an empty cell on its own" wi
   with_tool(() => {
     write_file("r/visits.csv", "product,note\nlng,\n,late\n,\n ,\n")
     write_file("r/calls.csv", "product\nlng\n\"\"\n")
-    expect run_plan(plan) == CommandResult { stdout }
+    expect run_members(plan) == CommandResult { stdout }
   })
 }
 
