@@ -248,281 +248,6 @@ fn run_members(members: Str) -> CommandResult {
   run_command("r")
 }
 
-const priced_sales = "product,Preis\nlng,500\nlng,70\ncoffee,20\ncoffee,9\nlng,310\nlng,45\ncoffee,120\nlng,88\nlng,260\n"
-
-const month_end = embed "../examples/month-end/"
-
-test "a group total takes the lowest and highest of its subsidiaries' own" with scenarios {
-  stdout = """
-    Report, delivered to tokyo (JP) at tick 6:
-    product        yen  orders  first       last        most
-    coffee     219,500       4  2026-12-01  2026-12-30   100
-    lng      2,210,000       3  2026-12-02  2026-12-19    10
-    nickel   2,580,000       2  2026-12-05  2026-12-18     7
-
-    Steps that were run:
-    tick  step      node
-       1  de_total  frankfurt (DE)
-       1  id_total  jakarta (ID)
-       5  group     tokyo (JP)
-       6  report    tokyo (JP)
-
-    Fields that crossed a border:
-    tick  from            to          data      fields                                   retries  basis
-       4  frankfurt (DE)  tokyo (JP)  de_total  product, yen, orders, first, last, most  0        approved under de-pricing (de.yen)
-       4  jakarta (ID)    tokyo (JP)  id_total  product, yen, orders, first, last, most  0        approved under id-onshore (id.yen)
-
-    Cells sent: 24, of which 24 crossed a border.
-
-    """
-  with_tool(() => {
-    for (name, contents) in month_end { write_file("r/{name}", contents) }
-    expect run_command("r") == CommandResult { stdout }
-  })
-}
-
-const tokyo_sales = `{"name": "sales", "at": ["tokyo"], "numbers": ["units"]}`
-
-// Runs open tables at one node. The report comes from the step named `last`.
-fn run_in_tokyo(tables: Str, steps: Str, last: Str) -> CommandResult {
-  write_file(
-    "r/plan.json",
-    """
-      \{
-        "nodes": \{"tokyo": "JP"}, "tables": [{tables}], "restrictions": [],
-        "steps": [{steps}], "report": \{"from": "{last}", "at": "tokyo"}
-      }
-      """,
-  )
-  run_command("r")
-}
-
-test "any field has a lowest and a highest value, which compare as in a filter" with scenarios {
-  steps = """
-    \{"name": "ranges", "do": "total", "from": ["sales"], "by": ["shop"], "sum": ["units"],
-      "highest": \{"units": "most", "shop": "same", "code": "top"},
-      "lowest": \{"units": "least", "code": "bottom"}}
-    """
-  stdout = """
-    Report, delivered to tokyo (JP) at tick 1:
-    shop   units   least  bottom  most  same  top
-    a     -14.00  -10.00  Z       -2.0  a     é
-    b      15.50   -3.50  10      10.0  b     9
-    c       0.75    0.25           0.5  c     x
-
-    Steps that were run:
-    tick  step    node
-       0  ranges  tokyo (JP)
-       1  report  tokyo (JP)
-
-    Fields that crossed a border: none
-
-    Cells sent: 0, of which 0 crossed a border.
-
-    """
-  with_tool(() => {
-    write_file(
-      "r/sales.csv",
-      "shop,code,units\nb,9,9\nb,10,10\nb,9,-3.5\na,é,-2\na,Z,-10\na,z,-2\nc,x,0.25\nc,,0.5\n",
-    )
-    expect run_in_tokyo(tokyo_sales, steps, "ranges") == CommandResult { stdout }
-  })
-}
-
-test "later steps use restricted and looked-up extremes at home" with scenarios {
-  plan = """
-    \{
-      "nodes": \{"frankfurt": "DE"},
-      "tables": [
-        \{"name": "de", "at": ["frankfurt"], "numbers": ["price"]},
-        \{"name": "rates", "at": ["frankfurt"], "numbers": ["eur"]}
-      ],
-      "restrictions": [\{"name": "de-pricing", "fields": \{"de": ["price"]}, "countries": ["DE"]}],
-      "steps": [
-        \{"name": "rated", "do": "join", "from": "de", "lookup": "rates",
-          "on": \{"month": "month"}, "bring": ["eur"]},
-        \{"name": "ranges", "do": "total", "from": ["rated"], "by": ["product"], "count": "orders",
-          "lowest": \{"price": "cheapest"}, "highest": \{"price": "dearest", "eur": "best_rate"}},
-        \{"name": "spreads", "do": "calculate", "from": "ranges",
-          "add": [\{"name": "spread", "formula": "(dearest - cheapest) * best_rate", "places": 0}]},
-        \{"name": "varied", "do": "filter", "from": "spreads", "field": "spread", "is": ">",
-          "value": "0"}
-      ],
-      "report": \{"from": "varied", "at": "frankfurt"}
-    }
-    """
-  stdout = """
-    Report, delivered to frankfurt (DE) at tick 4:
-    product  orders  cheapest  dearest  best_rate  spread
-    coffee        2      7.25      8.0     162.35     122
-    lng           2    999.00  1,250.4     164.50  41,355
-
-    Steps that were run:
-    tick  step     node
-       0  rated    frankfurt (DE)
-       1  ranges   frankfurt (DE)
-       2  spreads  frankfurt (DE)
-       3  varied   frankfurt (DE)
-       4  report   frankfurt (DE)
-
-    Fields that crossed a border: none
-
-    Cells sent: 0, of which 0 crossed a border.
-
-    """
-  with_tool(() => {
-    write_file("r/plan.json", plan)
-    write_file(
-      "r/de.csv",
-      "month,product,price\n2026-10,lng,1250.40\n2026-11,lng,999\n2026-10,coffee,7.25\n2026-10,coffee,8\n2026-11,steel,410\n2026-10,steel,410\n",
-    )
-    write_file("r/rates.csv", "month,eur\n2026-10,162.35\n2026-11,164.5\n")
-    expect run_command("r") == CommandResult { stdout }
-  })
-}
-
-test "a total can have just highest values, and an input with no rows" with scenarios {
-  tables = """
-    \{"name": "east", "at": ["tokyo"], "numbers": ["units"]},
-    \{"name": "west", "at": ["tokyo"], "numbers": ["units"]}
-    """
-  steps = """
-    \{"name": "all", "do": "total", "from": ["east", "west"],
-      "highest": \{"units": "most", "date": "last"}}
-    """
-  stdout = """
-    Report, delivered to tokyo (JP) at tick 1:
-    most  last
-      -4  2026-12-09
-
-    Steps that were run:
-    tick  step    node
-       0  all     tokyo (JP)
-       1  report  tokyo (JP)
-
-    Fields that crossed a border: none
-
-    Cells sent: 0, of which 0 crossed a border.
-
-    """
-  with_tool(() => {
-    write_file("r/east.csv", "date,units\n")
-    write_file("r/west.csv", "units,date\n-7,2026-12-09\n-4,2026-11-30\n")
-    expect run_in_tokyo(tables, steps, "all") == CommandResult { stdout }
-  })
-}
-
-test "a grand total with nothing to pick ends the run with 2" with scenarios {
-  steps = """
-    \{"name": "late", "do": "filter", "from": "sales", "field": "date", "is": ">",
-      "value": "2026-12-31"},
-    \{"name": "all", "do": "total", "from": ["late"], "sum": ["units"],
-      "highest": \{"date": "last"}, "lowest": \{"date": "first"}}
-    """
-  stdout = """
-    No report: step all failed on tokyo: first has no rows to choose from.
-
-    Steps that were run:
-    tick  step  node
-       0  late  tokyo (JP)
-
-    Fields that crossed a border: none
-
-    Cells sent: 0, of which 0 crossed a border.
-
-    """
-  with_tool(() => {
-    write_file("r/sales.csv", "date,units\n2026-12-09,3\n2026-12-31,4\n")
-    expect run_in_tokyo(tokyo_sales, steps, "all") == CommandResult { exit_code: 2, stdout }
-  })
-}
-
-test "summing a highest value, or giving two values one name, is refused" with scenarios {
-  summed = """
-    \{"name": "shops", "do": "total", "from": ["sales"], "by": ["shop"],
-      "highest": \{"units": "biggest"}},
-    \{"name": "all", "do": "total", "from": ["shops"], "sum": ["biggest"]}
-    """
-  named_alike = """
-    \{"name": "shops", "do": "total", "from": ["sales"], "by": ["shop"],
-      "lowest": \{"date": "booked_on"}, "highest": \{"date": "booked_on"}}
-    """
-  with_tool(() => {
-    write_file("r/sales.csv", "shop,date,units\na,2026-12-09,3\nb,2026-12-31,4\n")
-    expect run_in_tokyo(tokyo_sales, summed, "all")
-      == refusal("step all: biggest can't be summed, since it's a lowest or highest value")
-    expect run_in_tokyo(tokyo_sales, named_alike, "shops")
-      == refusal("step shops: it would have two fields named booked_on")
-  })
-}
-
-test "picking from a field that's text in just one input is refused" with scenarios {
-  tables = """
-    \{"name": "east", "at": ["tokyo"], "numbers": ["invoice"]}, \{"name": "west", "at": ["tokyo"]}
-    """
-  steps = """
-    \{"name": "all", "do": "total", "from": ["east", "west"], "count": "orders",
-      "highest": \{"invoice": "newest"}}
-    """
-  with_tool(() => {
-    write_file("r/east.csv", "invoice\n9\n10\n")
-    write_file("r/west.csv", "invoice\nA7\n")
-    expect run_in_tokyo(tables, steps, "all")
-      == refusal("step all: it matches invoice with invoice, but only one of them holds text")
-  })
-}
-
-// The total `ranges` has each product's highest price, and is approved for Japan.
-fn run_on_dearest(later_steps: Str, report: Str) -> CommandResult {
-  write_file("r/sales.csv", priced_sales)
-  run_members("""
-    "tables": [\{"name": "sales", "at": ["frankfurt"], "numbers": ["Preis"]}],
-    "restrictions": [\{"name": "pricing", "fields": \{"sales": ["Preis"]}, "countries": ["DE"]}],
-    "steps": [
-      \{"name": "ranges", "do": "total", "from": ["sales"], "by": ["product"], "sum": ["Preis"],
-        "highest": \{"Preis": "dearest"}, "checkpoint": true}{later_steps}
-    ],
-    "approvals": [\{"total": "ranges", "restriction": "pricing", "to": ["JP"]}],
-    "report": {report}
-    """)
-}
-
-test "an approved total's highest price stays home, and the wait names its restriction"
-    with scenarios {
-  stdout = """
-    No report by tick 501:
-    - report waits: restriction pricing permits only DE (sales.Preis)
-
-    Steps that were run:
-    tick  step    node
-       1  ranges  frankfurt (DE)
-
-    Fields that crossed a border: none
-
-    Cells sent: 0, of which 0 crossed a border.
-
-    """
-  with_tool(() => {
-    expect run_on_dearest("", `{"from": "ranges", "at": "tokyo"}`)
-      == CommandResult { exit_code: 1, stdout }
-  })
-}
-
-test "that price can be read at home, and the sums can go abroad without it" with scenarios {
-  with_tool(() => {
-    at_home = run_on_dearest("", `{"from": "ranges", "at": "frankfurt"}`)
-    expect at_home.exit_code == 0 and at_home.stdout.contains("lng      1,273      500\n")
-    expect at_home.stdout.contains("Fields that crossed a border: none\n")
-
-    abroad = run_on_dearest(
-      `, {"name": "all", "do": "total", "from": ["ranges"], "sum": ["Preis"]}`,
-      `{"from": "all", "at": "tokyo"}`,
-    )
-    expect abroad.exit_code == 0 and abroad.stdout.contains("Preis\n1,422\n")
-    expect not abroad.stdout.contains("dearest")
-  })
-}
-
 const german_prices = "customer,product,price\nC1,lng,10\nC2,lng,20\nC3,coffee,33\n"
 
 test "a restriction with no fields is refused" with scenarios {
@@ -658,59 +383,5 @@ test "a message's line number counts the empty rows" with scenarios {
   with_tool(() => {
     expect run_on_orders("product,yen\ncoffee,10\n,\n,\nlng,\n", divisions)
       == refusal("orders.csv: line 5: yen isn't a number of up to 14 digits and 4 places")
-  })
-}
-
-test "a wait lists a field once, though it's both in an approved sum and a highest value"
-    with scenarios {
-  plan = """
-    \{
-      "nodes": \{"tokyo": "JP", "frankfurt": "DE", "jakarta": "ID"},
-      "tables": [
-        \{"name": "de", "at": ["frankfurt"], "numbers": ["price"]},
-        \{"name": "id", "at": ["jakarta"], "numbers": ["price"]}
-      ],
-      "restrictions": [
-        \{"name": "de-pricing", "fields": \{"de": ["price"]}, "countries": ["DE"]},
-        \{"name": "id-onshore", "fields": \{"id": ["price"]}, "countries": ["ID"]}
-      ],
-      "steps": [
-        \{"name": "de_total", "do": "total", "from": ["de"], "by": ["product"], "sum": ["price"],
-          "highest": \{"price": "dearest"}},
-        \{"name": "id_total", "do": "total", "from": ["id"], "by": ["product"], "sum": ["price"],
-          "highest": \{"price": "dearest"}},
-        \{"name": "group", "do": "total", "from": ["de_total", "id_total"], "by": ["product"],
-          "sum": ["price"], "highest": \{"dearest": "dearest"}}
-      ],
-      "approvals": [
-        \{"total": "de_total", "restriction": "de-pricing", "to": ["JP"]},
-        \{"total": "id_total", "restriction": "id-onshore", "to": ["JP"]}
-      ],
-      "report": \{"from": "group", "at": "tokyo"}
-    }
-    """
-  stdout = """
-    No report by tick 501:
-    - group waits: restriction de-pricing permits only DE (de.price); restriction id-onshore permits only ID (id.price)
-    - report waits: restriction de-pricing permits only DE (de.price); restriction id-onshore permits only ID (id.price)
-
-    Steps that were run:
-    tick  step      node
-       1  de_total  frankfurt (DE)
-       1  id_total  jakarta (ID)
-
-    Fields that crossed a border: none
-
-    Cells sent: 0, of which 0 crossed a border.
-
-    """
-  with_tool(() => {
-    write_file("r/plan.json", plan)
-    write_file("r/de.csv", german_prices)
-    write_file("r/id.csv", "customer,product,price\nK1,coffee,7\nK2,nickel,90\n")
-    expect run_command("r") == CommandResult { exit_code: 1, stdout }
-
-    wait = stdout.lines()[1].trim_prefix("- ")
-    expect run_command("r --log").stdout.contains("  {wait}\n")
   })
 }

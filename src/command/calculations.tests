@@ -82,7 +82,7 @@ test "names swap, and each formula is exact until it's rounded" with scenarios {
     == CommandResult { stdout }
 }
 
-const priced_sales: Csv = (
+pub const priced_sales: Csv = (
   "sales",
   "product,Preis\nlng,500\nlng,70\ncoffee,20\ncoffee,9\nlng,310\nlng,45\ncoffee,120\nlng,88\nlng,260\n",
 )
