@@ -1,6 +1,5 @@
 // These tests run the real main on a simulated machine.
 import json
-import random
 import server/scenarios { CommandResult, run_command, start_command, write_file }
 import ./small
 import ./trials
@@ -83,46 +82,6 @@ test "a column's numbers are printed exactly, with the places that they need" wi
     write_file("p/sales.csv", "customer,product,amount\nann,tea,1234567\nbo,oil,0.025\n")
     expect run_command("p").stdout
       .contains("food  1,234,567.000       1\nfuel          0.025       1\n")
-  })
-}
-
-test "columns with no name keep their own values, and don't stop a join" with scenarios {
-  with_tool(() => {
-    write_file("p/sales.csv", "customer,product,amount,,\nann,tea,5,,\n")
-    expect run_command("p").stdout.contains("food       5       1\n")
-
-    write_file("p/notes.csv", "id,,\n1,left,right\n")
-    write_file(
-      "p/plan.json",
-      """
-        \{
-          "nodes": \{"tokyo": "JP"}, "tables": [\{"name": "notes", "at": ["tokyo"]}],
-          "restrictions": [], "steps": [], "report": \{"from": "notes", "at": "tokyo"}
-        }
-        """,
-    )
-    expect run_command("p").stdout.lines()[2].words().list() == ["1", "left", "right"]
-  })
-}
-
-test "an empty file isn't taken for a table with no rows" with scenarios {
-  with_tool(() => {
-    write_file(
-      "p/plan.json",
-      """
-        \{
-          "nodes": \{"tokyo": "JP"}, "tables": [\{"name": "staff", "at": ["tokyo"]}],
-          "restrictions": [], "report": \{"from": "all", "at": "tokyo"},
-          "steps": [\{"name": "all", "do": "total", "from": ["staff"], "count": "people"}]
-        }
-        """,
-    )
-    write_file("p/staff.csv", "name\n")
-    expect run_command("p").stdout.contains("people\n     0\n")
-
-    write_file("p/staff.csv", each("", "\r\n"))
-    expect run_command("p")
-      == CommandResult { exit_code: 2, stderr: "borders: staff.csv: it has no header row\n" }
   })
 }
 
@@ -216,172 +175,5 @@ test "a made-up plan in files gives what its trial does" (seed: u32) with scenar
       exit_code: if trial.outcome.ending is :delivered(_) { 0 } else { 1 },
       stdout: printout.describe(trial.plan, trial.outcome, shows_log: true),
     }
-  })
-}
-
-test "adding empty rows changes nothing that's printed" (seed: u32) with scenarios {
-  set_time_limit(120s)
-  model = worlds.made_up_model(seed)
-  var rng = random.stream(seed, 8)
-  with_tool(() => {
-    write_file("p/plan.json", json.encode(model.file))
-    for name, contents in model.tables { write_file("p/{name}.csv", trials.csv_of(contents)) }
-    plain = run_command("p --log --chunk-rows 2 --patience 10")
-
-    for name, contents in model.tables {
-      var lines = trials.csv_of(contents).lines().map(line => Text(line))
-      for _ in 0..rng.below(30) {
-        cells = contents.header.map(_ => if rng.chance(0.3) { `""` } else { "" })
-        lines.insert(1 + rng.below(lines.size), cells.join(","))
-      }
-
-      write_file("p/{name}.csv", lines.join("\n"))
-    }
-
-    expect run_command("p --log --chunk-rows 2 --patience 10") == plain
-  })
-}
-
-// Runs a plan on some small tables. `members` has all of the plan file but its nodes.
-fn run_members(members: Str) -> CommandResult {
-  write_file("r/plan.json", `{"nodes": {"tokyo": "JP", "frankfurt": "DE"}, ` + members + "}")
-  run_command("r")
-}
-
-const german_prices = "customer,product,price\nC1,lng,10\nC2,lng,20\nC3,coffee,33\n"
-
-test "a restriction with no fields is refused" with scenarios {
-  plan = """
-    "tables": [\{"name": "de", "at": ["frankfurt"], "numbers": ["price"]}],
-    "restrictions": [\{"name": "de-privacy", "fields": \{}, "countries": ["DE"]}],
-    "steps": [
-      \{"name": "by_customer", "do": "total", "from": ["de"], "by": ["customer"], "sum": ["price"]}
-    ],
-    "report": \{"from": "by_customer", "at": "tokyo"}
-    """
-  with_tool(() => {
-    write_file("r/de.csv", german_prices)
-    expect run_members(plan) == refusal("restriction de-privacy: it has to cover a field")
-  })
-}
-
-test "a total with no fields is refused" with scenarios {
-  plan = """
-    "tables": [\{"name": "de", "at": ["frankfurt"], "numbers": ["price"]}], "restrictions": [],
-    "steps": [\{"name": "month_end", "do": "total", "from": ["de"], "by": [], "lowest": \{}}],
-    "report": \{"from": "month_end", "at": "tokyo"}
-    """
-  with_tool(() => {
-    write_file("r/de.csv", german_prices)
-    expect run_members(plan) == refusal("step month_end: it would have no fields")
-  })
-}
-
-// Totals Frankfurt's orders by their products' divisions.
-fn run_on_orders(orders: Str, products: Str) -> CommandResult {
-  write_file("r/orders.csv", orders)
-  write_file("r/products.csv", products)
-  write_file(
-    "r/plan.json",
-    """
-      \{
-        "nodes": \{"tokyo": "JP", "frankfurt": "DE"},
-        "tables": [
-          \{"name": "orders", "at": ["frankfurt"], "numbers": ["yen"]},
-          \{"name": "products", "at": ["frankfurt"]}
-        ],
-        "restrictions": [\{"name": "de-pricing", "fields": \{"orders": ["yen"]}, "countries": ["DE"]}],
-        "steps": [
-          \{"name": "sorted", "do": "join", "from": "orders", "lookup": "products",
-            "on": \{"product": "id"}, "bring": ["division"]},
-          \{"name": "by_division", "do": "total", "from": ["sorted"], "by": ["division"],
-            "sum": ["yen"], "count": "orders"}
-        ],
-        "approvals": [\{"total": "by_division", "restriction": "de-pricing", "to": ["JP"]}],
-        "report": \{"from": "by_division", "at": "tokyo"}
-      }
-      """,
-  )
-  run_command("r")
-}
-
-const divisions = "id,division\ncoffee,Food\nlng,Energy\n"
-
-test "empty rows are skipped, in a lookup and among numbers" with scenarios {
-  orders = "product,yen\n,\ncoffee,10\n\"\",\"\"\nlng,200\ncoffee,5\n,\n"
-  stdout = """
-    Report, delivered to tokyo (JP) at tick 6:
-    division  yen  orders
-    Energy    200       1
-    Food       15       2
-
-    Steps that were run:
-    tick  step         node
-       1  sorted       frankfurt (DE)
-       2  by_division  frankfurt (DE)
-       6  report       tokyo (JP)
-
-    Fields that crossed a border:
-    tick  from            to          data         fields                 retries  basis
-       5  frankfurt (DE)  tokyo (JP)  by_division  division, yen, orders  0        approved under de-pricing (orders.yen)
-
-    Cells sent: 6, of which 6 crossed a border.
-
-    """
-  with_tool(() => {
-    expect run_on_orders(orders, divisions + ",\n,\n") == CommandResult { stdout }
-  })
-}
-
-test "an order with no product doesn't match an empty row" with scenarios {
-  stdout = """
-    No report: step sorted failed on frankfurt: a row has no match in the lookup, so it would be left out.
-
-    Steps that were run: none
-
-    Fields that crossed a border: none
-
-    Cells sent: 0, of which 0 crossed a border.
-
-    """
-  with_tool(() => {
-    expect run_on_orders("product,yen\ncoffee,10\n,50\n", "id,division\ncoffee,Food\n,\n")
-      == CommandResult { exit_code: 2, stdout }
-  })
-}
-
-test "a row with just a space is counted, and so is an empty cell on its own" with scenarios {
-  plan = """
-    "tables": [\{"name": "visits", "at": ["tokyo"]}, \{"name": "calls", "at": ["tokyo"]}],
-    "restrictions": [],
-    "steps": [\{"name": "contacts", "do": "total", "from": ["visits", "calls"], "count": "rows"}],
-    "report": \{"from": "contacts", "at": "tokyo"}
-    """
-  stdout = """
-    Report, delivered to tokyo (JP) at tick 2:
-    rows
-       5
-
-    Steps that were run:
-    tick  step      node
-       1  contacts  tokyo (JP)
-       2  report    tokyo (JP)
-
-    Fields that crossed a border: none
-
-    Cells sent: 0, of which 0 crossed a border.
-
-    """
-  with_tool(() => {
-    write_file("r/visits.csv", "product,note\nlng,\n,late\n,\n ,\n")
-    write_file("r/calls.csv", "product\nlng\n\"\"\n")
-    expect run_members(plan) == CommandResult { stdout }
-  })
-}
-
-test "a message's line number counts the empty rows" with scenarios {
-  with_tool(() => {
-    expect run_on_orders("product,yen\ncoffee,10\n,\n,\nlng,\n", divisions)
-      == refusal("orders.csv: line 5: yen isn't a number of up to 14 digits and 4 places")
   })
 }

@@ -10,6 +10,7 @@ import ./tables
 pub const plan_json: Str = embed "../test/small/plan.json"
 pub const sales_csv: Str = embed "../test/small/sales.csv"
 pub const products_csv: Str = embed "../test/small/products.csv"
+pub const csvs: List<(Text, Text)> = [("sales", sales_csv), ("products", products_csv)]
 
 pub const tokyo: NodeId = 0
 pub const berlin: NodeId = 1

@@ -26,6 +26,11 @@ pub fn csv_of(contents: Table) -> Text {
   ([contents.header] + lines).map(cells => cells.join(",")).join("\n")
 }
 
+// Each table's name and text.
+pub fn csvs_of(model: Model) -> List<(Text, Text)> {
+  model.tables.map((name, contents) => (name, csv_of(contents)))
+}
+
 pub fn load_tables(model: Model) -> List<Dataset> {
   model.file.tables.map(
     entry => tables.load(entry, model.file.restrictions, csv_of(model.tables[entry.name]))
