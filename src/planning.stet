@@ -10,8 +10,9 @@ import ./plan_file {
 }
 import ./plans { Action, Parcel, ParcelId, Plan, Step, StepId }
 import ./policy { Approval }
-import ./shapes { Addition, Calculation, Content, Filter, Join, Mistake, Pick, Total }
+import ./shapes { Addition, Calculation, Content, Filter, Join, Pick, Total }
 import ./sites { NodeId, Site }
+import ./mistakes
 
 // A step that has been checked, before it's known which of its fields later steps need.
 data Draft {
@@ -216,7 +217,7 @@ fn Planner.add_step(
   inputs = input_names.map(input => @step_named(input, name))
   dry_run = action.dry_run(inputs.map(input => @drafts[input].dry_run)) catch e {
     match e {
-      Mistake(mistake) => fail bad_input("step {name}: {mistake.message()}")
+      mistakes.Mistake(mistake) => fail bad_input("step {name}: {mistake.message()}")
       else => panic("with no rows, there are no bad rows")
     }
   }

@@ -1,12 +1,13 @@
 // A Shape describes a set of rows without holding them: their fields, and where they may be. Each
 // kind of step has a function here that checks it and works out the shape of its result.
-part proofs/shapes
+part shapes/filter, shapes/join, proofs/shapes
 
 import ./extremes { End }
 import ./formulas { Formula }
 import ./fractions { Rounding }
 import ./policy { Approval, Country, Label, Limit }
 import ./values { Amount, Comparison, Value }
+import ./mistakes
 
 // An `amount` is a number that can be added up. A `reference` is a number that doesn't stand for
 // its own row, such as one that a join looked up, so adding it up would miscount. So would adding
@@ -27,42 +28,6 @@ pub data Shape {
   tables: List<Text>,  // The source tables whose rows these rows stand for.
 }
 
-// Something wrong with a step, which doesn't depend on any table's rows.
-pub type Mistake =
-  | no_such_field(Text)
-  | not_a_number(field: Text, value: Text)
-  | repeated_field(Text)
-  | no_fields
-  | different_kinds(Text, Text)
-  | counted_twice(table_name: Text)
-  | not_summable(Text)
-  | not_summable_formula(Text)
-  | not_summable_extreme(Text)
-  | restricted_key(field: Text, restriction: Text)
-  | unknown_operand(field: Text, operand: Text)
-  | text_operand(field: Text, operand: Text)
-
-pub fn Mistake.message(self) -> Text {
-  match self {
-    :no_such_field(field) => "its input has no field {field}"
-    :not_a_number(field, value) => "{field} holds numbers, and \"{value}\" isn't one"
-    :repeated_field(field) => "it would have two fields named {field}"
-    :no_fields => "it would have no fields"
-    :different_kinds(one, other) => "it matches {one} with {other}, but only one of them holds text"
-    :counted_twice(table_name) =>
-      "two of its inputs have rows of {table_name}, which could be counted twice"
-    :not_summable(field) =>
-      "{field} can't be summed, since it's text, a group's key or looked up by a join"
-    :not_summable_formula(field) => "{field} can't be summed, since its formula would add up a key, or a looked-up or written number"
-    :not_summable_extreme(field) => "{field} can't be summed, since it's a lowest or highest value"
-    :restricted_key(field, restriction) =>
-      "it's grouped by {field}, so approving it would export a field that {restriction} restricts"
-    :unknown_operand(field, operand) =>
-      "the formula of {field} uses {operand}, but no field before it has that name"
-    :text_operand(field, operand) => "the formula of {field} uses {operand}, which holds text"
-  }
-}
-
 pub fn Shape.permits(self, country: Country) -> Bool {
   @row_label.permits(country) and @columns.all(column => column.label.permits(country))
 }
@@ -73,7 +38,8 @@ pub fn Shape.position(self, field: Str) -> Size {
   claim if succeeds { result < @columns.size and @columns[result].name == field }
   claim if succeeds { @columns.map(column => column.name).find(field) == result }
 
-  @columns.find_where(column => column.name == field) else fail Mistake.no_such_field(field)
+  @columns.find_where(column => column.name == field)
+    else fail mistakes.Mistake.no_such_field(field)
 }
 
 pub fn Shape.positions(self, fields: [Text]) -> List<Size> {
@@ -107,168 +73,6 @@ pub fn Shape.selected(self, fields: [Text]) -> Shape {
   Shape { ..self, columns: fields.map(field => @column(field)) }
 }
 
-// Keeps the rows whose `field` compares with `value` in this way.
-pub data Filter { field: Text, comparison: Comparison, value: Text }
-
-pub fn Shape.operand(self, filter: Filter) -> Value {
-  @column(filter.field).read(filter.value)
-    else fail Mistake.not_a_number(filter.field, filter.value)
-}
-
-pub fn Shape.filtered(self, filter: Filter) -> Shape {
-  // The rows that pass may go only where the tested field may.
-  claim if succeeds {
-    every country: Country {
-      result.row_label.permits(country)
-        == (@row_label.permits(country) and @column(filter.field).label.permits(country))
-    }
-  }
-
-  claim if succeeds {
-    result.row_label.is_union_of([@row_label, @column(filter.field).label])
-  }
-
-  claim if succeeds { result.columns == @columns and result.tables == @tables }
-
-  _ = @operand(filter)
-  Shape { ..self, row_label: @row_label.combined(@column(filter.field).label) }
-}
-
-// Extends each row with the fields `bring` of the one row of another dataset whose `keys` equal its
-// `on`. A row is never repeated, so a later total can't count it twice.
-pub data Join { on: List<Text>, keys: List<Text>, bring: List<Text>, drops_unmatched: Bool }
-  where on.size == keys.size
-
-// Whether the join matches this field of the rows with this key of the lookup.
-spec fn Join.pairs(self, field: Text, key: Text) -> Bool {
-  any at, matched in @on { matched == field and @keys[at] == key }
-}
-
-pub fn Shape.joined(self, lookup: Shape, join: Join) -> Shape {
-  // The joined rows may go only where the matched fields of both sides may.
-  claim if succeeds {
-    every country: Country {
-      result.row_label.permits(country)
-        == (@selected(join.on).permits(country) and lookup.selected(join.keys).permits(country))
-    }
-  }
-
-  claim if succeeds {
-    result.row_label.is_union_of([
-      @selected(join.on).whole_label(),
-      lookup.selected(join.keys).whole_label(),
-    ])
-  }
-
-  // Every field keeps the limits that it came with, and gains only those of what it was matched
-  // with.
-  claim if succeeds {
-    on = @selected(join.on).columns
-    partners = lookup.selected(join.keys).columns.map(key => key.matched_with(on, join.keys))
-    result.columns
-      == @columns.map(column => column.matched_with(partners, join.on))
-        + lookup.selected(join.bring).columns
-          .map(column => column.looked_up().matched_with(on, join.keys))
-  }
-
-  // A key and the fields that were matched with it have the very same values, so a total that's
-  // grouped by any of them, from either side, would show them all.
-  claim if succeeds {
-    every place, column in result.columns {
-      every at, key in join.keys {
-        has_its_values = if place < @columns.size {
-          join.pairs(column.name, key)
-        } else {
-          column.name == key
-        }
-
-        if has_its_values {
-          column.label.includes(@column(join.on[at]).label)
-            and column.label.includes(lookup.column(key).label)
-        }
-      }
-    }
-  }
-
-  // The result may be wherever both sides may.
-  claim if succeeds {
-    every country: Country {
-      if @permits(country) and lookup.permits(country) { result.permits(country) }
-    }
-  }
-
-  // Each row still stands for the one that it extends, so nothing that was looked up can be summed.
-  claim if succeeds { result.tables == @tables }
-  claim if succeeds {
-    every column in result.columns[@columns.size..] { column.kind is not :amount }
-  }
-
-  matched = @selected(join.on)
-  keys = lookup.selected(join.keys)
-  for at, column in matched.columns { check_alike(column, keys.columns[at]) }
-
-  // A key gathers the limits of all the fields that it matched, and passes them on to each one.
-  matched_keys = keys.columns.map(key => key.matched_with(matched.columns, join.keys))
-  kept = @columns.map(column => column.matched_with(matched_keys, join.on))
-  brought = lookup.selected(join.bring).columns
-    .map(column => column.looked_up().matched_with(matched.columns, join.keys))
-  prove every at, key in join.keys {
-    every other, same in join.keys {
-      if same == key {
-        matched_keys[other].label.includes(matched.columns[at].label)
-          and matched_keys[other].label.includes(keys.columns[at].label)
-      }
-    }
-  }
-
-  prove every column in kept {
-    every at, key in join.keys {
-      if join.pairs(column.name, key) {
-        column.label.includes(matched.columns[at].label)
-          and column.label.includes(keys.columns[at].label)
-      }
-    }
-  }
-
-  prove every column in brought {
-    every at, key in join.keys {
-      if column.name == key {
-        column.label.includes(matched.columns[at].label)
-          and column.label.includes(keys.columns[at].label)
-      }
-    }
-  }
-
-  columns = kept + brought
-  check_distinct(columns)
-  Shape { columns, row_label: matched.whole_label().combined(keys.whole_label()), tables: @tables }
-}
-
-// A field of one side of a join, once that side's `fields` have each been matched with a partner.
-fn Column.matched_with(self, partners: [Column], fields: [Text]) -> Column {
-  require partners.size == fields.size
-  claim result == Column { ..self, label: result.label }
-  claim every limit: Limit {
-    result.label.limits.has(limit)
-      == (@label.limits.has(limit)
-        or any at, field in fields { field == @name and partners[at].label.limits.has(limit) })
-  }
-
-  var label = @label
-  for at, field in fields {
-    if field == @name { label = label.combined(partners[at].label) }
-  }
-
-  Column { ..self, label }
-}
-
-fn Column.looked_up(self) -> Column {
-  claim result.label == @label and result.name == @name
-  claim result.kind is not :amount and (result.kind is :text) == (@kind is :text)
-
-  Column { ..self, kind: if @kind is :text { :text } else { :reference } }
-}
-
 // Returns the label of something that's derived from all of these fields and rows.
 pub fn Shape.whole_label(self) -> Label {
   claim every country: Country { result.permits(country) == @permits(country) }
@@ -286,7 +90,7 @@ pub fn Shape.whole_label(self) -> Label {
 
 fn check_alike(one: Column, other: Column) {
   if (one.kind is :text) != (other.kind is :text) {
-    fail Mistake.different_kinds(one.name, other.name)
+    fail mistakes.Mistake.different_kinds(one.name, other.name)
   }
 }
 
@@ -301,7 +105,7 @@ pub fn check_distinct(columns: [Column]) {
 
   for at, column in columns {
     if columns[..at].any(earlier => earlier.name == column.name) {
-      fail Mistake.repeated_field(column.name)
+      fail mistakes.Mistake.repeated_field(column.name)
     }
   }
 }
@@ -340,7 +144,7 @@ pub fn Shape.stacked(self, other: Shape) -> Shape {
   }
 
   if @tables.first_where(name => other.tables.has(name)) is some(shared) {
-    fail Mistake.counted_twice(shared)
+    fail mistakes.Mistake.counted_twice(shared)
   }
 
   for at, column in @columns { check_alike(column, other.columns[at]) }
@@ -452,9 +256,9 @@ pub fn Shape.totaled(self, total: Total) -> Shape {
   keys = @selected(total.by)
   sums = @selected(total.sum).columns
   if sums.first_where(column => column.kind is not :amount) is some(column) {
-    if column.kind is :factor { fail Mistake.not_summable_formula(column.name) }
-    if column.kind is :extreme { fail Mistake.not_summable_extreme(column.name) }
-    fail Mistake.not_summable(column.name)
+    if column.kind is :factor { fail mistakes.Mistake.not_summable_formula(column.name) }
+    if column.kind is :extreme { fail mistakes.Mistake.not_summable_extreme(column.name) }
+    fail mistakes.Mistake.not_summable(column.name)
   }
 
   columns = keys.columns.map(column => column.looked_up()) + sums + count_column(total)
@@ -504,7 +308,7 @@ pub fn Shape.total_with_picks(self, total: Total) -> Shape {
 
   figures = @approved_total(total)
   columns = figures.columns + total.picks.map(pick => @column(pick.field).picked_as(pick.name))
-  if columns.is_empty() { fail Mistake.no_fields }
+  if columns.is_empty() { fail mistakes.Mistake.no_fields }
   check_distinct(columns)
   Shape { ..figures, columns }
 }
@@ -669,7 +473,7 @@ fn Shape.approved(self, approval: Approval, key_count: Size) -> Shape {
     for limit in key.label.limits {
       if limit.restriction == approval.restriction
           and not approval.to.all(to => limit.permits(to)) {
-        fail Mistake.restricted_key(key.name, limit.restriction)
+        fail mistakes.Mistake.restricted_key(key.name, limit.restriction)
       }
     }
   }
@@ -783,7 +587,7 @@ fn Shape.added(self, addition: Addition) -> Column {
   }
 
   operands = formula.fields.map(field => {
-    @column(field) catch _ { fail Mistake.unknown_operand(name, field) }
+    @column(field) catch _ { fail mistakes.Mistake.unknown_operand(name, field) }
   })
 
   var label = Label {}
@@ -791,7 +595,7 @@ fn Shape.added(self, addition: Addition) -> Column {
     invariant label.is_union_of(operands[..at].map(done => done.label))
     invariant every done in operands[..at] { done.kind is not :text }
 
-    if operand.kind is :text { fail Mistake.text_operand(name, operand.name) }
+    if operand.kind is :text { fail mistakes.Mistake.text_operand(name, operand.name) }
     label = label.combined(operand.label)
   }
 
