@@ -210,7 +210,7 @@ pub spec fn has_picks(
 
 fn Dataset.total(self, total: Total) -> Dataset {
   claim if succeeds {
-    result.shape == @shape.total_with_picks(total) and result.shape.tables == @shape.tables
+    result.shape == @shape.totaled(total) and result.shape.tables == @shape.tables
   }
 
   // In a country that no approval names, a total is as restricted as what it was made from.
@@ -268,7 +268,7 @@ fn Dataset.total(self, total: Total) -> Dataset {
     }
   }
 
-  shape = @shape.total_with_picks(total)
+  shape = @shape.totaled(total)
   proof shapes.fields_in_order(@shape, total)
   keys = @shape.positions(total.by)
   summed = @shape.positions(total.sum)
@@ -382,7 +382,7 @@ pub fn empty_total_of(inputs: [Dataset], total: Total) -> Dataset {
   claim if succeeds and total_of(inputs, total) returns full { result.shape == full.shape }
 
   details = stack_all(inputs.map(input => input.select(total.fields())))
-  Dataset { shape: details.shape.total_with_picks(total), rows: [] }
+  Dataset { shape: details.shape.totaled(total), rows: [] }
 }
 
 // Whether the cell is the addition's text, or else its formula's exact value, rounded once.

@@ -5,9 +5,9 @@ part shapes/filter, shapes/join, shapes/stack, shapes/total, shapes/calculation,
 import ./extremes { End }
 import ./formulas { Formula }
 import ./fractions { Rounding }
+import ./mistakes { Mistake }
 import ./policy { Approval, Country, Label, Limit }
 import ./values { Amount, Comparison, Value }
-import ./mistakes
 
 // An `amount` is a number that can be added up. A `reference` is a number that doesn't stand for
 // its own row, such as one that a join looked up, so adding it up would miscount. So would adding
@@ -38,8 +38,7 @@ pub fn Shape.position(self, field: Str) -> Size {
   claim if succeeds { result < @columns.size and @columns[result].name == field }
   claim if succeeds { @columns.map(column => column.name).find(field) == result }
 
-  @columns.find_where(column => column.name == field)
-    else fail mistakes.Mistake.no_such_field(field)
+  @columns.find_where(column => column.name == field) else fail Mistake.no_such_field(field)
 }
 
 pub fn Shape.positions(self, fields: [Text]) -> List<Size> {
@@ -90,7 +89,7 @@ pub fn Shape.whole_label(self) -> Label {
 
 fn check_alike(one: Column, other: Column) {
   if (one.kind is :text) != (other.kind is :text) {
-    fail mistakes.Mistake.different_kinds(one.name, other.name)
+    fail Mistake.different_kinds(one.name, other.name)
   }
 }
 
@@ -105,7 +104,7 @@ pub fn check_distinct(columns: [Column]) {
 
   for at, column in columns {
     if columns[..at].any(earlier => earlier.name == column.name) {
-      fail mistakes.Mistake.repeated_field(column.name)
+      fail Mistake.repeated_field(column.name)
     }
   }
 }

@@ -99,7 +99,7 @@ fn Shape.added(self, addition: Addition) -> Column {
   }
 
   operands = formula.fields.map(field => {
-    @column(field) catch _ { fail mistakes.Mistake.unknown_operand(name, field) }
+    @column(field) catch _ { fail Mistake.unknown_operand(name, field) }
   })
 
   var label = Label {}
@@ -107,7 +107,7 @@ fn Shape.added(self, addition: Addition) -> Column {
     invariant label.is_union_of(operands[..at].map(done => done.label))
     invariant every done in operands[..at] { done.kind is not :text }
 
-    if operand.kind is :text { fail mistakes.Mistake.text_operand(name, operand.name) }
+    if operand.kind is :text { fail Mistake.text_operand(name, operand.name) }
     label = label.combined(operand.label)
   }
 

@@ -6,7 +6,7 @@ pub data Filter { field: Text, comparison: Comparison, value: Text }
 
 pub fn Shape.operand(self, filter: Filter) -> Value {
   @column(filter.field).read(filter.value)
-    else fail mistakes.Mistake.not_a_number(filter.field, filter.value)
+    else fail Mistake.not_a_number(filter.field, filter.value)
 }
 
 pub fn Shape.filtered(self, filter: Filter) -> Shape {

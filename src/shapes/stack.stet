@@ -35,7 +35,7 @@ pub fn Shape.stacked(self, other: Shape) -> Shape {
   }
 
   if @tables.first_where(name => other.tables.has(name)) is some(shared) {
-    fail mistakes.Mistake.counted_twice(shared)
+    fail Mistake.counted_twice(shared)
   }
 
   for at, column in @columns { check_alike(column, other.columns[at]) }

@@ -1,4 +1,5 @@
-// The rules of a total, and the shape of its result.
+// The rules of a total, and the shape of its result. `Shape.totaled` gives the whole shape, which
+// is made in three stages: the keys and figures, then the approvals, and then the picks.
 part of shapes
 
 // Groups rows by the fields `by`, and adds up the fields `sum` in each group. `count` names a new
@@ -37,8 +38,159 @@ pub fn Total.fields(self) -> List<Text> {
   fields
 }
 
-// The shape of a total's keys and figures, before any approval.
+// The shape of a whole total. A picked value is one detail's own and not a figure, so it's added
+// after the approvals, which mustn't lift its field's restrictions.
 pub fn Shape.totaled(self, total: Total) -> Shape {
+  claim if succeeds { result.columns.size > 0 }
+  claim if succeeds {
+    are_distinct(total.by + total.sum) and are_distinct(result.fields())
+  }
+
+  // The picks change nothing else, and each has the very label of its field.
+  claim if succeeds {
+    figures = @approved_figures(total)
+    result.row_label == figures.row_label
+      and result.tables == figures.tables
+      and result.columns.size == figures.columns.size + total.picks.size
+      and result.columns[..figures.columns.size] == figures.columns
+  }
+
+  claim if succeeds {
+    every at, pick in total.picks {
+      result.columns[result.columns.size - total.picks.size + at].is_picked_from(
+        @column(pick.field),
+        pick,
+      )
+    }
+  }
+
+  claim if succeeds {
+    every country: Country {
+      result.permits(country)
+        == (@approved_figures(total).permits(country)
+          and every pick in total.picks { @column(pick.field).label.permits(country) })
+    }
+  }
+
+  figures = @approved_figures(total)
+  columns = figures.columns + total.picks.map(pick => @column(pick.field).picked_as(pick.name))
+  if columns.is_empty() { fail Mistake.no_fields }
+  check_distinct(columns)
+  Shape { ..figures, columns }
+}
+
+pub spec fn Column.is_picked_from(self, source: Column, pick: Pick) -> Bool {
+  source.name == pick.field
+    and @name == pick.name
+    and @label == source.label
+    and @kind is not :amount
+    and (@kind is :text) == (source.kind is :text)
+}
+
+fn Column.picked_as(self, name: Text) -> Column {
+  Column { name, kind: if @kind is :text { :text } else { :extreme }, label: @label }
+}
+
+// The shape of a total's keys and figures, once its approvals are applied.
+fn Shape.approved_figures(self, total: Total) -> Shape {
+  // Each approval lifts its own restriction for its own countries, and all the others still hold.
+  claim if succeeds {
+    every country: Country {
+      result.row_label.permits(country)
+        == (@row_label.permits_with(total.approvals, country)
+          and every key in @selected(total.by).columns {
+            key.label.permits_with(total.approvals, country)
+          })
+    }
+  }
+
+  claim if succeeds { are_distinct(total.by + total.sum) }
+  claim if succeeds { result.is_approved_from(@unapproved_figures(total), total) }
+
+  // So the rows and the sums need an approval for each restriction that bars a country, and no
+  // approval helps a key.
+  claim if succeeds {
+    every country: Country {
+      result.permits(country)
+        == (@row_label.permits_with(total.approvals, country)
+          and @selected(total.by).columns.all(key => key.label.permits(country))
+          and every summed in @selected(total.sum).columns {
+            summed.label.permits_with(total.approvals, country)
+          })
+    }
+  }
+
+  var shape = @unapproved_figures(total)
+  spec unapproved = shape
+  for at, approval in total.approvals {
+    invariant shape.tables == unapproved.tables and shape.columns.size == unapproved.columns.size
+    invariant shape.columns[..total.by.size] == unapproved.columns[..total.by.size]
+    invariant every place, column in shape.columns {
+      column.name == unapproved.columns[place].name
+        and column.kind == unapproved.columns[place].kind
+    }
+
+    invariant every country: Country {
+      shape.row_label.permits_with(total.approvals[at..], country)
+        == unapproved.row_label.permits_with(total.approvals, country)
+    }
+
+    invariant every place in total.by.size..shape.columns.size {
+      every country: Country {
+        shape.columns[place].label.permits_with(total.approvals[at..], country)
+          == unapproved.columns[place].label.permits_with(total.approvals, country)
+      }
+    }
+
+    proof policy.approved_in_turn(shape.row_label, total.approvals, at)
+    shape = shape.with_approval(approval, total.by.size)
+  }
+
+  spec keys = @selected(total.by).columns
+  spec sums = @selected(total.sum).columns
+  prove shape.is_approved_from(unapproved, total)
+  prove every country: Country {
+    shape.row_label.permits(country) == unapproved.row_label.permits_with(total.approvals, country)
+  }
+
+  proof whole_label_with(@selected(total.by), total.approvals)
+
+  prove every at, key in keys { shape.columns[at].label == key.label }
+  prove every at, summed in sums {
+    every country: Country {
+      shape.columns[keys.size + at].label.permits(country)
+        == summed.label.permits_with(total.approvals, country)
+    }
+  }
+
+  prove every at in keys.size + sums.size..shape.columns.size {
+    every country: Country { shape.columns[at].label.permits(country) }
+  }
+
+  shape
+}
+
+// Whether the fields are those of the unapproved total, with the approvals applied to all but the
+// keys.
+pub spec fn Shape.is_approved_from(self, unapproved: Shape, total: Total) -> Bool {
+  @tables == unapproved.tables
+    and @columns.size == unapproved.columns.size
+    and every at, column in @columns {
+      before = unapproved.columns[at]
+      column.name == before.name
+        and column.kind == before.kind
+        and if at < total.by.size {
+          column.label == before.label
+        } else {
+          every country: Country {
+            column.label.permits(country) == before.label.permits_with(total.approvals, country)
+          }
+        }
+    }
+}
+
+// The shape of a total's keys and figures, before any approval.
+fn Shape.unapproved_figures(self, total: Total) -> Shape {
   // The groups may go only where the rows and their keys may.
   claim if succeeds {
     every country: Country {
@@ -70,9 +222,9 @@ pub fn Shape.totaled(self, total: Total) -> Shape {
   keys = @selected(total.by)
   sums = @selected(total.sum).columns
   if sums.first_where(column => column.kind is not :amount) is some(column) {
-    if column.kind is :factor { fail mistakes.Mistake.not_summable_formula(column.name) }
-    if column.kind is :extreme { fail mistakes.Mistake.not_summable_extreme(column.name) }
-    fail mistakes.Mistake.not_summable(column.name)
+    if column.kind is :factor { fail Mistake.not_summable_formula(column.name) }
+    if column.kind is :extreme { fail Mistake.not_summable_extreme(column.name) }
+    fail Mistake.not_summable(column.name)
   }
 
   columns = keys.columns.map(column => column.looked_up()) + sums + count_column(total)
@@ -86,174 +238,8 @@ fn count_column(total: Total) -> List<Column> {
   [Column { name, kind: :amount, label: Label {} }]
 }
 
-// The shape of a whole total. A picked value is one detail's own and not a figure, so it's added
-// after the approvals, which mustn't lift its field's restrictions.
-pub fn Shape.total_with_picks(self, total: Total) -> Shape {
-  claim if succeeds { result.columns.size > 0 }
-  claim if succeeds {
-    are_distinct(total.by + total.sum) and are_distinct(result.fields())
-  }
-
-  // The picks change nothing else, and each has the very label of its field.
-  claim if succeeds {
-    figures = @approved_total(total)
-    result.row_label == figures.row_label
-      and result.tables == figures.tables
-      and result.columns.size == figures.columns.size + total.picks.size
-      and result.columns[..figures.columns.size] == figures.columns
-  }
-
-  claim if succeeds {
-    every at, pick in total.picks {
-      result.columns[result.columns.size - total.picks.size + at].is_picked_from(
-        @column(pick.field),
-        pick,
-      )
-    }
-  }
-
-  claim if succeeds {
-    every country: Country {
-      result.permits(country)
-        == (@approved_total(total).permits(country)
-          and every pick in total.picks { @column(pick.field).label.permits(country) })
-    }
-  }
-
-  figures = @approved_total(total)
-  columns = figures.columns + total.picks.map(pick => @column(pick.field).picked_as(pick.name))
-  if columns.is_empty() { fail mistakes.Mistake.no_fields }
-  check_distinct(columns)
-  Shape { ..figures, columns }
-}
-
-pub spec fn Column.is_picked_from(self, source: Column, pick: Pick) -> Bool {
-  source.name == pick.field
-    and @name == pick.name
-    and @label == source.label
-    and @kind is not :amount
-    and (@kind is :text) == (source.kind is :text)
-}
-
-fn Column.picked_as(self, name: Text) -> Column {
-  Column { name, kind: if @kind is :text { :text } else { :extreme }, label: @label }
-}
-
-// The shape of a total's keys and figures, once its approvals are applied.
-pub fn Shape.approved_total(self, total: Total) -> Shape {
-  // Each approval lifts its own restriction for its own countries, and all the others still hold.
-  claim if succeeds {
-    every country: Country {
-      result.row_label.permits(country)
-        == (@row_label.permits_with(total.approvals, country)
-          and every key in @selected(total.by).columns {
-            key.label.permits_with(total.approvals, country)
-          })
-    }
-  }
-
-  claim if succeeds { are_distinct(total.by + total.sum) }
-  claim if succeeds { result.is_approved_from(@totaled(total), total) }
-
-  // So the rows and the sums need an approval for each restriction that bars a country, and no
-  // approval helps a key.
-  claim if succeeds {
-    every country: Country {
-      result.permits(country)
-        == (@row_label.permits_with(total.approvals, country)
-          and @selected(total.by).columns.all(key => key.label.permits(country))
-          and every summed in @selected(total.sum).columns {
-            summed.label.permits_with(total.approvals, country)
-          })
-    }
-  }
-
-  var shape = @totaled(total)
-  spec unapproved = shape
-  for at, approval in total.approvals {
-    invariant shape.tables == unapproved.tables and shape.columns.size == unapproved.columns.size
-    invariant shape.columns[..total.by.size] == unapproved.columns[..total.by.size]
-    invariant every place, column in shape.columns {
-      column.name == unapproved.columns[place].name
-        and column.kind == unapproved.columns[place].kind
-    }
-
-    invariant every country: Country {
-      shape.row_label.permits_with(total.approvals[at..], country)
-        == unapproved.row_label.permits_with(total.approvals, country)
-    }
-
-    invariant every place in total.by.size..shape.columns.size {
-      every country: Country {
-        shape.columns[place].label.permits_with(total.approvals[at..], country)
-          == unapproved.columns[place].label.permits_with(total.approvals, country)
-      }
-    }
-
-    proof policy.approved_in_turn(shape.row_label, total.approvals, at)
-    shape = shape.approved(approval, total.by.size)
-  }
-
-  spec keys = @selected(total.by).columns
-  spec sums = @selected(total.sum).columns
-  prove shape.is_approved_from(unapproved, total)
-  prove every country: Country {
-    shape.row_label.permits(country) == unapproved.row_label.permits_with(total.approvals, country)
-  }
-
-  proof whole_label_with(@selected(total.by), total.approvals)
-
-  prove every at, key in keys { shape.columns[at].label == key.label }
-  prove every at, summed in sums {
-    every country: Country {
-      shape.columns[keys.size + at].label.permits(country)
-        == summed.label.permits_with(total.approvals, country)
-    }
-  }
-
-  prove every at in keys.size + sums.size..shape.columns.size {
-    every country: Country { shape.columns[at].label.permits(country) }
-  }
-
-  shape
-}
-
-pub spec fn Shape.has_just_fields_of(self, total: Total) -> Bool {
-  total.reads_just(@columns.map(column => column.name))
-}
-
-// Whether a total of these rows may be in the country, if they have just its fields.
-pub spec fn Shape.permits_total(self, total: Total, country: Country) -> Bool {
-  @row_label.permits_with(total.approvals, country) and every at, column in @columns {
-    if at < total.by.size or total.picks_from(column.name) {
-      column.label.permits(country)
-    } else {
-      column.label.permits_with(total.approvals, country)
-    }
-  }
-}
-
-// Whether the fields are those of the unapproved total, with the approvals applied to all but the
-// keys.
-pub spec fn Shape.is_approved_from(self, unapproved: Shape, total: Total) -> Bool {
-  @tables == unapproved.tables
-    and @columns.size == unapproved.columns.size
-    and every at, column in @columns {
-      before = unapproved.columns[at]
-      column.name == before.name
-        and column.kind == before.kind
-        and if at < total.by.size {
-          column.label == before.label
-        } else {
-          every country: Country {
-            column.label.permits(country) == before.label.permits_with(total.approvals, country)
-          }
-        }
-    }
-}
-
 // Applies an approval to a total, whose keys are its first `key_count` fields.
-fn Shape.approved(self, approval: Approval, key_count: Size) -> Shape {
+fn Shape.with_approval(self, approval: Approval, key_count: Size) -> Shape {
   require key_count <= @columns.size
 
   // An approval opens no country that it doesn't name.
@@ -287,7 +273,7 @@ fn Shape.approved(self, approval: Approval, key_count: Size) -> Shape {
     for limit in key.label.limits {
       if limit.restriction == approval.restriction
           and not approval.to.all(to => limit.permits(to)) {
-        fail mistakes.Mistake.restricted_key(key.name, limit.restriction)
+        fail Mistake.restricted_key(key.name, limit.restriction)
       }
     }
   }
@@ -301,4 +287,19 @@ fn Shape.approved(self, approval: Approval, key_count: Size) -> Shape {
   })
 
   Shape { columns, row_label: @row_label.approved(approval), tables: copy @tables }
+}
+
+pub spec fn Shape.has_just_fields_of(self, total: Total) -> Bool {
+  total.reads_just(@columns.map(column => column.name))
+}
+
+// Whether a total of these rows may be in the country, if they have just its fields.
+pub spec fn Shape.permits_total(self, total: Total, country: Country) -> Bool {
+  @row_label.permits_with(total.approvals, country) and every at, column in @columns {
+    if at < total.by.size or total.picks_from(column.name) {
+      column.label.permits(country)
+    } else {
+      column.label.permits_with(total.approvals, country)
+    }
+  }
 }
