@@ -1,6 +1,6 @@
 // Rows together with their shape. Only this module can put the two together, so rows can't be
 // parted from their labels by mistake.
-import ./extremes { Choice, is_extreme_of }
+import ./picks { PickAt, is_pick_of }
 import ./formulas { NoValue }
 import ./policy { Country }
 import ./shapes { Addition, Calculation, Filter, Join, Shape, Total }
@@ -204,7 +204,7 @@ pub spec fn has_picks(
   row.size >= keys.size + total.picks.size and every at, pick in total.picks {
     value = row[row.size - total.picks.size + at]
     fields.find(pick.field) is some(position)
-      and is_extreme_of(value, with_key(details, keys, row[..keys.size]), position, pick.end)
+      and is_pick_of(value, with_key(details, keys, row[..keys.size]), position, pick.end)
   }
 }
 
@@ -272,12 +272,12 @@ fn Dataset.total(self, total: Total) -> Dataset {
   proof shapes.fields_in_order(@shape, total)
   keys = @shape.positions(total.by)
   summed = @shape.positions(total.sum)
-  choices = total.picks.map(pick => Choice { position: @shape.position(pick.field), end: pick.end })
+  located = total.picks.map(pick => PickAt { position: @shape.position(pick.field), end: pick.end })
   figures = totals.of(@rows, keys, summed, has_count: total.count is not none) catch _ {
     fail BadRows.overflow
   }
 
-  rows = extremes.extend(figures, @rows, keys, choices) catch _ {
+  rows = picks.extend(figures, @rows, keys, located) catch _ {
     fail BadRows.no_rows(total.picks[0].name)
   }
 

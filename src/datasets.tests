@@ -1,7 +1,7 @@
 import ./formulas
 import ./fractions { Rounding }
+import ./picks { Pick }
 import ./policy { Approval }
-import ./shapes { Pick }
 import ./samples { lines_of, sales, table_of }
 
 test "a table may travel once its restricted field is dropped" {

@@ -1,18 +1,18 @@
 // Checks a plan file against its tables, and turns it into a Plan.
 import unicode
 import ./datasets { Dataset }
-import ./extremes { End }
 import ./formulas
 import ./fractions { Direction, Places, Rounding }
+import ./mistakes { Mistake }
+import ./picks { End, Pick }
 import ./plan_file {
   AdditionEntry, ApprovalEntry, CalculateEntry, PlanFile, StepEntry, TableEntry, TotalEntry,
   bad_input,
 }
 import ./plans { Action, Parcel, ParcelId, Plan, Step, StepId }
 import ./policy { Approval }
-import ./shapes { Addition, Calculation, Content, Filter, Join, Pick, Total }
+import ./shapes { Addition, Calculation, Content, Filter, Join, Total }
 import ./sites { NodeId, Site }
-import ./mistakes
 
 // A step that has been checked, before it's known which of its fields later steps need.
 data Draft {
@@ -217,7 +217,7 @@ fn Planner.add_step(
   inputs = input_names.map(input => @step_named(input, name))
   dry_run = action.dry_run(inputs.map(input => @drafts[input].dry_run)) catch e {
     match e {
-      mistakes.Mistake(mistake) => fail bad_input("step {name}: {mistake.message()}")
+      Mistake(mistake) => fail bad_input("step {name}: {mistake.message()}")
       else => panic("with no rows, there are no bad rows")
     }
   }

@@ -2,18 +2,18 @@
 // kind of step has a file in shapes/ that checks it and works out the shape of its result.
 part shapes/filter, shapes/join, shapes/stack, shapes/total, shapes/calculation, proofs/shapes
 
-import ./extremes { End }
 import ./formulas { Formula }
 import ./fractions { Rounding }
 import ./mistakes { Mistake }
+import ./picks { Pick }
 import ./policy { Approval, Country, Label, Limit }
 import ./values { Amount, Comparison, Value }
 
 // An `amount` is a number that can be added up. A `reference` is a number that doesn't stand for
 // its own row, such as one that a join looked up, so adding it up would miscount. So would adding
-// up a `factor`, which is any calculated number that isn't an amount, or an `extreme`, which is a
+// up a `factor`, which is any calculated number that isn't an amount, or a `pick`, which is a
 // group's lowest or highest number.
-pub type Kind = text | amount | reference | factor | extreme
+pub type Kind = text | amount | reference | factor | pick
 
 pub data Column { name: Text, kind: Kind, label: Label }
 

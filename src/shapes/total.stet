@@ -12,9 +12,6 @@ pub data Total {
   approvals: List<Approval> = [],
 }
 
-// A new field, `name`, for each group's lowest or highest value of `field`.
-pub data Pick { field: Text, end: End, name: Text }
-
 pub spec fn Total.picks_from(self, field: Text) -> Bool {
   any pick in @picks { pick.field == field }
 }
@@ -88,7 +85,7 @@ pub spec fn Column.is_picked_from(self, source: Column, pick: Pick) -> Bool {
 }
 
 fn Column.picked_as(self, name: Text) -> Column {
-  Column { name, kind: if @kind is :text { :text } else { :extreme }, label: @label }
+  Column { name, kind: if @kind is :text { :text } else { :pick }, label: @label }
 }
 
 // The shape of a total's keys and figures, once its approvals are applied.
@@ -223,7 +220,7 @@ fn Shape.unapproved_figures(self, total: Total) -> Shape {
   sums = @selected(total.sum).columns
   if sums.first_where(column => column.kind is not :amount) is some(column) {
     if column.kind is :factor { fail Mistake.not_summable_formula(column.name) }
-    if column.kind is :extreme { fail Mistake.not_summable_extreme(column.name) }
+    if column.kind is :pick { fail Mistake.not_summable_extreme(column.name) }
     fail Mistake.not_summable(column.name)
   }
 

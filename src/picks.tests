@@ -1,6 +1,6 @@
 import ./samples { table_of }
 
-fn both_ends(position: Size) -> List<Choice> { End.all.map(end => Choice { position, end }) }
+fn both_ends(position: Size) -> List<PickAt> { End.all.map(end => PickAt { position, end }) }
 
 test "each row gains the ends of its own group, with numbers by size and text by its bytes" {
   details = table_of("sales", "code shop units#", [
