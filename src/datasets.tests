@@ -121,7 +121,10 @@ test "a total that could count a row twice is refused" {
 
   products = table_of("products", "id cost#", ["rice 3", "tea 1"])
   joined = sales().join(products, join_on("product", ["cost"]))
-  expect joined.total(Total { by: [], sum: ["cost"], count: none }) fails :not_summable("cost")
+  expect joined.total(Total { by: [], sum: ["cost"], count: none }) fails :not_summable(
+    "cost",
+    :text_or_reference,
+  )
 }
 
 fn with_highest(field: Text, total: Total) -> Total {
@@ -183,8 +186,8 @@ test "a picked number can't be summed, and in a formula it counts as looked up" 
     .total(with_highest("amount", amount_by(["product"])))
     .calculate(adding([("same", "top * 1"), ("at_most", "top * orders")]))
   sum_of_top = Total { by: [], sum: ["top"], count: none }
-  expect worked.total(sum_of_top) fails :not_summable_extreme("top")
-  expect worked.total(Total { ..sum_of_top, sum: ["same"] }) fails :not_summable_formula("same")
+  expect worked.total(sum_of_top) fails :not_summable("top", :pick)
+  expect worked.total(Total { ..sum_of_top, sum: ["same"] }) fails :not_summable("same", :factor)
   expect lines_of(worked.total(Total { ..sum_of_top, sum: ["at_most"] })) == ["15"]
 }
 
@@ -210,7 +213,7 @@ test "a renamed field is still a restricted key, or still looked up" {
   disguised = sales()
     .join(products, join_on("product", ["cost"]))
     .calculate(renaming([("amount", "sold"), ("cost", "amount")]))
-  expect disguised.total(amount_by([])) fails :not_summable("amount")
+  expect disguised.total(amount_by([])) fails :not_summable("amount", :text_or_reference)
   expect disguised.select(["sold"]).stack(sales().select(["amount"])) fails :counted_twice("sales")
 }
 
@@ -262,5 +265,5 @@ test "a field can't be summed if its formula can't be in any one input" {
   expect total_of(
     if each(true, false) { [fees, sales()] } else { [sales(), fees] },
     amount_by([]),
-  ) fails :not_summable_formula("amount")
+  ) fails :not_summable("amount", :factor)
 }

@@ -8,12 +8,16 @@ pub type Mistake =
   | no_fields
   | different_kinds(Text, Text)
   | counted_twice(table_name: Text)
-  | not_summable(Text)
-  | not_summable_formula(Text)
-  | not_summable_extreme(Text)
+  | not_summable(field: Text, why: Unsummable)
   | restricted_key(field: Text, restriction: Text)
   | unknown_operand(field: Text, operand: Text)
   | text_operand(field: Text, operand: Text)
+
+pub table Unsummable | reason: Str {
+  text_or_reference  | "it's text, a group's key or looked up by a join"
+  factor             | "its formula would add up a key, or a looked-up or written number"
+  pick               | "it's a lowest or highest value"
+}
 
 pub fn Mistake.message(self) -> Text {
   match self {
@@ -24,10 +28,7 @@ pub fn Mistake.message(self) -> Text {
     :different_kinds(one, other) => "it matches {one} with {other}, but only one of them holds text"
     :counted_twice(table_name) =>
       "two of its inputs have rows of {table_name}, which could be counted twice"
-    :not_summable(field) =>
-      "{field} can't be summed, since it's text, a group's key or looked up by a join"
-    :not_summable_formula(field) => "{field} can't be summed, since its formula would add up a key, or a looked-up or written number"
-    :not_summable_extreme(field) => "{field} can't be summed, since it's a lowest or highest value"
+    :not_summable(field, why) => "{field} can't be summed, since {why.reason}"
     :restricted_key(field, restriction) =>
       "it's grouped by {field}, so approving it would export a field that {restriction} restricts"
     :unknown_operand(field, operand) =>

@@ -4,7 +4,7 @@ part shapes/filter, shapes/join, shapes/stack, shapes/total, shapes/calculation,
 
 import ./formulas { Formula }
 import ./fractions { Rounding }
-import ./mistakes { Mistake }
+import ./mistakes { Mistake, Unsummable }
 import ./picks { Pick }
 import ./policy { Approval, Country, Label, Limit }
 import ./values { Amount, Comparison, Value }
@@ -13,7 +13,13 @@ import ./values { Amount, Comparison, Value }
 // its own row, such as one that a join looked up, so adding it up would miscount. So would adding
 // up a `factor`, which is any calculated number that isn't an amount, or a `pick`, which is a
 // group's lowest or highest number.
-pub type Kind = text | amount | reference | factor | pick
+pub table Kind | why_unsummable: Unsummable? {
+  text         | :text_or_reference
+  amount       | none
+  reference    | :text_or_reference
+  factor       | :factor
+  pick         | :pick
+}
 
 pub data Column { name: Text, kind: Kind, label: Label }
 

@@ -218,10 +218,8 @@ fn Shape.unapproved_figures(self, total: Total) -> Shape {
 
   keys = @selected(total.by)
   sums = @selected(total.sum).columns
-  if sums.first_where(column => column.kind is not :amount) is some(column) {
-    if column.kind is :factor { fail Mistake.not_summable_formula(column.name) }
-    if column.kind is :pick { fail Mistake.not_summable_extreme(column.name) }
-    fail Mistake.not_summable(column.name)
+  for column in sums {
+    if column.kind.why_unsummable is some(why) { fail Mistake.not_summable(column.name, why) }
   }
 
   columns = keys.columns.map(column => column.looked_up()) + sums + count_column(total)
