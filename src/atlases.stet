@@ -12,21 +12,21 @@ pub data Hosting {
 
 pub type Atlas {
   pub readonly plan: Frozen<Plan>,
-  pub readonly hostings: List<Hosting>,        // By step.
-  pub readonly parcels: List<List<ParcelId>>,  // Those of each step's result.
-  pub readonly may_keep: List<List<Bool>>,     // By parcel, and then by node.
+  pub readonly hostings: List<Hosting>,                   // By step.
+  pub readonly parcel_ids_by_step: List<List<ParcelId>>,  // The parcels of each step's result.
+  pub readonly may_keep: List<List<Bool>>,                // By parcel, and then by node.
 }
   claim @hostings.size == @plan.steps.size
   claim every step, hosting in @hostings { hosting.is_of(@plan.value, step) }
 
 pub fn Atlas.new(plan: Plan) -> Atlas {
-  var parcels = List.filled(plan.steps.size, List<ParcelId>())
-  for id, parcel in plan.parcels { parcels[parcel.step].push(id) }
+  var parcel_ids_by_step = List.filled(plan.steps.size, List<ParcelId>())
+  for id, parcel in plan.parcels { parcel_ids_by_step[parcel.step].push(id) }
 
   Atlas {
     plan: Frozen.of(plan),
     hostings: List.filled_by(plan.steps.size, step => hosting_of(plan, step)),
-    parcels,
+    parcel_ids_by_step,
     may_keep: plan.parcels.map(
       parcel => plan.sites.map(site => parcel.shape.permits(site.country))
     ),

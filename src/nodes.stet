@@ -26,7 +26,6 @@ pub data StepFailed { step: StepId, host: NodeId, problem: BadRows }
 pub type Store = Map<ParcelId, Frozen<Dataset>>
 
 pub type Node {
-  plan: Frozen<Plan>,
   atlas: Frozen<Atlas>,
   pub readonly site: Site,
   pace: Pace,
@@ -51,16 +50,12 @@ pub type Node {
   // The trail goes by an envelope's sender.
   claim every envelope in @outbox { envelope.from == @site }
 
-  // Its steps are placed by its own plan.
-  claim identical(@plan, @atlas.plan)
-
 pub fn Node.new(atlas: Frozen<Atlas>, id: NodeId, pace: Pace, disk: Store, now: Tick) -> Node {
   require disk.all((_, dataset) => dataset.shape.permits(atlas.plan.sites[id].country))
 
   plan = atlas.plan
   heartbeats = List<Heartbeat?>.filled(plan.sites.size, none)
   Node {
-    plan,
     atlas,
     site: plan.sites[id],
     pace,
@@ -78,12 +73,14 @@ pub fn Node.restarted(self, now: Tick) -> Node { Node.new(@atlas, @site.id, @pac
 pub fn Node.take_outbox(edit self) -> List<Envelope> { replace(edit @outbox, []) }
 pub fn Node.take_events(edit self) -> List<Event> { replace(edit @events, []) }
 
-pub fn Node.report(self) -> Frozen<Dataset>? { @stored(@plan.steps[@plan.delivery()].output) }
+pub fn Node.report(self) -> Frozen<Dataset>? {
+  @stored(@atlas.plan.steps[@atlas.plan.delivery()].output)
+}
 
 fn Node.store(edit self, parcel: ParcelId, take dataset: Dataset) {
   proved require dataset.shape.permits(@site.country)
 
-  is_checkpoint = @plan.steps.any(step => step.is_checkpointed and step.output == parcel)
+  is_checkpoint = @atlas.plan.steps.any(step => step.is_checkpointed and step.output == parcel)
   edit store = if is_checkpoint { @disk } else { @memory }
   store[parcel] = Frozen.of(dataset)
 }
@@ -94,7 +91,7 @@ fn Node.stored(self, parcel: ParcelId) -> Frozen<Dataset>? {
 
 // Returns rows that have this parcel's fields, and maybe more.
 fn Node.source_of(self, parcel: ParcelId) -> Frozen<Dataset>? {
-  @stored(parcel) else @stored(@plan.whole(parcel))
+  @stored(parcel) else @stored(@atlas.plan.whole(parcel))
 }
 
 // Only a chunk has labels to check, so any other message has to be just what's described here.
@@ -114,7 +111,9 @@ fn Node.send(edit self, to: NodeId, take message: Message) {
   proved require @may_say(to, message)
 
   // A node that asks for rows that it may not have gets no answer.
-  if Envelope.seal(@site, @plan.sites[to], message) is some(envelope) { @outbox.push(envelope) }
+  if Envelope.seal(@site, @atlas.plan.sites[to], message) is some(envelope) {
+    @outbox.push(envelope)
+  }
 }
 
 pub fn Node.receive(edit self, take envelope: Envelope, now: Tick) {
@@ -143,8 +142,9 @@ pub fn Node.receive(edit self, take envelope: Envelope, now: Tick) {
 fn Node.shows_secret_size(self, message: Message) -> Bool {
   match message {
     :gossip(_) => false
-    :request(shipment, offsets) => not offsets.has(0) and @plan.has_secret_size(shipment.parcel)
-    :chunk(shipment, chunk) => chunk.offset > 0 and @plan.has_secret_size(shipment.parcel)
+    :request(shipment, offsets) =>
+      not offsets.has(0) and @atlas.plan.has_secret_size(shipment.parcel)
+    :chunk(shipment, chunk) => chunk.offset > 0 and @atlas.plan.has_secret_size(shipment.parcel)
   }
 }
 
@@ -173,7 +173,7 @@ fn Node.serve(edit self, asker: NodeId, shipment: Shipment, offsets: [Size]) {
     chunk = chunks.cut(source.value, offset, @pace.chunk_rows) else continue
     @send(asker, :chunk(shipment, Chunk {
       ..chunk,
-      contents: @plan.narrow(chunk.contents, parcel),
+      contents: @atlas.plan.narrow(chunk.contents, parcel),
     }))
   }
 }
@@ -226,7 +226,7 @@ fn Node.beat(edit self, now: Tick) {
   @heartbeats[@site.id] = heartbeat
   @heard_at[@site.id] = now
   gossip = Frozen.of(copy @heartbeats)
-  for node in @plan.node_ids() {
+  for node in @atlas.plan.node_ids() {
     if node != @site.id { @send(node, :gossip(gossip)) }
   }
 }
@@ -239,7 +239,7 @@ fn Node.heartbeat(self, now: Tick) -> Heartbeat {
 // A heartbeat depends on which results a node has, and not on what's in them or in its downloads.
 pub proof fn heartbeat_ignores_rows(one: Node, other: Node, now: Tick) {
   require one.disk.keys() == other.disk.keys(), one.memory.keys() == other.memory.keys()
-  require identical(one.plan, other.plan), identical(one.placement, other.placement)
+  require identical(one.atlas.plan, other.atlas.plan), identical(one.placement, other.placement)
   require one.strikes == other.strikes
   claim if one.heartbeat(now) returns first and other.heartbeat(now) returns second {
     identical(first, second)
@@ -250,7 +250,7 @@ pub proof fn heartbeat_ignores_rows(one: Node, other: Node, now: Tick) {
 // They only choose among ways to do the work, so they aren't told while there's none to do.
 fn Node.doubts(self) -> Set<NodeId> {
   if @placement.runs.is_empty() and @placement.fetches.is_empty() { return Set() }
-  Set.of(@plan.node_ids().filter(node => @strikes[node] >= strikes_to_doubt))
+  Set.of(@atlas.plan.node_ids().filter(node => @strikes[node] >= strikes_to_doubt))
 }
 
 // Returns none while a node that has just started can't yet tell who's down.
@@ -260,7 +260,7 @@ fn Node.current_view(self, now: Tick) -> View? {
 
   // This goes by when a heartbeat arrived, since one that was passed along many links is old by
   // then.
-  statuses = @plan.node_ids()
+  statuses = @atlas.plan.node_ids()
     .map(node => if now <= @heard_at[node] + timeout { @heartbeats[node]?.status } else { none })
   View { statuses }
 }
@@ -276,8 +276,8 @@ fn Node.update_placement(edit self, now: Tick) {
   }
 
   // Every node knows what's waiting, but it's enough that one of them says so.
-  was_speaker = @view is some(earlier) and earlier.speaker(@plan.value) == @site.id
-  if view.speaker(@plan.value) == @site.id {
+  was_speaker = @view is some(earlier) and earlier.speaker(@atlas.plan.value) == @site.id
+  if view.speaker(@atlas.plan.value) == @site.id {
     for wait in @placement.waits {
       if not (was_speaker and previous.waits.has(wait)) { @events.push(:waits(wait)) }
     }
@@ -289,10 +289,10 @@ fn Node.update_placement(edit self, now: Tick) {
 fn Node.run_a_step(edit self, now: Tick) {
   run = copy @placement.runs.first_where(run => run.host == @site.id and @is_ready(run.step))
     else return
-  step = @plan.steps[run.step]
+  step = @atlas.plan.steps[run.step]
   inputs = step.inputs.map(input => {
     source = @source_of(input) else panic("a step that's ready has its inputs")
-    @plan.narrow(source.value, input)
+    @atlas.plan.narrow(source.value, input)
   })
 
   output = step.action.run(inputs) catch e {
@@ -302,13 +302,13 @@ fn Node.run_a_step(edit self, now: Tick) {
     }
   }
 
-  @store(step.output, @plan.narrow(output, step.output))
+  @store(step.output, @atlas.plan.narrow(output, step.output))
   @events.push(:ran(run.step))
   @last_progress = now
 }
 
 fn Node.is_ready(self, step: StepId) -> Bool {
-  @plan.steps[step].inputs.all(input => @source_of(input) is not none)
+  @atlas.plan.steps[step].inputs.all(input => @source_of(input) is not none)
 }
 
 fn Node.request_inputs(edit self, now: Tick) {

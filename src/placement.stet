@@ -18,16 +18,16 @@ pub data Placement {
 
 // `routes[parcel][node]` is none if there's no way to get the parcel there.
 type Estimator {
-  plan: read Plan,
   atlas: read Atlas,
   view: read View,
   links: Links,
   holders: List<List<NodeId>>,
   routes: List<List<Route?>>,
 }
-  claim every parcel, routes in @routes { have_fit_makers(@plan, @view, parcel, routes) }
-  claim @view.are_holders(@plan, @holders)
-  claim identical(@plan, @atlas.plan.value)
+  claim every parcel, routes in @routes {
+    have_fit_makers(@atlas.plan.value, @view, parcel, routes)
+  }
+  claim @view.are_holders(@atlas.plan.value, @holders)
 
 spec fn have_fit_makers(plan: Plan, view: View, parcel: ParcelId, routes: [Route?]) -> Bool {
   every node, route in routes {
@@ -45,7 +45,6 @@ spec fn are_from_holders(plan: Plan, view: View, fetches: [Fetch]) -> Bool {
 fn Estimator.new(atlas: Atlas, view: View) -> Estimator {
   plan = atlas.plan.value
   var estimator = Estimator {
-    plan,
     atlas,
     view,
     links: Links.new(plan, view),
@@ -53,7 +52,7 @@ fn Estimator.new(atlas: Atlas, view: View) -> Estimator {
     routes: List.filled(plan.parcels.size, List<Route?>()),
   }
 
-  for parcels in atlas.parcels {
+  for parcels in atlas.parcel_ids_by_step {
     for parcel in parcels { estimator.routes[parcel] = estimator.best_routes(parcel) }
   }
 
@@ -69,54 +68,61 @@ fn Estimator.run_cost(self, inputs: [ParcelId], host: NodeId) -> Cost? {
 }
 
 fn Estimator.best_host(self, step: StepId) -> NodeId? {
-  claim if result is some(host) { @view.is_fit_host(@plan, host, step) }
+  claim if result is some(host) { @view.is_fit_host(@atlas.plan.value, host, step) }
 
   offers = @atlas.hostings[step].hosts.filter_map(
-    node => (node, try @run_cost(@plan.steps[step].inputs, node))
+    node => (node, try @run_cost(@atlas.plan.steps[step].inputs, node))
   )
   offers.min_by(((_, cost)) => cost.rank())?.0
 }
 
 fn Estimator.best_routes(self, parcel: ParcelId) -> List<Route?> {
-  claim have_fit_makers(@plan, @view, parcel, result)
+  claim have_fit_makers(@atlas.plan.value, @view, parcel, result)
 
-  var routes = List<Route?>.filled(@plan.sites.size, none)
-  step = @plan.parcels[parcel].step
-  inputs = @plan.steps[step].inputs[..]
+  var routes = List<Route?>.filled(@atlas.plan.sites.size, none)
+  step = @atlas.plan.parcels[parcel].step
+  inputs = @atlas.plan.steps[step].inputs[..]
   for host in @atlas.hostings[step].hosts {
     cost = @run_cost(inputs, host) else continue
     routes[host] = Route { cost, source: :made }
   }
 
   for holder in @holders[parcel] { routes[holder] = Route { cost: Cost {}, source: :held } }
-  @links.spread(@plan.parcels[parcel], @atlas.may_keep[parcel], edit routes)
+  @links.spread(@atlas.plan.parcels[parcel], @atlas.may_keep[parcel], edit routes)
   routes
 }
 
 // A result that only one live node has is copied to the cheapest other node that may hold it. If
 // there's none, it goes without.
 fn Estimator.checkpoint_of(self, parcel: ParcelId) -> Fetch? {
-  claim if result is some(fetch) { @view.is_holder(@plan, fetch.from, fetch.shipment.parcel) }
+  claim if result is some(fetch) {
+    @view.is_holder(@atlas.plan.value, fetch.from, fetch.shipment.parcel)
+  }
 
   [holder] = @holders[parcel] else return none
-  others = @plan.node_ids()
+  others = @atlas.plan.node_ids()
     .filter(node => node != holder and @view.is_live(node) and @atlas.may_keep[parcel][node])
   keeper =
-    try others.min_by(node => @links.sending_cost(@plan.parcels[parcel], holder, node).rank())
+    try others.min_by(node => @links.sending_cost(@atlas.plan.parcels[parcel], holder, node).rank())
   Fetch { shipment: Shipment { parcel, purpose: :checkpoint }, from: holder, to: keeper }
 }
 
 // Follows a parcel's route back from a host, adding any transfer that can start now. Returns the
 // node where the route begins, if that node has yet to make the parcel.
 fn Estimator.supply(self, parcel: ParcelId, host: NodeId, edit fetches: List<Fetch>) -> NodeId? {
-  claim if result is some(maker) { @view.is_fit_host(@plan, maker, @plan.parcels[parcel].step) }
-  claim if are_from_holders(@plan, @view, old fetches) { are_from_holders(@plan, @view, fetches) }
+  claim if result is some(maker) {
+    @view.is_fit_host(@atlas.plan.value, maker, @atlas.plan.parcels[parcel].step)
+  }
+
+  claim if are_from_holders(@atlas.plan.value, @view, old fetches) {
+    are_from_holders(@atlas.plan.value, @view, fetches)
+  }
 
   var to = host
   loop {
     route = @routes[parcel][to] else panic("a host has a route for each input")
     :sent(from) = route.source else return if route.source is :made { to } else { none }
-    if @view.holds(@plan, from, parcel) {
+    if @view.holds(@atlas.plan.value, from, parcel) {
       shipment = Shipment { parcel, purpose: if to == host { :input } else { :relay } }
       add_fetch(edit fetches, Fetch { shipment, from, to })
     }

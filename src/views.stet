@@ -48,7 +48,7 @@ pub fn View.holders(self, atlas: Atlas) -> List<List<NodeId>> {
   for node, heard in @statuses {
     status = heard else continue
     for held in status.holds {
-      for parcel in atlas.parcels[plan.parcels[held].step] {
+      for parcel in atlas.parcel_ids_by_step[plan.parcels[held].step] {
         if held == parcel or held == plan.whole(parcel) { holders[parcel].push_unique(node) }
       }
     }
