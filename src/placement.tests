@@ -27,7 +27,8 @@ fn runs_in(plan: Plan, view: View) -> Text {
 
 fn waits_in(plan: Plan, view: View) -> List<Text> {
   place(Atlas.new(plan), view).waits.map(wait => {
-    "{plan.steps[wait.step].name} {wait.limits.map(limit => limit.restriction).join(" ")} {wait.down}"
+    restrictions = wait.hosting.limits.map(limit => limit.restriction)
+    "{plan.steps[wait.step].name} {restrictions.join(" ")} {wait.hosting.hosts}"
   })
 }
 

@@ -1,5 +1,6 @@
 // A slow and plain placement, which tries every link for every parcel. A run's hosts, ticks and
 // trail follow from its choices, so the real one has to make just the same ones, even in a tie.
+import ./atlases { Hosting }
 import ./placement { Fetch, Placement, Run }
 import ./plans { ParcelId, Plan, Shipment, StepId }
 import ./sites { NodeId }
@@ -124,7 +125,7 @@ fn Placer.waits(self) -> List<Wait> {
     countries = @candidates(step).map(node => @plan.sites[node].country)
     limits =
       @plan.input_label(step).limits.filter(limit => not countries.all(each => limit.permits(each)))
-    waits.insert(0, Wait { step, limits, down: @hosts(step) })
+    waits.insert(0, Wait { step, hosting: Hosting { limits, hosts: @hosts(step) } })
   }
 
   waits

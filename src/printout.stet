@@ -95,13 +95,14 @@ fn unfinished(plan: Plan, placement: Placement) -> List<Text> {
 }
 
 fn describe_wait(plan: Plan, wait: Wait) -> Text {
-  var reasons = by_origins(merged(wait.limits), limit => {
+  var reasons = by_origins(merged(wait.hosting.limits), limit => {
     countries = Set.of(limit.countries + limit.approved_for).keys()
     permitted = if countries.is_empty() { "no country" } else { "only {countries.join(", ")}" }
     "restriction {limit.restriction} permits {permitted}"
   })
 
-  if not wait.down.is_empty() { reasons.push("no answer from {node_names(plan, wait.down)}") }
+  down = wait.hosting.hosts
+  if not down.is_empty() { reasons.push("no answer from {node_names(plan, down)}") }
   "{plan.steps[wait.step].name} waits: {reasons.join("; ")}"
 }
 

@@ -1,6 +1,7 @@
 // Reads back what's printed for made-up runs, and compares it with what was sent and with the
 // model.
 import random
+import ./atlases { Hosting }
 import ./hosting
 import ./model { Model, Origin }
 import ./small
@@ -174,7 +175,7 @@ test "a wait gives each field the countries that all of its limits under a restr
     approved_for: rng.sample(abroad, rng.below(4)),
   })
 
-  line = describe_wait(small.plan(), Wait { step: 0, limits, down: [] })
+  line = describe_wait(small.plan(), Wait { step: 0, hosting: Hosting { limits, hosts: [] } })
   listed = cited(line.trim_prefix("sales waits: "))
   sources = limits.group_by(limit => (limit.restriction, limit.origin))
   expect listed.size == sources.size

@@ -117,8 +117,8 @@ fn check_waits(trial: Trial, placement: Placement) {
   for wait in placement.waits {
     name = trial.plan.steps[wait.step].name
     permitted = permitted_hosts(trial.model, name)
-    expect wait.limits.is_empty() == (permitted == hosting.candidates(trial.model, name))
-    expect wait.down.map(node => trial.plan.sites[node].name) == permitted
+    expect wait.hosting.limits.is_empty() == (permitted == hosting.candidates(trial.model, name))
+    expect wait.hosting.hosts.map(node => trial.plan.sites[node].name) == permitted
   }
 }
 
@@ -205,7 +205,9 @@ test "the made-up runs reach the cases that matter" {
   // fault.
   expect outcomes.count(outcome => {
     outcome.ending is :stalled(some(placement))
-      and placement.waits.any(wait => not wait.limits.is_empty() and not wait.down.is_empty())
+      and placement.waits.any(
+        wait => not wait.hosting.limits.is_empty() and not wait.hosting.hosts.is_empty()
+      )
   }) >= 10
 
   finished = checked.filter(trial => trial.outcome.ending is :delivered(_))

@@ -1,7 +1,6 @@
 // What one node believes about all of them, and where that lets a step run.
-import ./atlases { Atlas, is_candidate, may_host }
+import ./atlases { Atlas, Hosting, is_candidate, may_host }
 import ./plans { ParcelId, Plan, StepId }
-import ./policy { Limit }
 import ./sites { NodeId }
 
 // What a node tells all the others about itself. It crosses every border, so it must never hold a
@@ -69,12 +68,8 @@ pub spec fn View.is_fit_host(self, plan: Plan, node: Int, step: Int) -> Bool {
   may_host(plan, node, step) and node < @statuses.size and @statuses[node] is not none
 }
 
-// Why a step has no host.
-pub data Wait {
-  step: StepId,
-  limits: List<Limit>,  // These rule out some nodes,
-  down: List<NodeId>,   // and these are the rest.
-}
+// A step that can't run, because each of its permitted hosts, if it has any, is down.
+pub data Wait { step: StepId, hosting: Hosting }
 
 // Whether the step has no host, and the wait accounts for each node that could otherwise run it: by
 // a restriction that keeps it out, or else as being down. It blames nothing else.
@@ -82,11 +77,12 @@ pub spec fn View.is_true_wait(self, plan: Plan, wait: Wait) -> Bool {
   @is_hostless(plan, wait.step)
     and (every node in 0..plan.sites.size {
       if is_candidate(plan, node, wait.step) {
-        wait.limits.any(limit => not limit.permits(plan.sites[node].country)) != wait.down.has(node)
+        wait.hosting.limits.any(limit => not limit.permits(plan.sites[node].country))
+          != wait.hosting.hosts.has(node)
       }
     })
-    and (every node in wait.down { node < @statuses.size and @statuses[node] is none })
-    and every limit in wait.limits { plan.is_limit_on(wait.step, limit) }
+    and (every node in wait.hosting.hosts { node < @statuses.size and @statuses[node] is none })
+    and every limit in wait.hosting.limits { plan.is_limit_on(wait.step, limit) }
 }
 
 pub spec fn View.is_hostless(self, plan: Plan, step: Int) -> Bool {
@@ -101,7 +97,7 @@ fn View.wait_for(self, atlas: Atlas, step: StepId) -> Wait? {
 
   hosting = atlas.hostings[step]
   if hosting.hosts.any(node => @is_live(node)) { return none }
-  Wait { step, limits: hosting.limits, down: hosting.hosts }
+  Wait { step, hosting }
 }
 
 // Whether the step is the report, or makes an input of a needed step that no live node has.
