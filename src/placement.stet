@@ -73,7 +73,7 @@ fn Estimator.best_host(self, step: StepId) -> NodeId? {
   offers = @atlas.hostings[step].hosts.filter_map(
     node => (node, try @run_cost(@atlas.plan.steps[step].inputs, node))
   )
-  offers.min_by(((_, cost)) => cost.rank())?.0
+  offers.min_by(((_, cost)) => cost)?.0
 }
 
 fn Estimator.best_routes(self, parcel: ParcelId) -> List<Route?> {
@@ -102,8 +102,7 @@ fn Estimator.checkpoint_of(self, parcel: ParcelId) -> Fetch? {
   [holder] = @holders[parcel] else return none
   others = @atlas.plan.node_ids()
     .filter(node => node != holder and @view.is_live(node) and @atlas.may_keep[parcel][node])
-  keeper =
-    try others.min_by(node => @links.sending_cost(@atlas.plan.parcels[parcel], holder, node).rank())
+  keeper = try others.min_by(node => @links.sending_cost(@atlas.plan.parcels[parcel], holder, node))
   Fetch { shipment: Shipment { parcel, purpose: :checkpoint }, from: holder, to: keeper }
 }
 

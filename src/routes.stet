@@ -15,15 +15,9 @@ pub fn Cost.plus(self, other: Cost) -> Cost {
   }
 }
 
-// A failing link is avoided at any price, but it's still tried if there's no other way.
-pub fn Cost.rank(self) -> (F64, F64, F64) { (@failing_links, @border_cells, @cells) }
-
-// This is much quicker than comparing ranks.
-fn Cost.is_below(self, other: Cost) -> Bool {
-  if @failing_links != other.failing_links { return @failing_links < other.failing_links }
-  if @border_cells != other.border_cells { return @border_cells < other.border_cells }
-  @cells < other.cells
-}
+// Costs compare field by field, in order. So a failing link is avoided at any price, but it's still
+// tried if there's no other way.
+pub Cost is Ordered
 
 pub type Source = held | made | sent(from: NodeId)
 
@@ -133,7 +127,7 @@ pub fn Links.spread(self, parcel: Parcel, may_keep: [Bool], edit routes: [Route?
       for to in takers {
         if not may_keep[to] { continue }
         var cost = so_far.plus(prices[Int(links[to])])
-        if routes[to] is some(known) and not cost.is_below(known.cost) {
+        if routes[to] is some(known) and known.cost <= cost {
           cost = known.cost
         } else {
           routes[to] = Route { cost, source: :sent(from) }
@@ -141,7 +135,7 @@ pub fn Links.spread(self, parcel: Parcel, may_keep: [Bool], edit routes: [Route?
           if to < from { is_settled = false }
         }
 
-        if highest.is_below(cost) { highest = cost }
+        if highest < cost { highest = cost }
       }
 
       if goes_abroad { dearest = highest } else { dearest_in[home] = highest }
@@ -149,6 +143,4 @@ pub fn Links.spread(self, parcel: Parcel, may_keep: [Bool], edit routes: [Route?
   }
 }
 
-fn may_improve(offer: Cost, dearest: Cost?) -> Bool {
-  dearest is not some(cost) or offer.is_below(cost)
-}
+fn may_improve(offer: Cost, dearest: Cost?) -> Bool { dearest is not some(cost) or offer < cost }
