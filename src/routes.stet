@@ -96,51 +96,113 @@ pub fn Links.sending_cost(self, parcel: Parcel, from: NodeId, to: NodeId) -> Cos
 // Starts from the routes of the live nodes that have the parcel or can make it. The nodes take
 // turns to offer it to the others, until none gives a cheaper route, and the earlier offer wins a
 // tie. So a parcel may go around a failing link, through nodes that may keep it.
-//
-// Routes only get cheaper, so an offer is no use to a group of nodes unless it's below the dearest
-// route that they've been seen to have. That leaves most links untried.
 pub fn Links.spread(self, parcel: Parcel, may_keep: [Bool], edit routes: [Route?]) {
   claim has_no_new_maker(routes, old routes)
 
-  var prices = [Cost {}; 4]
-  for link in Link.all { prices[Int(link)] = link.cost(parcel) }
-
-  var dearest: Cost? = none, dearest_in = List<Cost?>.filled(@live_in.size, none)
-  var is_due = copy may_keep  // Whether each node has yet to offer its present route.
-  var is_settled = false
-  while not is_settled {
-    is_settled = true
+  prices = Prices.new(parcel)
+  var turns = Turns { is_due: copy may_keep }
+  var ceilings = Ceilings { by_country: List.filled(@live_in.size, none) }
+  while turns.start_round() {
     for from in @live {
-      if not is_due[from] { continue }
+      if not turns.is_due[from] { continue }
       so_far = routes[from]?.cost else continue
-      is_due[from] = false
-      least = so_far.plus(prices[Int(Link.at_home)])
-      if not may_improve(least, dearest) { continue }
+      turns.is_due[from] = false
 
-      home = @country_of[from]
-      goes_abroad = may_improve(so_far.plus(prices[Int(Link.abroad)]), dearest)
-      if not (goes_abroad or may_improve(least, dearest_in[home])) { continue }
-
-      links = @between[from][..]
-      takers = if goes_abroad { @live[..] } else { @live_in[home][..] }
-      var highest = Cost {}
-      for to in takers {
-        if not may_keep[to] { continue }
-        var cost = so_far.plus(prices[Int(links[to])])
-        if routes[to] is some(known) and known.cost <= cost {
-          cost = known.cost
-        } else {
-          routes[to] = Route { cost, source: :sent(from) }
-          is_due[to] = true
-          if to < from { is_settled = false }
-        }
-
-        if highest < cost { highest = cost }
-      }
-
-      if goes_abroad { dearest = highest } else { dearest_in[home] = highest }
+      group = ceilings.group_to_try(so_far, prices, @country_of[from]) else continue
+      offer = Offer { from, so_far, prices, links: @between[from], may_keep }
+      ceilings.set(group, offer.make_to(@members(group), edit routes, edit turns))
     }
   }
 }
 
-fn may_improve(offer: Cost, dearest: Cost?) -> Bool { dearest is not some(cost) or offer < cost }
+// What it costs to send one parcel over each kind of link.
+type Prices { by_link: [Cost; 4] }
+
+fn Prices.new(parcel: Parcel) -> Prices {
+  var by_link = [Cost {}; 4]
+  for link in Link.all { by_link[Int(link)] = link.cost(parcel) }
+  Prices { by_link }
+}
+
+fn Prices.over(self, link: Link) -> Cost { @by_link[Int(link)] }
+
+// In each round, the nodes that are due have their turns in the order of their ids.
+type Turns {
+  is_due: List<Bool>,  // Whether each node has yet to offer its present route.
+  needs_round: Bool = true,
+}
+
+// Returns false if no more rounds are needed.
+fn Turns.start_round(edit self) -> Bool { replace(edit @needs_round, false) }
+
+// Gives a node another turn. If it comes after the node whose turn it is, this round will still
+// reach it. Otherwise it takes another round.
+fn Turns.renew(edit self, node: NodeId, current: NodeId) {
+  @is_due[node] = true
+  if node < current { @needs_round = true }
+}
+
+// The live nodes that an offer is made to.
+type Group = everyone | country(Size)
+
+fn Links.members(self, group: Group) -> [NodeId] {
+  match group {
+    :everyone => @live[..]
+    :country(country) => @live_in[country][..]
+  }
+}
+
+// The cost of each group's dearest route, as of the last offer to it, or none before the first.
+// Routes only get cheaper, so a later offer is no use to the group unless it's below that. This
+// leaves most links untried.
+type Ceilings { overall: Cost? = none, by_country: List<Cost?> }
+
+// Returns the widest group that might gain from a node in the country `home`, whose own route costs
+// `so_far`. No link is cheaper than a working one at home, and no link to another country is
+// cheaper than a working one abroad.
+fn Ceilings.group_to_try(self, so_far: Cost, prices: Prices, home: Size) -> Group? {
+  at_home = so_far.plus(prices.over(:at_home))
+  if not is_under(at_home, @overall) { return none }
+  if is_under(so_far.plus(prices.over(:abroad)), @overall) { return :everyone }
+  if is_under(at_home, @by_country[home]) { :country(home) } else { none }
+}
+
+fn is_under(cost: Cost, ceiling: Cost?) -> Bool { ceiling is not some(dearest) or cost < dearest }
+
+fn Ceilings.set(edit self, group: Group, dearest: Cost) {
+  match group {
+    :everyone => @overall = dearest
+    :country(country) => @by_country[country] = dearest
+  }
+}
+
+// One node's offer to send a parcel on.
+type Offer {
+  from: NodeId,
+  so_far: Cost,  // What its own route costs.
+  prices: read Prices,
+  links: [Link],     // Its link to each node.
+  may_keep: [Bool],  // Whether each node may take it.
+}
+
+// Each node takes the offer if it's cheaper than its own route. Returns the cost of the dearest
+// route that they then have.
+fn Offer.make_to(self, nodes: [NodeId], edit routes: [Route?], edit turns: Turns) -> Cost {
+  claim has_no_new_maker(routes, old routes)
+
+  var dearest = Cost {}
+  for to in nodes {
+    if not @may_keep[to] { continue }
+    var cost = @so_far.plus(@prices.over(@links[to]))
+    if routes[to] is some(known) and known.cost <= cost {
+      cost = known.cost
+    } else {
+      routes[to] = Route { cost, source: :sent(@from) }
+      turns.renew(to, current: @from)
+    }
+
+    if dearest < cost { dearest = cost }
+  }
+
+  dearest
+}
