@@ -95,11 +95,8 @@ pub spec fn Pairing.extensions(self, row: Row, lookup: [Row]) -> [[Value]] {
 pub fn Dataset.join(self, lookup: Dataset, join: Join) -> Dataset {
   claim if succeeds { result.shape == @shape.joined(lookup.shape, join) }
 
-  // A join never adds a row, and loses none unless the plan says that it may.
-  claim if succeeds { result.rows.size <= @rows.size }
-  claim if succeeds and not join.drops_unmatched { result.rows.size == @rows.size }
-
-  // Each row is there once for each of its matches, unchanged but for the fields that it gains.
+  // Each row is there once, unchanged but for the fields that it gains from its one match. A row
+  // with no match is dropped, and only if the plan says that it may be.
   claim if succeeds {
     pairing = pairing_of(@shape, lookup.shape, join)
     result.rows == @rows.flat_map(row => pairing.extensions(row, lookup.rows))

@@ -45,7 +45,8 @@ pub spec fn Label.permits_with(self, approvals: [Approval], country: Country) ->
 }
 
 // Whether this has just the limits that those have. Permitting the same countries wouldn't be
-// enough, since approvals and waits go by each limit's restriction.
+// enough, since approvals and waits go by each limit's restriction. It does follow, as
+// `union_permits` proves, so a claim that uses this needn't also say which countries are permitted.
 pub spec fn Label.is_union_of(self, labels: [Label]) -> Bool {
   every limit: Limit {
     @limits.has(limit) == labels.any(label => label.limits.has(limit))
@@ -58,10 +59,6 @@ pub spec fn Label.includes(self, other: Label) -> Bool {
 
 // Returns the label of something that's derived from both.
 pub fn Label.combined(take self, other: Label) -> Label {
-  claim every country: Country {
-    result.permits(country) == (@permits(country) and other.permits(country))
-  }
-
   claim result.is_union_of([old self, other])
 
   added = other.limits.filter(limit => not @limits.has(limit))
@@ -87,6 +84,7 @@ pub fn Label.approved(self, approval: Approval) -> Label {
   Label { limits: @limits.map(limit => limit.approved(approval)) }
 }
 
+// A union permits just the countries that all of its parts do, with or without approvals.
 pub proof fn union_permits(union: Label, labels: [Label], approvals: [Approval]) {
   require union.is_union_of(labels)
   claim every country: Country {

@@ -10,14 +10,7 @@ pub fn Shape.operand(self, filter: Filter) -> Value {
 }
 
 pub fn Shape.filtered(self, filter: Filter) -> Shape {
-  // The rows that pass may go only where the tested field may.
-  claim if succeeds {
-    every country: Country {
-      result.row_label.permits(country)
-        == (@row_label.permits(country) and @column(filter.field).label.permits(country))
-    }
-  }
-
+  // The rows that pass gain the tested field's limits.
   claim if succeeds {
     result.row_label.is_union_of([@row_label, @column(filter.field).label])
   }

@@ -12,14 +12,7 @@ spec fn Join.pairs(self, field: Text, key: Text) -> Bool {
 }
 
 pub fn Shape.joined(self, lookup: Shape, join: Join) -> Shape {
-  // The joined rows may go only where the matched fields of both sides may.
-  claim if succeeds {
-    every country: Country {
-      result.row_label.permits(country)
-        == (@selected(join.on).permits(country) and lookup.selected(join.keys).permits(country))
-    }
-  }
-
+  // The joined rows have the limits of both sides' rows and matched fields.
   claim if succeeds {
     result.row_label.is_union_of([
       @selected(join.on).whole_label(),

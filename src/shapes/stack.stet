@@ -5,14 +5,7 @@ part of shapes
 pub fn Shape.stacked(self, other: Shape) -> Shape {
   require @columns.size == other.columns.size
 
-  // The rows, and each field, may go only where both parts may.
-  claim if succeeds {
-    every country: Country {
-      result.row_label.permits(country)
-        == (@row_label.permits(country) and other.row_label.permits(country))
-    }
-  }
-
+  // The rows, and each field, have the limits of both parts.
   claim if succeeds { result.row_label.is_union_of([@row_label, other.row_label]) }
   claim if succeeds { result.columns.size == @columns.size }
   claim if succeeds {
@@ -68,10 +61,6 @@ pub spec fn Shape.is_stack_of(self, parts: [Shape]) -> Bool {
 }
 
 fn Column.stacked(self, other: Column) -> Column {
-  claim every country: Country {
-    result.label.permits(country) == (@label.permits(country) and other.label.permits(country))
-  }
-
   claim result.name == @name and result.label.is_union_of([@label, other.label])
 
   kind = if other.kind is :amount { @kind } else { other.kind }
