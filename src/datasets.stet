@@ -224,6 +224,7 @@ fn Dataset.total(self, total: Total) -> Dataset {
     }
   }
 
+  // Every row is counted once.
   claim if succeeds {
     totals.is_total_of(
       figures_of(result.rows, total),
@@ -233,40 +234,20 @@ fn Dataset.total(self, total: Total) -> Dataset {
     )
   }
 
-  // This is how total_of calls it.
-  claim if succeeds and @shape.has_just_fields_of(total) {
-    totals.is_total_of(
-      figures_of(result.rows, total),
-      @rows,
-      range_list(0, total.by.size),
-      range_list(total.by.size, total.by.size + total.sum.size),
-    )
-  }
-
-  claim if succeeds and @shape.has_just_fields_of(total) {
-    every country: Country {
-      result.shape.permits(country) == @shape.permits_total(total, country)
-    }
-  }
-
-  claim if succeeds and @shape.has_just_fields_of(total) {
-    every at in total.by.size..total.by.size + total.sum.size { @shape.columns[at].kind is :amount }
-  }
-
-  claim if succeeds and @shape.has_just_fields_of(total) {
+  // Each picked value is its group's lowest or highest.
+  claim if succeeds {
     every row in result.rows {
       has_picks(
         row,
         total,
         @rows,
         @shape.columns.map(column => column.name),
-        range_list(0, total.by.size),
+        @shape.positions(total.by),
       )
     }
   }
 
   shape = @shape.totaled(total)
-  proof shapes.fields_in_order(@shape, total)
   keys = @shape.positions(total.by)
   summed = @shape.positions(total.sum)
   located = total.picks.map(pick => PickAt { position: @shape.position(pick.field), end: pick.end })
@@ -356,6 +337,9 @@ pub fn total_of(inputs: [Dataset], total: Total) -> Dataset {
   proof shapes.same_tables(part_shapes, inputs, input => input.shape.tables)
   totaled = details.total(total)
 
+  // The details have just the total's fields, in order, which is how the claims above find them.
+  proof shapes.fields_in_order(details.shape, total)
+  proof shapes.totaled_in_order(details.shape, total)
   prove every row in totaled.rows {
     has_picks(row, total, all_rows, fields, range_list(0, total.by.size))
   }

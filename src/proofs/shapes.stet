@@ -60,6 +60,22 @@ pub proof fn fields_in_order(shape: Shape, total: Total) {
   }
 }
 
+// What `Shape.totaled` claims, for rows that have just the total's fields.
+pub proof fn totaled_in_order(shape: Shape, total: Total) {
+  require are_distinct(total.by + total.sum), shape.has_just_fields_of(total)
+  claim if shape.totaled(total) returns totaled {
+    every country: Country {
+      totaled.permits(country) == shape.permits_total(total, country)
+    }
+  }
+
+  claim if shape.totaled(total) returns _ {
+    every at in total.by.size..total.by.size + total.sum.size { shape.columns[at].kind is :amount }
+  }
+
+  fields_in_order(shape, total)
+}
+
 pub proof fn same_tables<T: Exact>(shapes: [Shape], items: [T], tables_of: fn(T) -> List<Text>) {
   require shapes.size == items.size,
     every at, item in items { shapes[at].tables == tables_of(item) }

@@ -61,12 +61,23 @@ pub fn Shape.totaled(self, total: Total) -> Shape {
     }
   }
 
+  // The rows and the sums need an approval for each restriction that bars a country, and no
+  // approval helps a key or a pick.
   claim if succeeds {
     every country: Country {
       result.permits(country)
-        == (@approved_figures(total).permits(country)
+        == (@row_label.permits_with(total.approvals, country)
+          and @selected(total.by).columns.all(key => key.label.permits(country))
+          and (every summed in @selected(total.sum).columns {
+            summed.label.permits_with(total.approvals, country)
+          })
           and every pick in total.picks { @column(pick.field).label.permits(country) })
     }
+  }
+
+  // Only amounts are summed.
+  claim if succeeds {
+    every column in @selected(total.sum).columns { column.kind is :amount }
   }
 
   figures = @approved_figures(total)
