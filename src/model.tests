@@ -120,6 +120,11 @@ pub fn Model.rows(self, name: Str) -> List<Record> {
   }
 }
 
+// Just these fields of each row.
+pub fn Model.cells(self, name: Str, fields: [Text]) -> List<List<Text>> {
+  @rows(name).map(row => fields.map(field => row[field]))
+}
+
 // Also returns why each bad cell is bad, in order. Those are left as 0.
 fn Model.calculated(self, calculate: CalculateEntry) -> (List<Record>, List<Text>) {
   trees = calculate.add.map(added => formula_of(calculate, added.name))
@@ -183,7 +188,7 @@ pub fn Model.has_unmatched_row(self, join: JoinEntry) -> Bool {
 // Whether a step can't be carried out without repeating or losing a row, or has a bad cell.
 pub fn Model.has_bad_rows(self, name: Str) -> Bool {
   some(:join(join)) = @step(name) else return @first_bad_cell(name) is not none
-  keys = @rows(join.lookup).map(row => join.on.values().map(key => row[key]))
+  keys = @cells(join.lookup, join.on.values())
   Set.of(keys).size < keys.size or (not join.drop_unmatched and @has_unmatched_row(join))
 }
 

@@ -47,7 +47,7 @@ fn check_report(trial: Trial, output: Str) {
     model.number_text(model.units_of(cells[at].replace(",", "")))
   }))
 
-  expect printed == trial.model.rows(last).map(row => fields.map(field => row[field]))
+  expect printed == trial.model.cells(last, fields)
 }
 
 fn is_abroad(trial: Trial, sent: SentChunk) -> Bool {

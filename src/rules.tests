@@ -36,9 +36,8 @@ fn check_transfers(trial: Trial) {
     })
 
     // It holds what it says that it does, and nothing more.
-    rows = trial.model.rows(name)[sent.chunk.offset..][..sent.chunk.contents.rows.size]
-    expect lines_of(sent.chunk.contents)
-      == rows.map(row => fields.map(field => row[field]).join(" "))
+    rows = trial.model.cells(name, fields)[sent.chunk.offset..][..sent.chunk.contents.rows.size]
+    expect lines_of(sent.chunk.contents) == rows.map(cells => cells.join(" "))
   }
 
   expect transfers.sum(transfer => transfer.offsets.size + transfer.retries) == trial.chunks.size
@@ -60,7 +59,7 @@ fn check_ending(trial: Trial) {
       fields = model.fields(model.file.report.from)
       expect report.shape.fields() == fields
       expect lines_of(report)
-        == model.rows(model.file.report.from).map(row => fields.map(field => row[field]).join(" "))
+        == model.cells(model.file.report.from, fields).map(cells => cells.join(" "))
       expect hosting.step_names(model).all(name => not permitted_hosts(model, name).is_empty())
     }
     :failed(failure) => {
@@ -261,8 +260,7 @@ test "unless it's approved, what's sent abroad doesn't depend on a restricted fi
   ) {
     name = trial.plan.name_of(sent.shipment.parcel)
     fields = sent.chunk.contents.shape.fields()
-    expect other.rows(name).map(row => fields.map(field => row[field]))
-      == model.rows(name).map(row => fields.map(field => row[field]))
+    expect other.cells(name, fields) == model.cells(name, fields)
   }
 }
 

@@ -176,7 +176,7 @@ fn Maker.lookup_for(edit self, from: Text, matched: [Text]) -> (Text, Map<Text, 
 fn Maker.add_lookup(edit self, from: Text, matched: [Text]) -> (Text, Map<Text, Text>) {
   on = Map.of(matched, field => (field, "key_{field}"))
   var rows = List<Record>()
-  for key in Set.of(@model.rows(from).map(row => matched.map(field => row[field]))) {
+  for key in Set.of(@model.cells(from, matched)) {
     var row = @made_up_row(["segment", "rate"])
     for at, field in matched { row[on[field]] = key[at] }
     rows.push(row)
