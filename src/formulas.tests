@@ -1,7 +1,7 @@
 import random { Rng }
 import scan { ParseError }
-import ./arithmetic { Answer }
 import ./fractions { Direction }
+import ./model_formulas { Answer }
 
 const sample_fields =
   Map<Text, Amount>.of_pairs([("a", 6), ("_b2", -2), ("Preis netto", 0.5), ("1円", 9)])
@@ -96,7 +96,7 @@ test "made-up formulas have the model's fields, values and summability" {
   for _ in 0..20_000 {
     text = made_up_formula(edit rng, rng.below(9))
     formula = parse(text)
-    tree = arithmetic.tree_of(text)
+    tree = model_formulas.tree_of(text)
     expect formula.fields == tree.names()
     expect formula.is_summable(formula.fields.map(field => field == "a")) == tree.is_summable(["a"])
 

@@ -1,6 +1,6 @@
 // A slow and plain reading of a plan, on one machine, to compare the nodes with. It shares only the
 // plan file's types with the real code, and does its own arithmetic.
-import ./arithmetic { Tree, tree_of }
+import ./model_formulas { Tree, tree_of }
 import ./plan_file {
   ApprovalEntry, CalculateEntry, FilterEntry, JoinEntry, PlanFile, RestrictionEntry, StepEntry,
   TotalEntry,
@@ -146,7 +146,9 @@ fn Model.calculated(self, calculate: CalculateEntry) -> (List<Record>, List<Text
   (rows, problems)
 }
 
-pub fn Model.first_bad_cell(self, name: Str) -> Text? {
+// The message for the first value that a step can't give: a total's pick from no rows, or a
+// calculation's bad cell. Returns none if there's no such value.
+pub fn Model.first_missing_value(self, name: Str) -> Text? {
   if @step(name) is some(:total(total)) and @is_empty_grand_total(total.from, total.by) {
     return "{try picked_names(total).first()} has no rows to choose from"
   }
@@ -185,9 +187,9 @@ pub fn Model.has_unmatched_row(self, join: JoinEntry) -> Bool {
   @rows(join.from).any(left => not lookup.any(right => is_match(join, left, right)))
 }
 
-// Whether a step can't be carried out without repeating or losing a row, or has a bad cell.
+// Whether a step can't be carried out without repeating or losing a row, or lacks a value.
 pub fn Model.has_bad_rows(self, name: Str) -> Bool {
-  some(:join(join)) = @step(name) else return @first_bad_cell(name) is not none
+  some(:join(join)) = @step(name) else return @first_missing_value(name) is not none
   keys = @cells(join.lookup, join.on.values())
   Set.of(keys).size < keys.size or (not join.drop_unmatched and @has_unmatched_row(join))
 }

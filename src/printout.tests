@@ -2,8 +2,8 @@
 // model.
 import random
 import ./atlases { Hosting }
-import ./hosting
 import ./model { Model, Origin }
+import ./model_hosts
 import ./small
 import ./trials { SentChunk, Trial }
 import ./worlds
@@ -125,9 +125,9 @@ fn check_waits(trial: Trial, output: Str) -> Int {
 fn check_wait(world: Model, line: Str) {
   (step, some(reasons)) = line.cut_text(" waits: ") else panic("not a wait")
   (_, silent) = reasons.cut_text("no answer from ")
-  expect (silent else "") == hosting.permitted_hosts(world, step).join(", ")
+  expect (silent else "") == model_hosts.permitted_hosts(world, step).join(", ")
 
-  parts = hosting.parts_read(world, step)
+  parts = model_hosts.parts_read(world, step)
   named = cited(reasons).map(((wording, field)) => {
     (restriction, some(permitted)) =
       wording.trim_prefix("restriction ").cut_text(" permits ") else panic("not a restriction")
@@ -137,7 +137,7 @@ fn check_wait(world: Model, line: Str) {
   // Two lists of countries for one field would contradict each other.
   expect Set.of(named.map(pair => pair.0)).size == named.size
 
-  countries = hosting.candidates(world, step).map(node => world.file.nodes[node])
+  countries = model_hosts.candidates(world, step).map(node => world.file.nodes[node])
   for country in countries {
     barring = named.filter(((_, permitted)) => not permitted.contains(country)).map(pair => pair.0)
     expect Set.of(barring)

@@ -1,8 +1,8 @@
 // Tries the rules in NOTES.md on made-up plans and faults, with the model as the judge.
 import random
 import ./datasets { BadRows }
-import ./hosting { Part, can_finish, permitted_hosts }
 import ./model { Flaw, Model, picked_names }
+import ./model_hosts { Part, can_finish, permitted_hosts }
 import ./placement { Placement }
 import ./plan_file { BadInput, RestrictionEntry }
 import ./plans { ParcelId, StepId }
@@ -12,13 +12,13 @@ import ./worlds
 
 fn check_plan(trial: Trial) {
   plan = trial.plan
-  expect plan.steps.map(step => step.name) == hosting.step_names(trial.model)
+  expect plan.steps.map(step => step.name) == model_hosts.step_names(trial.model)
   for step in plan.steps {
     parts = step.inputs.map(input => {
       Part { name: plan.name_of(input), fields: plan.parcels[input].shape.fields().sorted() }
     })
 
-    expect parts == hosting.parts_read(trial.model, step.name)
+    expect parts == model_hosts.parts_read(trial.model, step.name)
   }
 }
 
@@ -60,16 +60,18 @@ fn check_ending(trial: Trial) {
       expect report.shape.fields() == fields
       expect lines_of(report)
         == model.cells(model.file.report.from, fields).map(cells => cells.join(" "))
-      expect hosting.step_names(model).all(name => not permitted_hosts(model, name).is_empty())
+      expect model_hosts.step_names(model).all(name => not permitted_hosts(model, name).is_empty())
     }
     :failed(failure) => {
       name = trial.plan.steps[failure.step].name
       expect model.has_bad_rows(name)
-      if model.first_bad_cell(name) is some(reason) { expect failure.problem.message() == reason }
+      if model.first_missing_value(name) is some(reason) {
+        expect failure.problem.message() == reason
+      }
     }
     :stalled(placement) => {
       expect not can_finish(model, trial.faults)
-      expect (placement is none) == hosting.lasting_nodes(model, trial.faults).is_empty()
+      expect (placement is none) == model_hosts.lasting_nodes(model, trial.faults).is_empty()
       if placement is some(last) { check_waits(trial, last) }
     }
   }
@@ -84,7 +86,7 @@ fn holds(trial: Trial, node: Text, parcel: ParcelId) -> Bool {
 }
 
 fn waiting_among(trial: Trial, live: [Text]) -> List<Text> {
-  hosting.waiting_steps(trial.model, live, (name, at) => {
+  model_hosts.waiting_steps(trial.model, live, (name, at) => {
     step = trial.plan.steps.first_where(step => step.name == name) else panic("no such step")
     live.any(node => holds(trial, node, step.inputs[at]))
   })
@@ -93,14 +95,14 @@ fn waiting_among(trial: Trial, live: [Text]) -> List<Text> {
 // The steps that wait are those with no host among the nodes that the speaker is linked to. Only if
 // six heartbeats in a row were lost may it overlook one of those nodes.
 fn check_waits(trial: Trial, placement: Placement) {
-  lasting = hosting.lasting_nodes(trial.model, trial.faults)
+  lasting = model_hosts.lasting_nodes(trial.model, trial.faults)
   speaker = if lasting.has(trial.model.file.report.at) {
     trial.model.file.report.at
   } else {
     lasting[0]
   }
 
-  linked = hosting.linked([speaker], lasting, trial.faults)
+  linked = model_hosts.linked([speaker], lasting, trial.faults)
   heard = linked.filter(node => {
     id = trial.model.file.nodes.keys().find(node) else panic("no such node")
     node == speaker
@@ -116,7 +118,8 @@ fn check_waits(trial: Trial, placement: Placement) {
   for wait in placement.waits {
     name = trial.plan.steps[wait.step].name
     permitted = permitted_hosts(trial.model, name)
-    expect wait.hosting.limits.is_empty() == (permitted == hosting.candidates(trial.model, name))
+    expect wait.hosting.limits.is_empty()
+      == (permitted == model_hosts.candidates(trial.model, name))
     expect wait.hosting.hosts.map(node => trial.plan.sites[node].name) == permitted
   }
 }
