@@ -33,7 +33,8 @@ pub fn made_up_cell(edit rng: Rng, field: Text) -> Text {
 type Maker { rng: Rng, model: Model, slip_chance: F64 }
 
 // Whether to risk a mistake here, which may make the plan unsafe or give a step bad rows.
-fn Maker.slips(edit self) -> Bool { @rng.chance(@slip_chance) }
+// `weight` makes this mistake more or less likely than the others.
+fn Maker.slips(edit self, weight: F64 = 1.0) -> Bool { @rng.chance(weight * @slip_chance) }
 
 pub fn made_up_model(seed: Int, slip_chance: F64 = 0.0) -> Model {
   var rng = random.new(seed)
@@ -260,7 +261,10 @@ fn Maker.common_fields(self, from: [Text]) -> List<Text> {
 }
 
 fn Maker.add_total(edit self, from: [Text]) -> Text {
-  if @slip_chance > 0.0 and @rng.chance(0.025) {
+  // A total with no fields is always refused, so it's made rarer, to leave room for other slips.
+  // `slips` draws a random number even at no chance, which here would change the good plans that
+  // the tests' fixed seeds give.
+  if @slip_chance > 0.0 and @slips(weight: 0.25) {
     return @add(:total(TotalEntry { name: @next_name(), from: copy from, count: none }))
   }
 
@@ -268,8 +272,7 @@ fn Maker.add_total(edit self, from: [Text]) -> Text {
   by = @rng.sample(common, @rng.below(3))
   summable = common.filter(field => {
     is_safe = from.all(input => @model.is_summable(input, field))
-    not by.has(field)
-      and (is_safe or (number_fields.has(field) and @rng.chance(5.0 * @slip_chance)))
+    not by.has(field) and (is_safe or (number_fields.has(field) and @slips(weight: 5.0)))
   })
 
   @add_total_of(from, by, @some_of(summable, 3))
@@ -288,8 +291,13 @@ fn Maker.add_total_of(edit self, from: [Text], by: [Text], sum: [Text]) -> Text 
   }
 
   // It's rare to have nothing to pick, so that slip is made likelier than others.
-  pick_chance = if @model.is_empty_grand_total(from, by) { 8.0 * @slip_chance } else { 0.4 }
-  if @rng.chance(pick_chance) {
+  has_picks = if @model.is_empty_grand_total(from, by) {
+    @slips(weight: 8.0)
+  } else {
+    @rng.chance(0.4)
+  }
+
+  if has_picks {
     var taken = by + sum
     total.lowest = @made_up_picks(from, edit taken)
     total.highest = @made_up_picks(from, edit taken)
