@@ -1,7 +1,7 @@
 #!/bin/sh
 # A long plan stays quick whichever part of placement it keeps busy.
 set -eu
-. "$(dirname "$0")/long-plan-helpers"
+. "$(dirname "$0")/group-helpers"
 
 write_plan -v subsidiaries=30 -v files=6 -v rows=3 -v countries=2
 check_run '{}' '86,760   360' '1221929980 47035'

@@ -1,4 +1,4 @@
-# For the scripts that run long plans.
+# For the scripts that run a plan for a group of subsidiaries.
 
 # Writes a plan for some subsidiaries, each with two nodes and some files. Each file is filtered,
 # joined to Tokyo's rates and turned into yen, and then each subsidiary is totaled, and then the group.
@@ -7,7 +7,9 @@
 #   restricted    the amounts are restricted, as well as the customers
 #   approved      each subsidiary's total is approved for Japan
 #   checkpoints   every step has one
-#   open          nothing is restricted or turned into yen, and each row is a group of its own
+#   open          nothing is restricted
+#   in_yen        the amounts are in yen already, so each file is only filtered
+#   units         how many groups a subsidiary's total has at most, if not 20
 write_plan() {
   awk "$@" '
     function quoted(text) { return "\"" text "\"" }
@@ -22,12 +24,12 @@ write_plan() {
     function add_file(table, node,    file, r, last) {
       file = table ".csv"
       print "customer,unit,currency," amount > file
-      for (r = 0; r < rows; r++) print "c" r ",u" (open ? r : r % 20) ",EUR," r % 1000 > file
+      for (r = 0; r < rows; r++) print "c" r ",u" r % units ",EUR," r % 1000 > file
       close(file)
 
       tables = extended(tables, sprintf("{\"name\": \"%s\", \"at\": [\"%s\"], \"numbers\": [\"%s\"]}", table, node, amount))
       last = add_step("f" table, "filter", sprintf("\"from\": \"%s\", \"field\": \"%s\", \"is\": \">\", \"value\": \"0\"", table, amount))
-      if (open) return last
+      if (in_yen) return last
       last = add_step("j" table, "join", "\"from\": " last ", \"lookup\": \"rates\", \"on\": {\"currency\": \"currency\"}, \"bring\": [\"rate\"]")
       return add_step("c" table, "calculate", "\"from\": " last ", \"add\": [{\"name\": \"yen\", \"formula\": \"amount * rate\", \"places\": 0}]")
     }
@@ -38,7 +40,7 @@ write_plan() {
       nodes = nodes sprintf(", \"a%d\": %s, \"b%d\": %s", s, country, s, country)
       for (f = 0; f < files; f++) {
         ends = extended(ends, add_file("t" s "_" f, "a" s))
-        fields = extended(fields, quoted("t" s "_" f) ": [\"customer\"" (restricted ? ", \"amount\"]" : "]"))
+        fields = extended(fields, quoted("t" s "_" f) ": [\"customer\"" (restricted ? ", " quoted(amount) "]" : "]"))
       }
 
       totals = extended(totals, add_step("s" s, "total", "\"from\": [" ends "], \"by\": [\"unit\"], \"sum\": [\"yen\"], \"count\": \"rows\""))
@@ -47,9 +49,10 @@ write_plan() {
     }
 
     BEGIN {
-      amount = open ? "yen" : "amount"
+      if (!units) units = 20
+      amount = in_yen ? "yen" : "amount"
       print "currency,rate\nEUR,160.5" > "rates.csv"
-      if (!open) tables = "{\"name\": \"rates\", \"at\": [\"tokyo\"], \"numbers\": [\"rate\"]}"
+      if (!in_yen) tables = "{\"name\": \"rates\", \"at\": [\"tokyo\"], \"numbers\": [\"rate\"]}"
       for (s = 0; s < subsidiaries; s++) add_subsidiary(s)
       add_step("all", "total", "\"from\": [" totals "], \"sum\": [\"yen\", \"rows\"]")
       print "{\"nodes\": {\"tokyo\": \"JP\"" nodes "}, \"tables\": [" tables "], \"restrictions\": [" rules "],"
