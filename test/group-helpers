@@ -63,12 +63,31 @@ write_plan() {
 # Runs the plan under the faults in $1, with 30 s of CPU time, which leaves room for a slow machine.
 # It has to print the text $2, and $3 has to be the checksum of all its output and its exit code. That
 # fixes each host, tick and crossing.
+#
+# The checksums weren't worked out from the spec. Each is the `cksum` of what the program printed at
+# commit 98860b2, just before placement was made faster, when it still tried every link.
+#
+# To find what changed when one fails, build the last commit that passed. Then run the script in an
+# empty folder, with full paths in PROGRAM for the new build and OLD_PROGRAM for the old one. It shows
+# how their outputs differ, and leaves the plan there. If the change is meant, put in the new checksum.
 check_run() {
   echo "$1" > faults.json
-  code=0
-  (ulimit -t 30; exec "$PROGRAM" . --faults faults.json --log) > out || code=$?
+  run_logged "$PROGRAM" > out
   [ "$code" -lt 128 ] || { echo "the run that should print '$2' ran out of time"; exit 1; }
-  echo "exit code $code" >> out
-  grep -qF -- "$2" out && [ "$(cksum < out)" = "$3" ] ||
-    { echo "expected '$2' and $3, but got $(cksum < out): $(head -3 out | cut -c-200)"; exit 1; }
+  if grep -qF -- "$2" out && [ "$(cksum < out)" = "$3" ]; then return; fi
+
+  echo "expected '$2' and $3, but got $(cksum < out): $(head -3 out | cut -c-200)"
+  if [ -n "${OLD_PROGRAM:-}" ]; then
+    run_logged "$OLD_PROGRAM" | diff - out
+  else
+    echo "test/group-helpers says how to find what changed"
+  fi
+  exit 1
+}
+
+# Prints the output and the exit code of the program $1, and sets `code`.
+run_logged() {
+  code=0
+  (ulimit -t 30; exec "$1" . --faults faults.json --log) || code=$?
+  echo "exit code $code"
 }
