@@ -1,47 +1,127 @@
 # borders
 
-Builds a group report on simulated subsidiary nodes, and keeps restricted fields, and anything
-derived from them, within their permitted countries. You give it tables, restrictions and a plan of
-filters, joins, calculations and totals. The nodes place the steps to reduce traffic, and move them
-after outages and lost transfers. It prints the report, where each step ran, and which fields crossed
-which border.
+This program builds a group's report from its subsidiaries' tables, when some of their fields may not
+leave certain countries. It keeps those fields, and anything derived from them, within their permitted
+countries, except for the totals that you approve for export.
+
+You give it the tables, the restrictions and a plan of filters, joins, calculations and totals. It runs
+the plan on simulated *nodes*, each of which stands for an office in one country. The nodes place the
+steps to reduce traffic, and move them after outages and lost transfers. The program then prints the
+report, where each step ran, and a *trail* of which fields crossed which border.
+
+The border rules and the arithmetic are [proved](#whats-proved) for each step and each message. Reading
+the files, a whole run and what's printed are [only tested](#whats-only-tested).
 
 ## Running it
+In the folder [examples/first-report](examples/first-report), Frankfurt has `orders.csv`:
 
-    stet build    # writes tmp/main
+    customer,product,yen
+    C1,lng,500
+    C2,coffee,20
+    C1,lng,-70
+    C3,lng,45
+    C3,coffee,9
+
+Tokyo has `products.csv`:
+
+    id,division
+    lng,Energy
+    coffee,Food
+
+The orders' customers and yen have to stay in Germany, but Tokyo wants each division's sales. So
+`plan.json` restricts those two fields, and approves just that total for Japan:
+
+    {
+      "nodes": {"tokyo": "JP", "frankfurt": "DE"},
+      "tables": [
+        {"name": "orders", "at": ["frankfurt"], "numbers": ["yen"]},
+        {"name": "products", "at": ["tokyo"]}
+      ],
+      "restrictions": [
+        {"name": "de-sales", "fields": {"orders": ["customer", "yen"]}, "countries": ["DE"]}
+      ],
+      "steps": [
+        {"name": "paid", "do": "filter", "from": "orders", "field": "yen", "is": ">", "value": "0"},
+        {"name": "sorted", "do": "join", "from": "paid", "lookup": "products",
+         "on": {"product": "id"}, "bring": ["division"]},
+        {"name": "summary", "do": "total", "from": ["sorted"],
+         "by": ["division"], "sum": ["yen"], "count": "orders"}
+      ],
+      "approvals": [{"total": "summary", "restriction": "de-sales", "to": ["JP"]}],
+      "report": {"from": "summary", "at": "tokyo"}
+    }
+
+From the top of the project, build the program and give it the folder:
+
+    stet build
+    tmp/main examples/first-report
+
+It prints the following. The products went to Frankfurt, and only the approved total came back.
+
+    Report, delivered to tokyo (JP) at tick 8:
+    division  yen  orders
+    Energy    545       2
+    Food       29       2
+
+    Steps that were run:
+    tick  step     node
+       1  paid     frankfurt (DE)
+       3  sorted   frankfurt (DE)
+       4  summary  frankfurt (DE)
+       8  report   tokyo (JP)
+
+    Fields that crossed a border:
+    tick  from            to              data      fields                 retries  basis
+       2  tokyo (JP)      frankfurt (DE)  products  id, division           0        unrestricted
+       7  frankfurt (DE)  tokyo (JP)      summary   division, yen, orders  0        approved under de-sales (orders.yen)
+
+    Cells sent: 10, of which 10 crossed a border.
+
+To see what happens when things fail, give it a faults file. `frankfurt-down.json` takes the only German
+node down for good:
+
+    {"outages": [{"node": "frankfurt"}]}
+
+Run the same plan with it:
+
+    tmp/main examples/first-report --faults examples/first-report/frankfurt-down.json
+
+The steps can't move to Tokyo, so they wait, and name the restriction:
+
+    No report by tick 500:
+    - orders waits: no answer from frankfurt
+    - paid waits: restriction de-sales permits only DE (orders.yen); no answer from frankfurt
+    - sorted waits: restriction de-sales permits only DE (orders.yen); no answer from frankfurt
+    - summary waits: restriction de-sales permits only DE (orders.yen); no answer from frankfurt
+
+    Steps that were run: none
+
+    Fields that crossed a border: none
+
+    Cells sent: 0, of which 0 crossed a border.
+
+The exit code is 0 for a report, 1 if steps are still waiting, 2 for a mistake in the input, and 3
+if the output was lost. `--log` also prints each outage, wait and move, and `--help` lists the other
+options.
+
+### More examples
+
     tmp/main examples/trading-house
     tmp/main examples/trading-house --faults examples/trading-house/storm.json --log
     tmp/main examples/trading-house --faults examples/trading-house/germany-down.json
     tmp/main examples/own-books
     tmp/main examples/month-end
 
-The first run prints:
-
-    Report, delivered to tokyo (JP) at tick 13:
-    division          yen  orders
-    Energy    996,200,000      20
-    Food      438,600,000      11
-    Metals    789,000,000      16
-    ...
-    Fields that crossed a border:
-    tick  from            to              data       fields                retries  basis
-       4  amsterdam (NL)  frankfurt (DE)  outsiders  id                    0        permitted by eu-privacy (eu_customers.id)
-       5  jakarta (ID)    tokyo (JP)      id_total   product, yen, orders  0        approved under id-onshore (id_orders.yen)
-    ...
-
-In the second, Frankfurt goes down and Hamburg carries on from its checkpoint, with the same report.
-In the third, no German node is up, so the German steps wait and name their restrictions. The fourth
-turns books that are kept in euros and rupiah, under their own column names, into yen. The fifth gives
-each product's first and last dates, and its largest quantity.
-
-The exit code is 0 for a report, 1 if steps are still waiting, 2 for a mistake in the input, and 3
-if the output was lost. `--help` lists the other options.
+The first combines German and Indonesian orders under several restrictions. In the second, Frankfurt
+goes down and Hamburg carries on from its checkpoint, with the same report. In the third, no German node
+is up, so the German steps wait and name their restrictions. The fourth turns books that are kept in
+euros and rupiah, under their own column names, into yen. The fifth gives each product's first and last
+dates, and its largest quantity.
 
 ## The input
-The folder has `plan.json`, and `NAME.csv` with a header row for each table. See
-[the example](examples/trading-house/plan.json). In a table of two or more columns, a row after the header
-whose cells are all empty, quoted or not, is skipped, and doesn't add to the table's size. A space isn't
-empty, and any row with the wrong number of cells is refused.
+The folder has `plan.json`, and `NAME.csv` with a header row for each table. In a table of two or more
+columns, a row after the header whose cells are all empty, quoted or not, is skipped, and doesn't add to
+the table's size. A space isn't empty, and any row with the wrong number of cells is refused.
 
 | In plan.json | What it holds |
 |-|-|
@@ -258,5 +338,6 @@ at a size.
 
 It's checked at run time that a lookup has no key twice, that a sum fits, that a node starts only
 with tables that its country permits, that it opens only envelopes that are addressed to it, and that
-the chunks of a download have the same fields and labels. NOTES.md has the open questions and the
-finer rules.
+the chunks of a download have the same fields and labels.
+
+[NOTES.md](NOTES.md) has the rules that must always hold, and the finer ones that this page leaves out.

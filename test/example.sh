@@ -1,5 +1,5 @@
 #!/bin/sh
-# Runs the example in README.md under each of its faults files.
+# Runs the example trading-house under each of its faults files.
 set -eu
 
 example=$(dirname "$0")/../examples/trading-house

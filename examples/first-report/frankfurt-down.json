@@ -1,0 +1,1 @@
+{"outages": [{"node": "frankfurt"}]}

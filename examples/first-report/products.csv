@@ -1,0 +1,3 @@
+id,division
+lng,Energy
+coffee,Food
