@@ -10,7 +10,8 @@ steps to reduce traffic, and move them after outages and lost transfers. The pro
 report, where each step ran, and a *trail* of which fields crossed which border.
 
 The border rules and the arithmetic are [proved](#whats-proved) for each step and each message. Reading
-the files, a whole run and what's printed are [only tested](#whats-only-tested).
+the files, a whole run and what's printed are [only tested](#whats-only-tested). Before you approve a
+total, read [what one can give away](#what-an-approved-total-can-give-away).
 
 ## Running it
 In the folder [examples/first-report](examples/first-report), Frankfurt has `orders.csv`:
@@ -143,13 +144,6 @@ An approval never covers a restricted field that the total is grouped by, and on
 a barred country is refused. From a join on, a key of the lookup and all the fields that were matched
 with it have each other's restrictions. The other pairs in `on` gain nothing from that.
 
-**The program doesn't guess at other stand-ins.** An open field that's looked up by a restricted id,
-such as a name, or a copy of a field that was made before the join, is restricted only if the plan
-restricts it. So an approved total can give details away by being grouped by one, or by a group of
-one row. For example, if an open `code` is copied by `code * 1` and then matched with restricted ids,
-an approved total can be grouped by the copy, and shows which codes matched. The same goes for `code`
-itself, if it's the copy that's matched.
-
 A faults file, such as [storm.json](examples/trading-house/storm.json), may have a `seed`,
 `loss_percent`, `repeat_percent`, `max_delay` (1 to 100 ticks), `outages` of a `node`, and `cuts`
 `between` two nodes. An outage or a cut lasts `from` a tick (or the start) `until` another (or
@@ -201,19 +195,32 @@ each in the order written. With no `by` and no rows there's nothing to pick, whi
 - **Borders.** Such a value is one row's own, so **it keeps its field's restrictions, even in an
   approved total.** The highest of a restricted price can be used at home, and the total's other fields
   can go abroad without it. But a step or a report that needs it abroad waits, and names the
-  restriction. A value from an open field travels with the total, even if the field is a stand-in.
-- **Summing.** They can't be summed, and in a formula they count as looked-up numbers. So
-  `dearest * orders / orders` can be summed, and approving that later total would give `dearest` away.
-  Otherwise later steps use them freely, so a group total can take the highest of the subsidiaries'
-  highest.
+  restriction. A value from an open field travels with the total.
+- **Summing.** They can't be summed, and in a formula they count as looked-up numbers. Otherwise later
+  steps use them freely, so a group total can take the highest of the subsidiaries' highest.
+
+## What an approved total can give away
+The program doesn't refuse any of these, so look for them before you approve a total.
+
+- **A group of one row** shows that row's own figures.
+- **A stand-in can show what a restricted field would.** A stand-in is an open field that's looked up by
+  a restricted id, such as a name, or a copy of a field that was made before a join matched it with a
+  restricted one. The program doesn't guess at these, so one is restricted only if the plan restricts it,
+  and an approved total can be grouped by it. For example, if an open `code` is copied by `code * 1` and
+  then matched with restricted ids, a total that's grouped by the copy shows which codes matched. The
+  same goes for `code` itself, if it's the copy that's matched.
+- **A stand-in's lowest or highest value** travels with the total, as any open field's does.
+- **A formula can free a restricted lowest or highest value.** If `dearest` is the highest of a
+  restricted price, `dearest * orders / orders` can be summed, and approving that later total would give
+  `dearest` away.
 
 ## How the nodes work
 There's no coordinator. Nodes pass on heartbeats that say who has which result and which links are
 failing, and each one works out the same placement from them (src/placement.stet) and does its own
 share (src/nodes.stet). A node asks for just the fields that the remaining steps name, in chunks,
 until it has them all. Every field and set of rows carries a label that lists the restrictions behind
-it (src/shapes.stet), and a chunk can't be addressed to a country that its label rules out
-(src/messages.stet).
+it (src/shapes.stet). Each kind of step works out its result's labels (src/shapes/), and a chunk can't be
+addressed to a country that its label rules out (src/messages.stet).
 
 ## What's proved
 These rules hold whenever a plan is accepted and a step gives a result. That a good plan isn't refused is
@@ -245,8 +252,7 @@ rows in one message.
 
 Approvals and waits go by the restrictions' names. That a table's field is labeled with every one of its
 restrictions, each under the right name, is only tested. And these rules don't stop an approved total
-from giving details away, by a group of one row, a [stand-in](#the-input) or a
-[formula](#lowest-and-highest-values).
+from [giving details away](#what-an-approved-total-can-give-away).
 
 **Heartbeats and requests**
 - The heartbeat that a node makes depends only on the time, the plan, which results it has, its
@@ -298,33 +304,32 @@ address or an approval, and only the command can call those two.
 The proofs stop at single steps, messages and placements. The rest is compared with a separate, plain
 model, on made-up plans and faults. Those have up to seven nodes, overlapping restrictions, decimals,
 every comparison, swapped names, formulas, lowest and highest values, unsafe plans, and outages and
-cuts that never end.
-- Reading the files, including a filter's value, a total's `lowest` and `highest` and a calculation's
-  formulas, `places` and `round`, and giving each step its own inputs and fields.
-- That just the empty rows are skipped, and that adding some changes nothing that's printed.
-- That a failed calculation names the first bad field of the first bad row, and that a total with
-  nothing to pick names its first lowest or highest value.
-- The order of a total's rows.
-- That a node runs each step on the right rows, answers a request with the right chunks, and keeps
-  the chunks of different results apart. So a whole report's counting each source row once is tested,
-  though each step's is proved.
-- That a plan is refused only if it's unsafe or wrong.
-- That a step with a host is placed once its inputs can be had, and that the report is finished if
-  the nodes and links that last could finish it. That's also tried on up to 18 nodes, with most links
-  cut.
-- That placement, which skips most links, chooses just what it would by trying them all.
-- That the simulation gives every message to the network.
-- The printed report, trail and waits, which are read back, and that a wait lists a field once under
-  each restriction. The ticks in them are checked only in fixed cases.
+cuts that never end. Those tests check the following.
+- The files are read correctly, including a filter's value, a total's `lowest` and `highest` and a
+  calculation's formulas, `places` and `round`. Each step is given its own inputs and fields.
+- Just the empty rows are skipped, and adding some changes nothing that's printed.
+- A failed calculation names the first bad field of the first bad row, and a total with nothing to pick
+  names its first lowest or highest value.
+- A total's rows are in the order of their keys.
+- A node runs each step on the right rows, answers a request with the right chunks, and keeps the chunks
+  of different results apart. So it's only tested that a whole report counts each source row once,
+  though it's proved of each step.
+- A plan is refused only if it's unsafe or wrong.
+- A step with a host is placed once its inputs can be had, and the report is finished if the nodes and
+  links that last could finish it. That's also tried on up to 18 nodes, with most links cut.
+- Placement, which skips most links, chooses just what it would by trying them all.
+- The simulation gives every message to the network.
+- The printed report, trail and waits say what happened, and a wait lists a field once under each
+  restriction. The ticks in them are checked only in fixed cases.
 
 These are tested in fixed cases:
-- That placement reduces traffic.
-- That a total is refused if it picks from a field that's text in one input and a number in another.
-- Size: 61 nodes take about half a second, and a million rows about a second and 700 MB. Time grows
+- Placement reduces traffic.
+- A total is refused if it picks from a field that's text in one input and a number in another.
+- A run on 61 nodes takes about half a second, and a million rows about a second and 700 MB. Time grows
   steeply with nodes, and by hand 201 took 2 s, and 61 that were linked only in a chain took 6 s. A
   million rows that are joined, turned into yen and totaled take about 1.5 s and 1.1 GB, and with
   three lowest and highest values, a total of a million rows takes about a second and 800 MB.
-- Long plans: 1,111 steps on 61 nodes take 4 to 7 s. So do 3,289 steps on 7 nodes, and a short open plan
+- A plan of 1,111 steps on 61 nodes takes 4 to 7 s. So do 3,289 steps on 7 nodes, and a short open plan
   on 61 nodes at 50% loss. Each node places all the steps on nearly every tick, so time grows with the
   ticks, times the steps, times the square of the nodes.
 
