@@ -1,7 +1,7 @@
 // Rows together with their shape. Only this module can put the two together, so rows can't be
 // parted from their labels by mistake.
-import ./picks { PickAt, is_pick_of }
 import ./formulas { NoValue }
+import ./picks { PickAt, is_pick_of }
 import ./policy { Country }
 import ./shapes { Addition, Calculation, Filter, Join, Shape, Total }
 import ./totals
