@@ -9,9 +9,10 @@ the plan on simulated *nodes*, each of which stands for an office in one country
 steps to reduce traffic, and move them after outages and lost transfers. The program then prints the
 report, where each step ran, and a *trail* of which fields crossed which border.
 
-The border rules and the arithmetic are [proved](#whats-proved) for each step and each message. Reading
-the files, a whole run and what's printed are [only tested](#whats-only-tested). Before you approve a
-total, read [what one can give away](#what-an-approved-total-can-give-away).
+It's [proved](#whats-proved) that no rows are sent to a country that their restrictions rule out, and
+that each total counts each of its inputs' rows once. Reading the files, a whole run, what the nodes'
+other messages reveal and what's printed are largely [only tested](#whats-only-tested). Before you
+approve a total, read [what one can give away](#what-an-approved-total-can-give-away).
 
 ## Running it
 In the folder [examples/first-report](examples/first-report), Frankfurt has `orders.csv`:
